@@ -1,0 +1,81 @@
+// Singapore's working days, and counting forward and backward in them.
+import time { Date }
+
+// A count of days from 1970-01-01, as `Date.day_number` gives.
+pub type Day = Int
+
+pub data Calendar { holidays: Set<Day> = Set() }
+
+// Singapore is 8 hours ahead of UTC all year.
+pub fn date_in_singapore(now: Moment) -> Date { time.date(now + 8h) }
+
+pub fn Calendar.is_working(self, day: Day) -> Bool {
+  claim result == @works_on(day)
+
+  weekday = day.floor_mod(7)  // Day 0 was a Thursday, so 2 and 3 are the weekend.
+  weekday != 2 and weekday != 3 and not @holidays.has(day)
+}
+
+// Day 4 was a Monday.
+pub spec fn Calendar.works_on(self, day: Int) -> Bool {
+  (day - 4).floor_mod(7) < 5 and not @holidays.has(day)
+}
+
+// Counts the working days in from..until.
+pub spec fn Calendar.working_days(self, from: Int, until: Int) -> Int {
+  decreases until - from
+  claim result >= 0
+
+  if until <= from { 0 } else { @working_days(from, until - 1) + Int(@works_on(until - 1)) }
+}
+
+pub proof fn working_days_add_up(calendar: Calendar, from: Int, middle: Int, until: Int) {
+  require from <= middle <= until
+  decreases until - middle
+  claim calendar.working_days(from, until)
+    == calendar.working_days(from, middle) + calendar.working_days(middle, until)
+
+  if middle < until { working_days_add_up(calendar, from, middle, until - 1) }
+}
+
+// Says that paperwork which comes on `received` and takes `days` working days is passed on on
+// `sent`. If it comes on a day off, it's picked up on the next working day, and counted from there.
+pub spec fn Calendar.is_forwarded(self, received: Int, days: Int, sent: Int) -> Bool {
+  received <= sent and @works_on(sent) and @working_days(received, sent) == days
+}
+
+// Returns the day on which paperwork that comes on `received` is passed on.
+pub fn Calendar.forward(self, received: Day, days: Size) -> Day {
+  claim @is_forwarded(received, days, result)
+
+  var day = received, left = days
+  loop {
+    invariant received <= day and @working_days(received, day) == days - left
+
+    if @is_working(day) {
+      if left == 0 { return day }
+      left -= 1
+    }
+
+    day += 1
+  }
+}
+
+// Returns the last day on which paperwork can come and still be passed on by `deadline`.
+pub fn Calendar.last_receipt(self, deadline: Day, days: Size) -> Day {
+  claim result <= deadline and @works_on(result)
+  claim @working_days(result + 1, deadline + 1) == days
+
+  var day = deadline, left = days
+  loop {
+    invariant day <= deadline and @working_days(day + 1, deadline + 1) == days - left
+
+    proof working_days_add_up(self, day, day + 1, deadline + 1)
+    if @is_working(day) {
+      if left == 0 { return day }
+      left -= 1
+    }
+
+    day -= 1
+  }
+}
