@@ -1,6 +1,5 @@
 import time
-
-pub fn day(date: Str) -> Day { (Date.parse(date) else panic("that's a date")).day_number() }
+import ./samples { day }
 
 // Good Friday is 2027-03-26.
 fn easter() -> Calendar { Calendar { holidays: Set.of([day("2027-03-26")]) } }
