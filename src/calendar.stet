@@ -61,10 +61,13 @@ pub fn Calendar.forward(self, received: Day, days: Size) -> Day {
   }
 }
 
+pub spec fn Calendar.is_last_receipt(self, last: Int, days: Int, deadline: Int) -> Bool {
+  last <= deadline and @works_on(last) and @working_days(last + 1, deadline + 1) == days
+}
+
 // Returns the last day on which paperwork can come and still be passed on by `deadline`.
 pub fn Calendar.last_receipt(self, deadline: Day, days: Size) -> Day {
-  claim result <= deadline and @works_on(result)
-  claim @working_days(result + 1, deadline + 1) == days
+  claim @is_last_receipt(result, days, deadline)
 
   var day = deadline, left = days
   loop {
@@ -77,5 +80,29 @@ pub fn Calendar.last_receipt(self, deadline: Day, days: Size) -> Day {
     }
 
     day -= 1
+  }
+}
+
+// Paperwork is passed on by a deadline if and only if it comes by the last day of receipt.
+pub proof fn last_receipt_is_exact(
+  calendar: Calendar,
+  received: Int,
+  days: Int,
+  sent: Int,
+  last: Int,
+  deadline: Int,
+) {
+  require calendar.is_forwarded(received, days, sent),
+    calendar.is_last_receipt(last, days, deadline)
+  claim (received <= last) == (sent <= deadline)
+
+  if received <= last and sent > deadline {
+    working_days_add_up(calendar, received, last + 1, sent)
+    working_days_add_up(calendar, last + 1, deadline + 1, sent)
+  }
+
+  if received > last and sent <= deadline {
+    working_days_add_up(calendar, last + 1, received, deadline + 1)
+    working_days_add_up(calendar, received, sent + 1, deadline + 1)
   }
 }

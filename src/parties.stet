@@ -6,11 +6,11 @@ import server/http
 import server/owned
 import server/verbs { Verbs }
 import ./access { Member }
+import ./schedule { ForwardingDays }
 
 pub fn add_routes(edit router: http.Router<Text>) { router.read("GET /parties", list_parties) }
 
 pub type Name = Text where 1 <= it.char_count() <= 200
-pub type ForwardingDays = Int where 0 <= it <= 90
 
 pub data Party is Json, Row { id: Int, name: Name, forwarding_days: ForwardingDays }
 
