@@ -1,0 +1,88 @@
+// Follows a claim toward the owner, to see where it stops and who is left with how much of it.
+import ./calendar { Calendar, Day }
+import ./schedule { Link, is_journey }
+import ./terms { Loss, Money, Ruling }
+
+// `steps` has an item for each link. `left` has one for each link's charterer, and then one for the
+// owner. `safe_day` is none if even a claim that's filed on the day of the incident would be late.
+pub data Assessment { safe_day: Day?, steps: List<Step>, left: List<Money> }
+
+pub data Step { file_by: Day, arrives: Day, ruling: Ruling }
+
+pub fn assess(calendar: Calendar, links: [Link], loss: Loss, filed: Day) -> Assessment {
+  require not links.is_empty()
+
+  claim result.steps.size == links.size and result.left.size == links.size + 1
+  claim result.steps[0].arrives == filed
+  claim is_journey(calendar, links, result.steps.map(step => step.arrives))
+
+  // The safe day is the same whenever the claim is filed.
+  claim match result.safe_day {
+    some(safe) =>
+      safe == schedule.safe_day(calendar, links, loss) and safe >= loss.incident_on.day_number()
+    none => schedule.safe_day(calendar, links, loss) < loss.incident_on.day_number()
+  }
+
+  // Filing by it meets every deadline, and filing any later misses one.
+  claim if filed >= loss.incident_on.day_number() {
+    (result.safe_day is some(safe) and filed <= safe)
+      == every at, step in result.steps { step.arrives <= links[at].terms.deadline(loss) }
+  }
+
+  claim every at, step in result.steps {
+    (filed <= step.file_by) == (step.arrives <= links[at].terms.deadline(loss))
+  }
+
+  // Each contract rules on what was paid under the one below it.
+  claim every at, step in result.steps {
+    links[at].terms.calls_for(loss, step.arrives, step.ruling)
+      and step.ruling.claimed
+        == if at == 0 { loss.amount } else { result.steps[at - 1].ruling.paid }
+  }
+
+  // A charterer is left with what it can't recover, and no cent is made or lost.
+  claim every at, step in result.steps { result.left[at] == step.ruling.claimed - step.ruling.paid }
+  claim result.left.sum(amount => amount.units) == loss.amount.units
+
+  // Nobody pays for a claim that a contract below them excluded, or that was late there.
+  claim every at, step in result.steps {
+    if links[at].terms.excludes(loss) or step.arrives > links[at].terms.deadline(loss) {
+      every above in at + 1..result.left.size { result.left[above] == 0 }
+    }
+  }
+
+  arrivals = schedule.arrivals(calendar, links, filed)
+  filing_days = schedule.last_filing_days(calendar, links, loss)
+  safe_day = schedule.safe_day(calendar, links, loss)
+  proof schedule.filing_days_are_exact(calendar, links, loss, arrivals)
+  proof schedule.safe_day_is_exact(calendar, links, loss, arrivals)
+
+  var steps = List<Step>(), left = List<Money>(), claimed: Money = loss.amount
+  for at, link in links {
+    invariant steps.size == at and left.size == at
+    invariant claimed == if at == 0 { loss.amount } else { steps[at - 1].ruling.paid }
+    invariant left.sum(amount => amount.units) + claimed.units == loss.amount.units
+    invariant every i, step in steps {
+      step.arrives == arrivals[i]
+        and step.file_by == filing_days[i]
+        and links[i].terms.calls_for(loss, step.arrives, step.ruling)
+        and step.ruling.claimed == (if i == 0 { loss.amount } else { steps[i - 1].ruling.paid })
+        and left[i] == step.ruling.claimed - step.ruling.paid
+    }
+
+    invariant every i, step in steps {
+      if step.ruling.paid == 0 {
+        claimed == 0 and every above in i + 1..at { left[above] == 0 }
+      }
+    }
+
+    ruling = link.terms.rule_on(loss, claimed, arrivals[at])
+    steps.push(Step { file_by: filing_days[at], arrives: arrivals[at], ruling })
+    left.push(claimed - ruling.paid)
+    claimed = ruling.paid
+  }
+
+  left.push(claimed)
+  is_possible = safe_day >= loss.incident_on.day_number()
+  Assessment { safe_day: if is_possible { safe_day } else { none }, steps, left }
+}
