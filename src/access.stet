@@ -6,6 +6,7 @@ import keys
 import sql { Row }
 import server/auth
 import server/http { SignedIn, Staff }
+import server/row_ids
 import server/tables
 
 // ## Callers
@@ -55,3 +56,8 @@ pub type Member = SignedIn<Text>
 pub type Parties {}
 Parties is tables.Shared { name = "party" }
 pub fn parties(_: Member) -> sql.Writable<Parties, sql.Everyone> { Parties.rows() }
+
+pub Parties is row_ids.Table {
+  Key = Int
+  fn column() -> row_ids.Column { Parties.whole().ids_in("id") }
+}

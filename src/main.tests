@@ -3,7 +3,7 @@
 import json
 import keys { FakeKeys }
 import server/db { Schema }
-import server/scenarios { TestClient, anonymous, as_user }
+import server/scenarios { Reply, TestClient, anonymous, as_user }
 import server/test_db
 
 with scenarios
@@ -37,5 +37,39 @@ test "only staff hand out tokens, and a new token ends the last one" {
     expect ann.post("/accounts/2/token", "").status() == 403
     expect admin().post("/accounts/2/token", "").status() == 201
     expect ann.get("/parties").status() == 401
+  })
+}
+
+// ## Parties
+
+fn party(name: Str, forwarding_days: Int) -> Text {
+  json.object().put("name", name).put("forwarding_days", forwarding_days).finish()
+}
+
+fn expect_refusal(reply: Reply, field: Str) {
+  expect reply.status() == 400 and reply.text_at("field") == field
+}
+
+test "the team shares its parties, and can correct or remove one" {
+  with_server(() => {
+    (ann, bo) = (add_member("ann"), add_member("bo"))
+    id = ann.post("/parties", party("Straits", 3)).int_at("id")
+    expect bo.put("/parties/{id}", party("Straits Bulk", 4)).status() == 200
+    expect ann.get("/parties").json_at("items")
+      == `[{"id":1,"name":"Straits Bulk","forwarding_days":4}]`
+    expect bo.delete("/parties/{id}").status() == 204
+    expect bo.put("/parties/{id}", party("Straits", 4)).status() == 404
+  })
+}
+
+test "a party needs a name of its own, and a forwarding time in range" {
+  with_server(() => {
+    for name in ["Straits", "Merlion"] { _ = admin().post("/parties", party(name, 3)) }
+    expect admin().post("/parties", party("Straits", 1)).status() == 409
+    expect admin().put("/parties/2", party("Straits", 1)).status() == 409
+    expect_refusal(admin().post("/parties", party("", 1)), "name")
+    for days in [-1, 91] {
+      expect_refusal(admin().post("/parties", party("Keppel", days)), "forwarding_days")
+    }
   })
 }
