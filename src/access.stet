@@ -61,3 +61,7 @@ pub Parties is row_ids.Table {
   Key = Int
   fn column() -> row_ids.Column { Parties.whole().ids_in("id") }
 }
+
+pub type Holidays {}
+Holidays is tables.Shared { name = "holiday" }
+pub fn holidays(_: Member) -> sql.Writable<Holidays, sql.Everyone> { Holidays.rows() }

@@ -31,5 +31,6 @@ pub Migrations is db.Schema {
           forwarding_days integer not null check (forwarding_days between 0 and 90))
         """,
     ),
+    db.step("create_holiday", "create table holiday (day date primary key)"),
   ]
 }

@@ -11,11 +11,13 @@ import server/http
 import ./access { Role }
 import ./accounts
 import ./database
+import ./holidays
 import ./parties
 
 fn add_routes(edit router: http.Router<Text>) {
   accounts.add_routes(edit router)
   parties.add_routes(edit router)
+  holidays.add_routes(edit router)
   router.health("/healthz", () => true)
 }
 

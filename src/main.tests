@@ -2,6 +2,7 @@
 // clock starts on Monday 2027-03-01, just after 17:00 in Singapore.
 import json
 import keys { FakeKeys }
+import tasks
 import server/db { Schema }
 import server/scenarios { Reply, TestClient, anonymous, as_user }
 import server/test_db
@@ -71,5 +72,32 @@ test "a party needs a name of its own, and a forwarding time in range" {
     for days in [-1, 91] {
       expect_refusal(admin().post("/parties", party("Keppel", days)), "forwarding_days")
     }
+  })
+}
+
+// ## Holidays
+
+fn set_holidays(year: Int, days: [Text]) -> Reply {
+  admin().put("/holidays/{year}", json.object().put("days", days).finish())
+}
+
+test "a year's holidays are replaced together, and other years are left alone" {
+  with_server(() => {
+    _ = set_holidays(2028, ["2028-01-01"])
+    _ = set_holidays(2027, ["2027-01-01"])
+    expect set_holidays(2027, ["2027-12-31", "2027-03-26", "2027-12-31"]).status() == 200
+    expect_refusal(set_holidays(2027, ["2028-01-01"]), "days")
+    expect admin().get("/holidays/2027").json_at("days") == `["2027-03-26","2027-12-31"]`
+    expect set_holidays(2027, []).status() == 200
+    expect admin().get("/holidays/2027").json_at("days") == "[]"
+    expect admin().get("/holidays/2028").json_at("days") == `["2028-01-01"]`
+  })
+}
+
+test "two lists of holidays that are saved at once aren't mixed" {
+  with_server(() => {
+    statuses = tasks.map_index(2, i => set_holidays(2027, ["2027-01-0{i + 1}"]).status())
+    expect statuses == [200, 200]
+    expect admin().get("/holidays/2027").int_at("days.size") == 1
   })
 }

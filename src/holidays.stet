@@ -1,0 +1,39 @@
+// The public holidays, which the team records a year at a time, as Singapore announces them.
+import error
+import json { Json }
+import sql { Row }
+import time { Date }
+import server/db { Tx }
+import server/http
+import server/verbs { Verbs }
+import ./access { Member }
+
+pub fn add_routes(edit router: http.Router<Text>) {
+  router.query("GET /holidays/:year", show_year)
+  router.change("PUT /holidays/:year", replace_year, key: :ignored)
+}
+
+pub type Year = Int where 2000 <= it <= 2099
+
+data Holidays is Json { days: List<Date> where it.size <= 100 }
+data Holiday is Row { day: Date }
+
+fn show_year(member: Member, edit tx: Tx, year: Year) -> Holidays {
+  Holidays {
+    days: tx.all<Date>("""
+      select day from {access.holidays(member)} where extract(year from day) = {year} order by day
+      """),
+  }
+}
+
+fn replace_year(member: Member, edit tx: Tx, year: Year, new: Holidays) -> Holidays {
+  if new.days.any(day => day.year != year) {
+    fail error.with_field(error.bad_request("must all be in the year {year}"), "days")
+  }
+
+  var days = new.days.sorted()
+  days.dedup()
+  tx.execute("delete from {access.holidays(member)} where extract(year from day) = {year}")
+  _ = tx.insert_all(access.holidays(member), days.map(day => Holiday { day }))
+  Holidays { days }
+}
