@@ -65,3 +65,16 @@ pub Parties is row_ids.Table {
 pub type Holidays {}
 Holidays is tables.Shared { name = "holiday" }
 pub fn holidays(_: Member) -> sql.Writable<Holidays, sql.Everyone> { Holidays.rows() }
+
+pub type Chains {}
+Chains is tables.Shared { name = "chain" }
+pub fn chains(_: Member) -> sql.Writable<Chains, sql.Everyone> { Chains.rows() }
+
+pub Chains is row_ids.Table {
+  Key = Int
+  fn column() -> row_ids.Column { Chains.whole().ids_in("id") }
+}
+
+pub type Contracts {}
+Contracts is tables.Shared { name = "contract" }
+pub fn contracts(_: Member) -> sql.Writable<Contracts, sql.Everyone> { Contracts.rows() }

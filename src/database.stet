@@ -1,5 +1,6 @@
 // The tables.
 import server/db
+import server/db_rules
 import server/idempotency_sql
 
 pub type Migrations {}
@@ -32,5 +33,35 @@ pub Migrations is db.Schema {
         """,
     ),
     db.step("create_holiday", "create table holiday (day date primary key)"),
+    db.step(
+      "create_chain",
+      """
+        create table chain (
+          id bigserial primary key,
+          ship text not null,
+          owner_id bigint not null references party);
+        create index chain_by_owner on chain (owner_id);
+        create table contract (
+          chain_id bigint not null references chain on delete cascade,
+          position integer not null check (position >= 0),
+          charterer_id bigint not null references party,
+          breakdown_days integer not null check (breakdown_days between 0 and 3660),
+          fuel_days integer not null check (fuel_days between 0 and 3660),
+          minimum numeric(15, 2) not null check (minimum >= 0),
+          minimum_is_deductible boolean not null,
+          excluded_kinds text[] not null,
+          excluded_causes text[] not null,
+          primary key (chain_id, position),
+          unique (chain_id, charterer_id));
+        create index contract_by_charterer on contract (charterer_id)
+        """,
+    ),
+
+    // A chain's contracts are numbered from 0, which is the owner's, and none is missing.
+    db_rules.always(
+      "chain_is_whole",
+      "chain",
+      "(select count(*) = max(position) + 1 from contract where chain_id = chain.id)",
+    ),
   ]
 }

@@ -10,6 +10,7 @@ import server/db { Db, Tx }
 import server/http
 import ./access { Role }
 import ./accounts
+import ./chains
 import ./database
 import ./holidays
 import ./parties
@@ -18,6 +19,7 @@ fn add_routes(edit router: http.Router<Text>) {
   accounts.add_routes(edit router)
   parties.add_routes(edit router)
   holidays.add_routes(edit router)
+  chains.add_routes(edit router)
   router.health("/healthz", () => true)
 }
 
@@ -31,7 +33,8 @@ fn main() {
     fail config.invalid("ADMIN_TOKEN", "it's under 16 bytes, so it could be guessed")
   }
 
-  http_config = http.Config { max_body: 65_536, staff_role: Int(Role.staff) }
+  // The largest chain takes about 200 KB.
+  http_config = http.Config { max_body: 512 << 10, staff_role: Int(Role.staff) }
 
   // Check the settings first, since a migration can't be undone.
   http_config.validate(host)

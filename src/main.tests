@@ -1,5 +1,6 @@
 // These tests run the real server beside an empty database, on a simulated network and clock. The
 // clock starts on Monday 2027-03-01, just after 17:00 in Singapore.
+import error
 import json
 import keys { FakeKeys }
 import tasks
@@ -99,5 +100,105 @@ test "two lists of holidays that are saved at once aren't mixed" {
     statuses = tasks.map_index(2, i => set_holidays(2027, ["2027-01-0{i + 1}"]).status())
     expect statuses == [200, 200]
     expect admin().get("/holidays/2027").int_at("days.size") == 1
+  })
+}
+
+// ## Chains
+
+// Party 1 owns the ship and rents it to 2, who rents it to 3, who rents it to 4.
+const orchid: Str = """
+  \{"ship": "Orchid", "owner_id": 1, "contracts": [
+    \{"charterer_id": 2, "terms": \{"deadline_days": \{"breakdown": 30, "fuel": 14},
+      "minimum": 5000, "excluded_causes": ["crane"]}},
+    \{"charterer_id": 3, "terms": \{"deadline_days": \{"breakdown": 45, "fuel": 7},
+      "minimum": 1000.25, "minimum_is_deductible": true, "excluded_kinds": ["fuel"]}},
+    \{"charterer_id": 4, "terms": \{"deadline_days": \{"breakdown": 60, "fuel": 7}}}]}
+  """
+
+fn add_parties() {
+  for (name, days) in [("Owner", 9), ("Head", 2), ("Middle", 3), ("Shipper", 7)] {
+    expect admin().post("/parties", party(name, days)).status() == 201
+  }
+}
+
+fn with_orchid(scene: fn()) {
+  with_server(() => {
+    add_parties()
+    expect admin().post("/chains", orchid).int_at("id") == 1
+    scene()
+  })
+}
+
+fn plain_chain(owner_id: Int, charterer_ids: [Int]) -> Text {
+  plain_terms = `"terms": {"deadline_days": {"breakdown": 30, "fuel": 30}}`
+  contracts = charterer_ids.map(id => "\{\"charterer_id\": {id}, {plain_terms}}").join(", ")
+  "\{\"ship\": \"Lotus\", \"owner_id\": {owner_id}, \"contracts\": [{contracts}]}"
+}
+
+test "a chain reads back as it was recorded" {
+  with_orchid(() => {
+    chain = admin().get("/chains/1")
+    expect chain.text_at("owner.name") == "Owner" and chain.int_at("contracts.size") == 3
+    expect chain.json_at("contracts.1")
+      == `{"charterer":{"id":3,"name":"Middle","forwarding_days":3},`
+        + `"terms":{"deadline_days":{"breakdown":45,"fuel":7},"minimum":1000.25,`
+        + `"minimum_is_deductible":true,"excluded_kinds":["fuel"],"excluded_causes":[]}}`
+    _ = admin().post("/chains", plain_chain(4, [1]))
+    expect admin().get("/chains").int_at("items.size") == 2
+    expect admin().get("/chains?ship=Lotus").json_at("items")
+      == `[{"id":2,"ship":"Lotus","owner_id":4}]`
+  })
+}
+
+test "a chain needs a contract, and parties that exist and are only in it once" {
+  with_orchid(() => {
+    expect_refusal(admin().post("/chains", plain_chain(1, [])), "contracts")
+    expect_refusal(admin().post("/chains", plain_chain(9, [2])), "owner_id")
+    for second in [9, 1, 2] {
+      refused = admin().put("/chains/1", plain_chain(1, [2, second]))
+      expect_refusal(refused, "contracts[1].charterer_id")
+    }
+
+    for minimum in ["-1", "0.001"] {
+      refused = admin().put("/chains/1", orchid.replace("5000", minimum))
+      expect_refusal(refused, "contracts[0].terms.minimum")
+    }
+
+    expect admin().get("/chains/1").text_at("ship") == "Orchid"
+  })
+}
+
+test "a party can only be removed once no chain has it" {
+  with_orchid(() => {
+    for id in [1, 4] { expect admin().delete("/parties/{id}").status() == 409 }
+    expect admin().put("/chains/1", plain_chain(1, [3, 2])).int_at("contracts.0.charterer.id") == 3
+    expect admin().delete("/parties/4").status() == 204
+    expect admin().delete("/chains/1").status() == 204
+    expect admin().delete("/parties/1").status() == 204
+    expect admin().get("/chains/1").status() == 404
+    expect admin().put("/chains/1", plain_chain(2, [3])).status() == 404
+  })
+}
+
+test "two versions of a chain that are saved at once aren't mixed" {
+  with_orchid(() => {
+    versions = [plain_chain(1, [2]), plain_chain(4, [3, 2, 1])]
+    replies = tasks.map_index(2, i => admin().put("/chains/1", versions[i]))
+    expect replies.all(reply => reply.status() == 200)
+    saved = admin().get("/chains/1")
+    expect replies.any(reply => reply.body == saved.body)
+    expect saved.int_at("contracts.size") == if saved.int_at("owner.id") == 1 { 1 } else { 3 }
+  })
+}
+
+test "the database refuses a chain that's missing a contract" {
+  with_orchid(() => {
+    with db.Pool = db.new_pool(), db.Db = test_db.of_scene() {
+      for last in [0, 2] {
+        expect db.execute("delete from contract where position <= {last}") fails error.Error { .. }
+      }
+    }
+
+    expect admin().get("/chains/1").int_at("contracts.size") == 3
   })
 }

@@ -43,6 +43,7 @@ fn replace_party(member: Member, edit tx: Tx, id: Id<Parties>, new: NewParty) ->
     """))
 }
 
+// If the party is in a chain, a foreign key makes the reply a 409.
 fn remove_party(member: Member, edit tx: Tx, id: Id<Parties>) {
   tx.must_change("delete from {access.parties(member)} where id = {id}")
 }

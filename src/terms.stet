@@ -27,12 +27,17 @@ pub data Loss { kind: Kind, cause: Cause, amount: ClaimAmount, incident_on: Date
 pub type DeadlineDays = Int where 0 <= it <= 3660
 pub data Deadlines is Json { breakdown: DeadlineDays, fuel: DeadlineDays }
 
-pub data Terms is Json {
+pub Deadlines is Row {
+  breakdown as "breakdown_days"
+  fuel as "fuel_days"
+}
+
+pub data Terms is Json, Row {
   deadline_days: Deadlines,
   minimum: Money = 0,
   minimum_is_deductible: Bool = false,
-  excluded_kinds: List<Kind> = [],
-  excluded_causes: List<Cause> = [],
+  excluded_kinds: List<Kind> where it.size <= 2 = [],
+  excluded_causes: List<Cause> where it.size <= 100 = [],
 }
 
 pub fn Terms.days_to_claim(self, kind: Kind) -> DeadlineDays {

@@ -1,0 +1,106 @@
+// A ship's chain of charters, from its owner down to the last company that rents it.
+import error
+import json { Json }
+import sql { Row }
+import server/db { Page, Tx }
+import server/http { Created }
+import server/owned
+import server/row
+import server/row_ids { Id }
+import server/verbs { Verbs }
+import ./access { Chains, Member, Parties }
+import ./parties { Name, Party }
+import ./terms { Terms }
+
+pub fn add_routes(edit router: http.Router<Text>) {
+  router.read("GET /chains", list_chains)
+  router.query("GET /chains/:id", load)
+  router.change("POST /chains", add_chain)
+  router.change("PUT /chains/:id", replace_chain)
+  router.change("DELETE /chains/:id", remove_chain)
+}
+
+// The first contract is with the owner, and each of the others is with the charterer before it.
+pub data Chain is Json { id: Id<Chains>, ship: Name, owner: Party, contracts: List<Contract> }
+pub data Contract is Json, Row { charterer: Party, terms: Terms }
+pub Contract is row_ids.Searchable { skip terms }
+
+data NewChain is Json {
+  ship: Name,
+  owner_id: Id<Parties>,
+  contracts: List<NewContract> where 1 <= it.size <= 30,
+}
+
+data NewContract is Json, Row { charterer_id: Id<Parties>, terms: Terms }
+
+data ChainRow is Json, Row { id: Id<Chains>, ship: Name, owner_id: Id<Parties> }
+data ContractRow is Row { chain_id: Id<Chains>, position: Int, contract: NewContract }
+
+data Filter is http.Query { ship: Name? = none }
+
+fn list_chains(member: Member, filter: Filter, paging: owned.Wanted<100>) -> Page<ChainRow> {
+  var rows = access.chains(member)
+  if filter.ship is some(ship) { rows = rows.where("ship = {ship}") }
+  db.page<ChainRow>(rows, "id", paging.page())
+}
+
+pub fn find(member: Member, edit tx: Tx, id: Id<Chains>) -> Chain? {
+  chain = try tx.find<ChainRow>(access.chains(member), id)
+  owner = row.required(tx.find<Party>(access.parties(member), chain.owner_id))
+  contracts = tx.all<Contract>("""
+    select party.*, contract.*
+    from {access.contracts(member)} join {access.parties(member)} on party.id = charterer_id
+    where chain_id = {id} order by position
+    """)
+  Chain { id, ship: chain.ship, owner, contracts }
+}
+
+pub fn load(member: Member, edit tx: Tx, id: Id<Chains>) -> Chain {
+  error.found(find(member, edit tx, id))
+}
+
+fn add_chain(member: Member, edit tx: Tx, new: NewChain) -> Created<Chain> {
+  check_parties(member, edit tx, new)
+  added = row.required(tx.execute_one<ChainRow>("""
+    insert into {access.chains(member)} (ship, owner_id) values ({new.ship}, {new.owner_id})
+    returning *
+    """))
+  add_contracts(member, edit tx, added.id, new.contracts)
+  Created(load(member, edit tx, added.id))
+}
+
+fn replace_chain(member: Member, edit tx: Tx, id: Id<Chains>, new: NewChain) -> Chain {
+  check_parties(member, edit tx, new)
+  tx.must_change("""
+    update {access.chains(member)} set ship = {new.ship}, owner_id = {new.owner_id} where id = {id}
+    """)
+  tx.execute("delete from {access.contracts(member)} where chain_id = {id}")
+  add_contracts(member, edit tx, id, new.contracts)
+  load(member, edit tx, id)
+}
+
+fn remove_chain(member: Member, edit tx: Tx, id: Id<Chains>) {
+  tx.must_change("delete from {access.chains(member)} where id = {id}")
+}
+
+fn add_contracts(member: Member, edit tx: Tx, chain_id: Id<Chains>, contracts: [NewContract]) {
+  var rows = List<ContractRow>()
+  for position, contract in contracts { rows.push(ContractRow { chain_id, position, contract }) }
+  _ = tx.insert_all(access.contracts(member), rows)
+}
+
+// A party may only be in a chain once, so that it's clear where its claims start.
+fn check_parties(member: Member, edit tx: Tx, new: NewChain) {
+  ids = [new.owner_id] + new.contracts.map(contract => contract.charterer_id)
+  known = tx.all<Id<Parties>>("select id from {access.parties(member)} where id = any({ids})")
+  for at, id in ids {
+    field: Text = if at == 0 { "owner_id" } else { "contracts[{at - 1}].charterer_id" }
+    if not known.has(id) {
+      fail error.with_field(error.bad_request("isn't a party"), field)
+    }
+
+    if ids[..at].has(id) {
+      fail error.with_field(error.bad_request("is already in this chain"), field)
+    }
+  }
+}
