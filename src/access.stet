@@ -78,3 +78,12 @@ pub Chains is row_ids.Table {
 pub type Contracts {}
 Contracts is tables.Shared { name = "contract" }
 pub fn contracts(_: Member) -> sql.Writable<Contracts, sql.Everyone> { Contracts.rows() }
+
+pub type Claims {}
+Claims is tables.Shared { name = "claim" }
+pub fn claims(_: Member) -> sql.Writable<Claims, sql.Everyone> { Claims.rows() }
+
+pub Claims is row_ids.Table {
+  Key = Int
+  fn column() -> row_ids.Column { Claims.whole().ids_in("id") }
+}

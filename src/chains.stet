@@ -10,6 +10,7 @@ import server/row_ids { Id }
 import server/verbs { Verbs }
 import ./access { Chains, Member, Parties }
 import ./parties { Name, Party }
+import ./refusals { bad_field }
 import ./terms { Terms }
 
 pub fn add_routes(edit router: http.Router<Text>) {
@@ -24,6 +25,10 @@ pub fn add_routes(edit router: http.Router<Text>) {
 pub data Chain is Json { id: Id<Chains>, ship: Name, owner: Party, contracts: List<Contract> }
 pub data Contract is Json, Row { charterer: Party, terms: Terms }
 pub Contract is row_ids.Searchable { skip terms }
+
+pub fn Chain.position_of(self, charterer_id: Id<Parties>) -> Int? {
+  @contracts.find_where(contract => contract.charterer.id == charterer_id)
+}
 
 data NewChain is Json {
   ship: Name,
@@ -69,6 +74,7 @@ fn add_chain(member: Member, edit tx: Tx, new: NewChain) -> Created<Chain> {
   Created(load(member, edit tx, added.id))
 }
 
+// If this or `remove_chain` would take a claimant out of its chain, a foreign key makes it a 409.
 fn replace_chain(member: Member, edit tx: Tx, id: Id<Chains>, new: NewChain) -> Chain {
   check_parties(member, edit tx, new)
   tx.must_change("""
@@ -95,12 +101,7 @@ fn check_parties(member: Member, edit tx: Tx, new: NewChain) {
   known = tx.all<Id<Parties>>("select id from {access.parties(member)} where id = any({ids})")
   for at, id in ids {
     field: Text = if at == 0 { "owner_id" } else { "contracts[{at - 1}].charterer_id" }
-    if not known.has(id) {
-      fail error.with_field(error.bad_request("isn't a party"), field)
-    }
-
-    if ids[..at].has(id) {
-      fail error.with_field(error.bad_request("is already in this chain"), field)
-    }
+    if not known.has(id) { fail bad_field(field, "isn't a party") }
+    if ids[..at].has(id) { fail bad_field(field, "is already in this chain") }
   }
 }

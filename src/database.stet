@@ -63,5 +63,25 @@ pub Migrations is db.Schema {
       "chain",
       "(select count(*) = max(position) + 1 from contract where chain_id = chain.id)",
     ),
+
+    // The foreign key waits for the commit, since a chain is corrected by replacing its contracts.
+    db.step(
+      "create_claim",
+      """
+        create table claim (
+          id bigserial primary key,
+          chain_id bigint not null,
+          claimant_id bigint not null,
+          kind text not null check (kind in ('breakdown', 'fuel')),
+          cause text not null,
+          amount numeric(15, 2) not null check (amount > 0),
+          incident_on date not null,
+          filed_on date check (filed_on >= incident_on),
+          constraint claimant_is_in_chain foreign key (chain_id, claimant_id)
+            references contract (chain_id, charterer_id) deferrable initially deferred);
+        create index claim_by_chain on claim (chain_id, id);
+        create index unfiled_claim on claim (id) where filed_on is null
+        """,
+    ),
   ]
 }

@@ -1,5 +1,4 @@
 // The public holidays, which the team records a year at a time, as Singapore announces them.
-import error
 import json { Json }
 import sql { Row }
 import time { Date }
@@ -7,6 +6,7 @@ import server/db { Tx }
 import server/http
 import server/verbs { Verbs }
 import ./access { Member }
+import ./refusals { bad_field }
 
 pub fn add_routes(edit router: http.Router<Text>) {
   router.query("GET /holidays/:year", show_year)
@@ -28,7 +28,7 @@ fn show_year(member: Member, edit tx: Tx, year: Year) -> Holidays {
 
 fn replace_year(member: Member, edit tx: Tx, year: Year, new: Holidays) -> Holidays {
   if new.days.any(day => day.year != year) {
-    fail error.with_field(error.bad_request("must all be in the year {year}"), "days")
+    fail bad_field("days", "must all be in the year {year}")
   }
 
   var days = new.days.sorted()

@@ -11,6 +11,7 @@ import server/http
 import ./access { Role }
 import ./accounts
 import ./chains
+import ./claims
 import ./database
 import ./holidays
 import ./parties
@@ -20,6 +21,7 @@ fn add_routes(edit router: http.Router<Text>) {
   parties.add_routes(edit router)
   holidays.add_routes(edit router)
   chains.add_routes(edit router)
+  claims.add_routes(edit router)
   router.health("/healthz", () => true)
 }
 

@@ -5,7 +5,7 @@ import json
 import keys { FakeKeys }
 import tasks
 import server/db { Schema }
-import server/scenarios { Reply, TestClient, anonymous, as_user }
+import server/scenarios { Reply, TestClient, anonymous, as_user, kill, start }
 import server/test_db
 
 with scenarios
@@ -200,5 +200,88 @@ test "the database refuses a chain that's missing a contract" {
     }
 
     expect admin().get("/chains/1").int_at("contracts.size") == 3
+  })
+}
+
+// ## Claims
+
+const engine_claim: Str = """
+  \{"chain_id": 1, "claimant_id": 4, "kind": "breakdown", "cause": "main_engine",
+    "amount": 12000.50, "incident_on": "2027-03-01"}
+  """
+
+fn with_claim(scene: fn()) {
+  with_orchid(() => {
+    expect admin().post("/claims", engine_claim).int_at("id") == 1
+    scene()
+  })
+}
+
+test "a claim is recorded, marked as filed and removed" {
+  with_claim(() => {
+    expect admin().get("/claims/1").json_at("amount") == "12000.50"
+    expect admin().get("/claims?is_filed=false&chain_id=1").int_at("items.size") == 1
+    expect admin().get("/claims?chain_id=2").int_at("items.size") == 0
+    expect admin().patch("/claims/1", `{"filed_on": "2027-03-01"}`).status() == 200
+    expect admin().get("/claims?is_filed=false").int_at("items.size") == 0
+    expect admin().get("/claims?is_filed=true").text_at("items.0.filed_on") == "2027-03-01"
+    expect admin().patch("/claims/1", `{"filed_on": null}`).json_at("filed_on") == "null"
+    expect admin().delete("/claims/1").status() == 204
+    expect admin().get("/claims/1").status() == 404
+  })
+}
+
+test "a claim that can't be right is refused, and the reply names the field" {
+  with_claim(() => {
+    mistakes = [
+      ("chain_id", "2"),
+      ("claimant_id", "1"),
+      ("kind", `"cargo"`),
+      ("cause", `"Crane"`),
+      ("amount", "0"),
+      ("amount", "10.005"),
+      ("amount", "1000000000000.01"),
+      ("incident_on", `"2027-03-02"`),
+      ("incident_on", `"1999-12-31"`),
+      ("filed_on", `"2027-02-28"`),
+      ("filed_on", `"2027-03-02"`),
+    ]
+    for (field, value) in mistakes {
+      expect_refusal(admin().patch("/claims/1", "\{\"{field}\": {value}}"), field)
+    }
+
+    expect_refusal(admin().post("/claims", engine_claim.replace("2027", "2028")), "incident_on")
+  })
+}
+
+test "a chain can be corrected, but can't lose a party that has a claim" {
+  with_claim(() => {
+    expect admin().put("/chains/1", plain_chain(1, [2, 3])).status() == 409
+    expect admin().put("/chains/1", plain_chain(4, [2, 3])).status() == 409
+    expect admin().delete("/chains/1").status() == 409
+    expect admin().put("/chains/1", plain_chain(1, [4])).status() == 200
+  })
+}
+
+test "if a party claims just as it's taken out of the chain, only one of those happens" {
+  with_orchid(() => {
+    statuses = tasks.map_index(2, i => {
+      if i == 0 { return admin().post("/claims", engine_claim).status() }
+      admin().put("/chains/1", plain_chain(1, [2, 3])).status()
+    })
+
+    expect statuses == [201, 409] or statuses == [400, 200]
+    expect admin().get("/claims").int_at("items.size") == Int(statuses[0] == 201)
+  })
+}
+
+test "a retry doesn't record a claim twice, even if a reply is lost" {
+  with_orchid(() => {
+    client = admin().with_header("idempotency-key", "k")
+    _ = simulate(only: [:lost_reply], () => client.post("/claims", engine_claim))
+    expect client.post("/claims", engine_claim).status() == 201
+    kill()
+    start([])
+    expect admin().get("/claims").int_at("items.size") == 1
   })
 }

@@ -1,0 +1,114 @@
+// Breakdown and fuel claims, each raised by one charterer in a chain.
+import error
+import format { Flat }
+import json { Json }
+import sql { Row }
+import time { Date }
+import server/db { Page, Tx }
+import server/http { Created }
+import server/owned
+import server/row
+import server/row_ids { Id }
+import server/verbs { Verbs }
+import ./access { Chains, Claims, Member, Parties }
+import ./calendar
+import ./chains
+import ./holidays { Year }
+import ./refusals { bad_field }
+import ./terms { Cause, ClaimAmount, Kind }
+
+pub fn add_routes(edit router: http.Router<Text>) {
+  router.query("GET /claims", list_claims)
+  router.query("GET /claims/:id", show_claim)
+  router.change("POST /claims", add_claim)
+  router.change("PATCH /claims/:id", change_claim)
+  router.change("DELETE /claims/:id", remove_claim)
+}
+
+data Details is Row {
+  chain_id: Id<Chains>,
+  claimant_id: Id<Parties>,
+  kind: Kind,
+  cause: Cause,
+  amount: ClaimAmount,
+  incident_on: Date,
+  filed_on: Date? = none,
+}
+
+Details is Json { writes_null = true }
+
+data Claim is Row { id: Id<Claims>, details: Details }
+
+data ClaimView is Json { id: Id<Claims>, details: Flat<Details> }
+ClaimView is row_ids.Searchable { skip details }
+
+fn Claim.view(self) -> ClaimView { ClaimView { id: @id, details: Flat(@details) } }
+
+data Filter is http.Query { chain_id: Id<Chains>? = none, is_filed: Bool? = none }
+
+fn list_claims(
+  member: Member,
+  edit tx: Tx,
+  filter: Filter,
+  paging: owned.Wanted<50>,
+) -> Page<ClaimView> {
+  var rows = access.claims(member)
+  if filter.chain_id is some(chain_id) { rows = rows.where("chain_id = {chain_id}") }
+  if filter.is_filed is some(is_filed) {
+    rows = rows.where(if is_filed { "filed_on is not null" } else { "filed_on is null" })
+  }
+
+  page = tx.page<Claim>(rows, "id", paging.page())
+  Page { items: page.items.map(each => each.view()), next: page.next }
+}
+
+fn show_claim(member: Member, edit tx: Tx, id: Id<Claims>) -> ClaimView {
+  error.found(tx.find<Claim>(access.claims(member), id)).view()
+}
+
+fn add_claim(member: Member, edit tx: Tx, new: Details) -> Created<ClaimView> {
+  check_details(member, edit tx, new)
+  added = row.required(tx.execute_one<Claim>("""
+    insert into {access.claims(member)}
+      (chain_id, claimant_id, kind, cause, amount, incident_on, filed_on)
+    values ({new.chain_id}, {new.claimant_id}, {new.kind}, {new.cause}, {new.amount},
+      {new.incident_on}, {new.filed_on})
+    returning *
+    """))
+  Created(added.view())
+}
+
+fn change_claim(
+  member: Member,
+  edit tx: Tx,
+  id: Id<Claims>,
+  patch: http.Patch<Details>,
+) -> ClaimView {
+  saved = error.found(tx.find<Claim>(access.claims(member), id))
+  changed = Claim { id, details: patch.applied_to(saved.details) }
+  check_details(member, edit tx, changed.details)
+  tx.save(access.claims(member), saved, changed)
+  changed.view()
+}
+
+fn remove_claim(member: Member, edit tx: Tx, id: Id<Claims>) {
+  tx.must_change("delete from {access.claims(member)} where id = {id}")
+}
+
+fn check_details(member: Member, edit tx: Tx, details: Details) {
+  // A mistyped year in the future would make every deadline look further off than it is.
+  today = calendar.date_in_singapore(Clock.now())
+  if details.incident_on > today or Year.of(details.incident_on.year) is none {
+    fail bad_field("incident_on", "must be from the year 2000 to today")
+  }
+
+  if details.filed_on is some(filed_on) and not (details.incident_on <= filed_on <= today) {
+    fail bad_field("filed_on", "must be from the day of the incident to today")
+  }
+
+  chain =
+    chains.find(member, edit tx, details.chain_id) else fail bad_field("chain_id", "isn't a chain")
+  if chain.position_of(details.claimant_id) is none {
+    fail bad_field("claimant_id", "isn't a charterer in that chain")
+  }
+}
