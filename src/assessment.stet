@@ -24,7 +24,7 @@ pub fn assess(calendar: Calendar, links: [Link], loss: Loss, filed: Day) -> Asse
   }
 
   // Filing by it meets every deadline, and filing any later misses one.
-  claim if filed >= loss.incident_on.day_number() {
+  claim if result.safe_day is not none or filed >= loss.incident_on.day_number() {
     (result.safe_day is some(safe) and filed <= safe)
       == every at, step in result.steps { step.arrives <= links[at].terms.deadline(loss) }
   }

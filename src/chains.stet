@@ -11,6 +11,7 @@ import server/verbs { Verbs }
 import ./access { Chains, Member, Parties }
 import ./parties { Name, Party }
 import ./refusals { bad_field }
+import ./schedule { Link }
 import ./terms { Terms }
 
 pub fn add_routes(edit router: http.Router<Text>) {
@@ -28,6 +29,27 @@ pub Contract is row_ids.Searchable { skip terms }
 
 pub fn Chain.position_of(self, charterer_id: Id<Parties>) -> Int? {
   @contracts.find_where(contract => contract.charterer.id == charterer_id)
+}
+
+// The company that rents the ship out under the contract at this position.
+pub fn Chain.party_above(self, position: Size) -> Party {
+  if position == 0 { @owner } else { @contracts[position - 1].charterer }
+}
+
+pub fn Contract.link(self) -> Link {
+  Link { forwarding_days: @charterer.forwarding_days, terms: @terms }
+}
+
+// The way from the contract at this position up to the owner.
+pub fn Chain.links_from(self, position: Size) -> List<Link> {
+  require position < @contracts.size
+  claim result.size == position + 1
+  claim every at, link in result {
+    link.terms == @contracts[position - at].terms
+      and link.forwarding_days == @contracts[position - at].charterer.forwarding_days
+  }
+
+  @contracts[..position + 1].reversed().map(contract => contract.link())
 }
 
 data NewChain is Json {

@@ -12,10 +12,11 @@ import server/row_ids { Id }
 import server/verbs { Verbs }
 import ./access { Chains, Claims, Member, Parties }
 import ./calendar
-import ./chains
+import ./chains { Chain }
 import ./holidays { Year }
 import ./refusals { bad_field }
-import ./terms { Cause, ClaimAmount, Kind }
+import ./report { Report }
+import ./terms { Cause, ClaimAmount, Kind, Loss }
 
 pub fn add_routes(edit router: http.Router<Text>) {
   router.query("GET /claims", list_claims)
@@ -39,10 +40,30 @@ Details is Json { writes_null = true }
 
 data Claim is Row { id: Id<Claims>, details: Details }
 
-data ClaimView is Json { id: Id<Claims>, details: Flat<Details> }
+data ClaimView is Json { id: Id<Claims>, details: Flat<Details>, report: Flat<Report> }
 ClaimView is row_ids.Searchable { skip details }
 
-fn Claim.view(self) -> ClaimView { ClaimView { id: @id, details: Flat(@details) } }
+// A report is worked out each time, so it follows any correction to a chain, a party or a holiday.
+// A claim that hasn't been filed is assessed as if it were filed today.
+fn Claim.view(
+  self,
+  chain: Chain,
+  recorded: holidays.Recorded,
+  if_filed_on: Date? = none,
+) -> ClaimView {
+  Details { claimant_id, kind, cause, amount, incident_on, filed_on, .. } = @details
+  position = chain.position_of(claimant_id) else panic("a foreign key keeps it in its chain")
+  loss = Loss { kind, cause, amount, incident_on }
+  found = report.of(chain, position, recorded, loss, if_filed_on else filed_on else today())
+  ClaimView { id: @id, details: Flat(@details), report: Flat(found) }
+}
+
+fn load_view(member: Member, edit tx: Tx, saved: Claim, if_filed_on: Date? = none) -> ClaimView {
+  chain = chains.load(member, edit tx, saved.details.chain_id)
+  saved.view(chain, holidays.load(member, edit tx), if_filed_on)
+}
+
+fn today() -> Date { calendar.date_in_singapore(Clock.now()) }
 
 data Filter is http.Query { chain_id: Id<Chains>? = none, is_filed: Bool? = none }
 
@@ -59,11 +80,23 @@ fn list_claims(
   }
 
   page = tx.page<Claim>(rows, "id", paging.page())
-  Page { items: page.items.map(each => each.view()), next: page.next }
+  recorded = holidays.load(member, edit tx)
+  items = page.items.map(
+    saved => saved.view(chains.load(member, edit tx, saved.details.chain_id), recorded)
+  )
+  Page { items, next: page.next }
 }
 
-fn show_claim(member: Member, edit tx: Tx, id: Id<Claims>) -> ClaimView {
-  error.found(tx.find<Claim>(access.claims(member), id)).view()
+data WhatIf is http.Query { if_filed_on: Date? = none }
+
+fn show_claim(member: Member, edit tx: Tx, id: Id<Claims>, what_if: WhatIf) -> ClaimView {
+  saved = error.found(tx.find<Claim>(access.claims(member), id))
+  if what_if.if_filed_on is some(date)
+      and (date < saved.details.incident_on or Year.of(date.year) is none) {
+    fail bad_field("if_filed_on", "must be from the day of the incident to the year 2099")
+  }
+
+  load_view(member, edit tx, saved, what_if.if_filed_on)
 }
 
 fn add_claim(member: Member, edit tx: Tx, new: Details) -> Created<ClaimView> {
@@ -75,7 +108,7 @@ fn add_claim(member: Member, edit tx: Tx, new: Details) -> Created<ClaimView> {
       {new.incident_on}, {new.filed_on})
     returning *
     """))
-  Created(added.view())
+  Created(load_view(member, edit tx, added))
 }
 
 fn change_claim(
@@ -88,7 +121,7 @@ fn change_claim(
   changed = Claim { id, details: patch.applied_to(saved.details) }
   check_details(member, edit tx, changed.details)
   tx.save(access.claims(member), saved, changed)
-  changed.view()
+  load_view(member, edit tx, changed)
 }
 
 fn remove_claim(member: Member, edit tx: Tx, id: Id<Claims>) {
@@ -97,12 +130,11 @@ fn remove_claim(member: Member, edit tx: Tx, id: Id<Claims>) {
 
 fn check_details(member: Member, edit tx: Tx, details: Details) {
   // A mistyped year in the future would make every deadline look further off than it is.
-  today = calendar.date_in_singapore(Clock.now())
-  if details.incident_on > today or Year.of(details.incident_on.year) is none {
+  if details.incident_on > today() or Year.of(details.incident_on.year) is none {
     fail bad_field("incident_on", "must be from the year 2000 to today")
   }
 
-  if details.filed_on is some(filed_on) and not (details.incident_on <= filed_on <= today) {
+  if details.filed_on is some(filed_on) and not (details.incident_on <= filed_on <= today()) {
     fail bad_field("filed_on", "must be from the day of the incident to today")
   }
 

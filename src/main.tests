@@ -5,7 +5,7 @@ import json
 import keys { FakeKeys }
 import tasks
 import server/db { Schema }
-import server/scenarios { Reply, TestClient, anonymous, as_user, kill, start }
+import server/scenarios { Reply, TestClient, anonymous, as_user, day, kill, start, wait }
 import server/test_db
 
 with scenarios
@@ -283,5 +283,92 @@ test "a retry doesn't record a claim twice, even if a reply is lost" {
     kill()
     start([])
     expect admin().get("/claims").int_at("items.size") == 1
+  })
+}
+
+// ## Reports
+
+// Each party's amount and reason, from the claimant to the owner.
+fn shares(reply: Reply) -> List<Text> {
+  List.filled_by(reply.int_at("left_with.size"), at => {
+    ["party.name", "amount", "reason"]
+      .map(field => reply.json_at("left_with.{at}.{field}").replace("\"", ""))
+      .join(" ")
+  })
+}
+
+test "a claim that's filed on its safe date reaches the owner, and a day later it doesn't" {
+  with_claim(() => {
+    expect admin().get("/claims/1").text_at("safe_date") == "2027-03-24"
+    in_time = admin().get("/claims/1?if_filed_on=2027-03-24")
+    expect shares(in_time) == [
+      "Shipper 0.00 null",
+      "Middle 1000.25 deductible",
+      "Head 0.00 null",
+      "Owner 11000.25 owner",
+    ]
+    expect in_time.json_at("contracts.1")
+      == `{"from":{"id":3,"name":"Middle"},"to":{"id":2,"name":"Head"},"deadline":"2027-04-15",`
+        + `"file_by":"2027-04-12","arrives_on":"2027-03-29","outcome":"accepted",`
+        + `"claimed":12000.50,"paid":11000.25}`
+    expect in_time.text_at("contracts.2.to.name") == "Owner"
+    expect shares(admin().get("/claims/1?if_filed_on=2027-03-25"))[2..]
+      == ["Head 11000.25 too_late", "Owner 0.00 null"]
+    for date in ["2027-02-28", "2100-01-01"] {
+      expect_refusal(admin().get("/claims/1?if_filed_on={date}"), "if_filed_on")
+    }
+  })
+}
+
+test "a report says who is left holding a claim that's stopped, and why" {
+  with_claim(() => {
+    expect shares(admin().patch("/claims/1", `{"amount": 6000.24}`))[2]
+      == "Head 4999.99 below_minimum"
+    expect shares(admin().patch("/claims/1", `{"cause": "crane"}`))[2] == "Head 4999.99 excluded"
+    fuel = admin().patch("/claims/1", `{"kind": "fuel"}`)
+    expect shares(fuel)
+      == ["Shipper 0.00 null", "Middle 6000.24 excluded", "Head 0.00 null", "Owner 0.00 null"]
+    expect fuel.text_at("contracts.2.outcome") == "not_reached"
+    expect fuel.json_at("contracts.2.arrives_on") == "null"
+  })
+}
+
+test "a claim from the middle of a chain only goes up" {
+  with_claim(() => {
+    reply = admin().patch("/claims/1", `{"claimant_id": 2}`)
+    expect reply.text_at("safe_date") == "2027-03-31"
+    expect shares(reply) == ["Head 0.00 null", "Owner 12000.50 owner"]
+  })
+}
+
+test "the safe date follows a new holiday or a slower party" {
+  with_claim(() => {
+    expect admin().get("/claims/1").json_at("years_without_holidays") == "[2027]"
+    _ = set_holidays(2027, ["2027-03-26"])
+    expect admin().get("/claims/1").json_at("years_without_holidays") == "[]"
+    expect admin().get("/claims").text_at("items.0.safe_date") == "2027-03-23"
+    _ = admin().put("/parties/2", party("Head", 18))
+    expect admin().get("/claims/1").text_at("safe_date") == "2027-03-01"
+    _ = admin().put("/parties/2", party("Head", 19))
+    hopeless = admin().get("/claims/1")
+    expect hopeless.json_at("safe_date") == "null"
+    expect hopeless.json_at("contracts.2.file_by") == "null"
+    expect hopeless.text_at("contracts.1.file_by") == "2027-04-12"
+  })
+}
+
+test "only a claim that hasn't been filed runs out of time, at midnight in Singapore" {
+  with_claim(() => {
+    _ = admin().post("/claims", engine_claim)
+    _ = admin().patch("/claims/2", `{"filed_on": "2027-03-01"}`)
+    kill()
+    wait(day * 23 + 6h)  // It's now 23:00 on the safe date.
+    start([])
+    expect admin().get("/claims/1").text_at("contracts.2.outcome") == "accepted"
+    wait(1h)
+    later = admin().get("/claims")
+    expect later.text_at("items.0.assessed_as_filed_on") == "2027-03-25"
+    expect later.text_at("items.0.contracts.2.outcome") == "too_late"
+    expect later.text_at("items.1.contracts.2.outcome") == "accepted"
   })
 }

@@ -22,6 +22,11 @@ pub type Name = Text where 1 <= it.char_count() <= 200
 pub data Party is Json, Row { id: Id<Parties>, name: Name, forwarding_days: ForwardingDays }
 data NewParty is Json { name: Name, forwarding_days: ForwardingDays }
 
+// How a report names a party.
+pub data Mention is Json { id: Id<Parties>, name: Name }
+
+pub fn Party.mention(self) -> Mention { Mention { id: @id, name: @name } }
+
 fn list_parties(member: Member, paging: owned.Wanted<100>) -> Page<Party> {
   db.page<Party>(access.parties(member), "id", paging.page())
 }
