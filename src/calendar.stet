@@ -7,7 +7,9 @@ pub type Day = Int
 pub data Calendar { holidays: Set<Day> = Set() }
 
 // Singapore is 8 hours ahead of UTC all year.
-pub fn date_in_singapore(now: Moment) -> Date { time.date(now + 8h) }
+fn date_in_singapore(now: Moment) -> Date { time.date(now + 8h) }
+
+pub fn today() -> Date { date_in_singapore(Clock.now()) }
 
 pub fn Calendar.is_working(self, day: Day) -> Bool {
   claim result == @works_on(day)

@@ -11,7 +11,7 @@ import server/row
 import server/row_ids { Id }
 import server/verbs { Verbs }
 import ./access { Chains, Claims, Member, Parties }
-import ./calendar
+import ./calendar { today }
 import ./chains { Chain }
 import ./holidays { Year }
 import ./refusals { bad_field }
@@ -62,8 +62,6 @@ fn load_view(member: Member, edit tx: Tx, saved: Claim, if_filed_on: Date? = non
   chain = chains.load(member, edit tx, saved.details.chain_id)
   saved.view(chain, holidays.load(member, edit tx), if_filed_on)
 }
-
-fn today() -> Date { calendar.date_in_singapore(Clock.now()) }
 
 data Filter is http.Query { chain_id: Id<Chains>? = none, is_filed: Bool? = none }
 

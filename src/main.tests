@@ -372,3 +372,35 @@ test "only a claim that hasn't been filed runs out of time, at midnight in Singa
     expect later.text_at("items.1.contracts.2.outcome") == "accepted"
   })
 }
+
+// ## Gaps
+
+test "a chain shows each company that mismatched terms leave exposed" {
+  with_orchid(() => {
+    _ = set_holidays(2027, ["2027-03-26"])
+    found = admin().get("/chains/1/gaps")
+    expect found.json_at("exposed.0")
+      == `{"party":{"id":2,"name":"Head"},"excluded_kinds":[],"excluded_causes":["crane"],`
+        + `"most_held":4999.99,`
+        + `"deadlines":[{"kind":"breakdown","days_short":19,"incident_on":"2027-03-05"}]}`
+    expect found.json_at("exposed.1")
+      == `{"party":{"id":3,"name":"Middle"},"excluded_kinds":["fuel"],"excluded_causes":[],`
+        + `"most_held":1000.25,`
+        + `"deadlines":[{"kind":"breakdown","days_short":20,"incident_on":"2027-03-04"}]}`
+    expect found.int_at("exposed.size") == 2 and found.text_at("incidents_to") == "2028-02-29"
+    expect found.json_at("years_without_holidays") == "[2028]"
+  })
+}
+
+test "a chain whose terms fit together has no gaps" {
+  with_orchid(() => {
+    fitting = """
+      \{"ship": "Orchid", "owner_id": 1, "contracts": [
+        \{"charterer_id": 2, "terms": \{"deadline_days": \{"breakdown": 34, "fuel": 11}, "minimum": 500}},
+        \{"charterer_id": 3, "terms": \{"deadline_days": \{"breakdown": 30, "fuel": 7}, "minimum": 500}}]}
+      """
+    expect admin().put("/chains/1", fitting).status() == 200
+    expect admin().get("/chains/1/gaps").json_at("exposed") == "[]"
+    expect admin().get("/chains/2/gaps").status() == 404
+  })
+}
