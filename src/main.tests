@@ -4,6 +4,7 @@ import error
 import json
 import keys { FakeKeys }
 import tasks
+import server/access_test { Customer }
 import server/db { Schema }
 import server/scenarios { Reply, TestClient, anonymous, as_user, day, kill, start, wait }
 import server/test_db
@@ -402,5 +403,50 @@ test "a chain whose terms fit together has no gaps" {
     expect admin().put("/chains/1", fitting).status() == 200
     expect admin().get("/chains/1/gaps").json_at("exposed") == "[]"
     expect admin().get("/chains/2/gaps").status() == 404
+  })
+}
+
+// ## Access
+
+fn set_up_member(name: Str) -> Customer {
+  member = add_member(name)
+  ids = [1, 2, 3].map(n => member.post("/parties", party("{name} {n}", 2)).int_at("id"))
+  chain = plain_chain(ids[0], [ids[1]]).replace("Lotus", name)
+  chain_id = member.post("/chains", chain).int_at("id")
+  _ = member.put("/chains/{chain_id}", chain)
+  _ = member.post("/chains", chain)
+  _ = member.put("/holidays/2027", `{"days": ["2027-03-26"]}`)
+  _ = member.get("/holidays/2027")
+  details = engine_claim
+    .replace(`"chain_id": 1`, "\"chain_id\": {chain_id}")
+    .replace(`"claimant_id": 4`, "\"claimant_id\": {ids[1]}")
+  _ = member.patch("/claims/{member.post("/claims", details).int_at("id")}", `{"amount": 5}`)
+  Customer { people: [member], staff: [admin()], staff_only: ["/accounts/*"] }
+}
+
+// This finds each route by itself. The team shares all of its data, so what's left to check is that
+// a stranger gets none of it, and that a member can't act as staff.
+test "each route keeps out those who may not use it" {
+  set_time_limit(5m)
+  access_test.run(with_server, set_up_member, [
+    :shared("/parties/*"),
+    :shared("/holidays/*"),
+    :shared("/chains/*"),
+    :shared("/claims/*"),
+  ])
+}
+
+test "a stranger can't read or change anything" {
+  with_claim(() => {
+    routes = [
+      ("GET", "/parties /holidays/2027 /chains /chains/1 /chains/1/gaps /claims /claims/1"),
+      ("POST", "/parties /chains /claims"),
+      ("PUT", "/parties/1 /holidays/2027 /chains/1"),
+      ("PATCH", "/claims/1"),
+      ("DELETE", "/parties/1 /chains/1 /claims/1"),
+    ]
+    for (method, paths) in routes {
+      for path in paths.words() { expect anonymous().call(method, path, "").status() == 401 }
+    }
   })
 }
