@@ -1,0 +1,117 @@
+#!/usr/bin/env python3
+# Sends the built server the largest chain, calendar and page of claims that it allows, from several
+# clients at once, and checks the answers against dates that are worked out here.
+import json
+import os
+import subprocess
+import time
+import urllib.request
+from concurrent.futures import ThreadPoolExecutor
+from datetime import date, timedelta
+from decimal import Decimal
+
+TOKEN = "the admin's token for this script"
+CONTRACTS, FORWARDING_DAYS, DEADLINE_DAYS, PAGE = 30, 90, 3660, 50
+INCIDENT = date(2020, 1, 6)
+AMOUNT = 1_000_000_000_000
+
+
+def call(method, path, body=None):
+    request = urllib.request.Request(
+        os.environ["URL"] + path,
+        method=method,
+        data=None if body is None else json.dumps(body).encode(),
+        headers={"Authorization": f"Bearer {TOKEN}", "Content-Type": "application/json"},
+    )
+    with urllib.request.urlopen(request, timeout=60) as reply:
+        return json.loads(reply.read(), parse_float=Decimal)
+
+
+def wait_for_server():
+    for _ in range(300):
+        try:
+            return call("GET", "/parties")
+        except OSError:
+            time.sleep(0.1)
+    raise SystemExit("the server didn't start")
+
+
+def record_holidays():
+    holidays = set()
+    for year in range(2000, 2100):
+        days = [date(year, 1, 1) + timedelta(3 * n) for n in range(100)]
+        call("PUT", f"/holidays/{year}", {"days": [str(day) for day in days]})
+        holidays.update(days)
+    return holidays
+
+
+def record_chain():
+    ids = [
+        call("POST", "/parties", {"name": f"{n:船>200}", "forwarding_days": FORWARDING_DAYS})["id"]
+        for n in range(CONTRACTS + 1)
+    ]
+    contracts = [
+        {
+            "charterer_id": id,
+            "terms": {
+                "deadline_days": {"breakdown": DEADLINE_DAYS, "fuel": DEADLINE_DAYS},
+                "minimum": 0.01,
+                "minimum_is_deductible": True,
+                "excluded_causes": [f"{id * 100 + n:060}" for n in range(100)],
+            },
+        }
+        for id in ids[1:]
+    ]
+    chain = call("POST", "/chains", {"ship": "船" * 200, "owner_id": ids[0], "contracts": contracts})
+    return chain["id"], ids[-1]
+
+
+def timed(path):
+    start = time.monotonic()
+    reply = call("GET", path)
+    print(f"GET {path}: {time.monotonic() - start:.3f} s")
+    return reply
+
+
+def check():
+    wait_for_server()
+    holidays = record_holidays()
+    chain_id, claimant_id = record_chain()
+    details = {
+        "chain_id": chain_id,
+        "claimant_id": claimant_id,
+        "kind": "fuel",
+        "cause": "off_spec",
+        "amount": AMOUNT,
+        "incident_on": str(INCIDENT),
+        "filed_on": str(INCIDENT),
+    }
+    with ThreadPoolExecutor(4) as clients:
+        list(clients.map(lambda _: call("POST", "/claims", details), range(PAGE)))
+
+    days = [INCIDENT + timedelta(n) for n in range(DEADLINE_DAYS + 1)]
+    working = [day for day in days if day.weekday() < 5 and day not in holidays]
+    in_time = (len(working) - 1) // FORWARDING_DAYS + 1
+    assert 1 < in_time < CONTRACTS
+
+    claims = timed("/claims")["items"]
+    assert len(claims) == PAGE
+    for claim in claims:
+        assert claim["safe_date"] is None
+        assert sum(share["amount"] for share in claim["left_with"]) == AMOUNT
+        assert claim["left_with"][in_time]["reason"] == "too_late"
+        for n in range(1, in_time):
+            assert claim["contracts"][n]["arrives_on"] == str(working[n * FORWARDING_DAYS])
+            assert claim["contracts"][n]["file_by"] == str(working[-1 - n * FORWARDING_DAYS])
+
+    assert len(timed(f"/chains/{chain_id}/gaps")["exposed"]) == CONTRACTS - 1
+    with ThreadPoolExecutor(8) as clients:
+        list(clients.map(timed, ["/claims", f"/chains/{chain_id}/gaps"] * 4))
+
+
+server = subprocess.Popen([os.environ["PROGRAM"]], env={**os.environ, "ADMIN_TOKEN": TOKEN})
+try:
+    check()
+finally:
+    server.terminate()
+    server.wait()
