@@ -21,3 +21,27 @@
    shown that.
 6. A claim always belongs to a whole chain that has its claimant in it, whoever else is editing.
 7. Only our team can see or change any of this.
+
+## Other rules
+- To file a claim is to deliver it to the company directly above the claimant, on any day of the
+  week. So the claimant's forwarding time isn't counted, and nor is the owner's.
+- A claim that arrives on the day of a deadline is in time. A deadline isn't moved for a day off.
+- A party that needs N working days passes a claim on N working days after it picks it up. It picks
+  it up on the day that it arrives, or on the next working day if that's a day off. So the safe date
+  is a day off only if it's the claimant's own deadline.
+- No holidays are built in. Record the Monday that's given in place of a Sunday holiday too.
+- A claim that equals a threshold passes in full. One that equals a deductible stops there.
+- If a contract has several reasons to stop a claim, the one shown is the first of: excluded, too
+  late, below the minimum.
+- A cause is 1 to 60 lower-case letters, digits or underscores, and is only excluded by exactly the
+  same code. So the team has to use the same codes in contracts and in claims.
+- All amounts in a chain are taken to be in one currency. A fraction of a cent is refused.
+- Reports aren't stored. Correcting a chain, a party or a holiday changes them, even for a claim
+  that's been filed. For a new set of charters on the same ship, record a new chain.
+- Parties' names are unique, and a party can be in a chain only once. The owner can't claim.
+- A party that's in a chain can't be deleted. A chain that has claims can't be deleted, or lose one
+  of their claimants. Each gets 409.
+- An incident can't be in the future, and `filed_on` is from the day of the incident to today.
+- Limits: 30 contracts in a chain, 100 excluded causes in a contract, a deadline of 3,660 days, 90
+  working days to forward, 100 holidays in a year, the years 2000 to 2099, names of 200 characters,
+  and amounts up to 1,000,000,000,000.00.

@@ -1,4 +1,94 @@
 # Ship Charter Chain Deadlines
 
-An HTTP service on Postgres that follows a ship's chain of charters, to find the last safe day to
-file a claim and who is left holding its cost.
+An HTTP service on Postgres for a Singapore finance team. It follows a breakdown or fuel claim up a
+ship's chain of charters, and gives the last safe day to file it, the contract at which it stops, and
+how much each company is left holding. It also shows mismatched terms before there's any claim.
+
+## Running it
+
+Build it with `stet release`, which writes the program to out/. It needs Postgres 14 or later, and
+makes its own tables. It listens on 127.0.0.1:8080, unless you set HOST or PORT. To reach it by a
+name, list that in HOSTS.
+
+    export ADMIN_TOKEN=$(openssl rand -hex 16)
+    DATABASE_URL=postgres://… out/main
+
+To try it on a local development database, start it with `kit/bin/with-database out/main`.
+
+## An example
+
+Pacific owns the Orchid and rents it to Straits, who rents it on to Merlion.
+
+    api() { curl -s "127.0.0.1:8080$1" -H "Authorization: Bearer $ADMIN_TOKEN" "${@:2}"; echo; }
+
+    api /holidays/2026 -X PUT --json '{"days": ["2026-12-25"]}'  # List all of the year's.
+    api /parties --json '{"name": "Pacific", "forwarding_days": 0}'
+    api /parties --json '{"name": "Straits", "forwarding_days": 3}'
+    api /parties --json '{"name": "Merlion", "forwarding_days": 2}'
+    api /chains --json '{"ship": "Orchid", "owner_id": 1, "contracts": [
+      {"charterer_id": 2, "terms": {"deadline_days": {"breakdown": 28, "fuel": 14},
+        "minimum": 5000, "minimum_is_deductible": true, "excluded_causes": ["crane"]}},
+      {"charterer_id": 3, "terms": {"deadline_days": {"breakdown": 60, "fuel": 7}}}]}'
+    api /claims --json '{"chain_id": 1, "claimant_id": 3, "kind": "breakdown",
+      "cause": "main_engine", "amount": 42000.50, "incident_on": "2026-12-01"}'
+
+    api '/claims/1?if_filed_on=2026-12-23'
+    api '/claims/1?if_filed_on=2026-12-24'
+    api /chains/1/gaps
+
+Merlion's own contract gives it until January 30, but the `safe_date` is December 23, since Straits
+needs three working days and has to reach Pacific by the 29th. Filed then, the claim leaves 5,000.00
+with Straits and 37,000.50 with Pacific. Filed a day later, it leaves all 42,000.50 with Straits.
+
+## The API
+
+Every route but /healthz takes a bearer token. Bodies are JSON, and a list gives `items` and a `next`
+to pass as `?after=`. A POST that's repeated with the same `idempotency-key` header is only done once.
+
+| Route | What it does |
+|-|-|
+| `POST /accounts`, `POST /accounts/:id/token` | Staff add a `name` with a `role` of `member` or `staff`, and issue its token, which ends the last one |
+| `GET`, `PUT /holidays/:year` | A year's public holidays, as `days` |
+| `GET`, `POST /parties`; `PUT`, `DELETE /parties/:id` | Companies, and the working days that each needs to forward a claim |
+| `GET /chains?ship=`, `POST /chains`; `GET`, `PUT`, `DELETE /chains/:id` | Chains, with the owner's contract first |
+| `GET /chains/:id/gaps` | The companies that mismatched terms leave exposed |
+| `GET /claims?chain_id=&is_filed=`, `POST /claims`; `GET /claims/:id?if_filed_on=`, `PATCH`, `DELETE /claims/:id` | Claims, each with its report. Set `filed_on` once one is filed |
+
+**A contract's terms** need `deadline_days`, in calendar days after the incident. They may have a
+`minimum`, `minimum_is_deductible`, `excluded_kinds` (`breakdown` or `fuel`) and `excluded_causes`,
+which are your own codes, such as `main_engine`.
+
+**A claim's report** is for its `filed_on`, or for today in Singapore if it hasn't been filed.
+
+| Field | Meaning |
+|-|-|
+| `safe_date` | The last day of filing that meets every deadline up to the owner, or null if no day does |
+| `contracts` | For each contract on the way up: its `deadline`, the day to `file_by` to meet that one deadline, the day that the claim `arrives_on`, what's `claimed` and `paid`, and an `outcome` of `accepted`, `excluded`, `too_late`, `below_minimum` or `not_reached` |
+| `left_with` | Each party's `amount`, and the `reason` for it |
+| `years_without_holidays` | Years in the report that have no holidays recorded. **Until they do, its dates may be too late** |
+
+**A chain's gaps** list, for each `exposed` company, the `excluded_kinds` and `excluded_causes` that
+it has to accept but can't pass on, the `most_held` on one claim because of the minimum above it, and
+its `deadlines` that are `days_short` of the time it needs. Deadlines are compared for an incident
+on each of the 366 days from today, and the worst is shown.
+
+NOTES.md has the rules for counting days, the limits, and the open questions.
+
+## What's proved, and what's only tested
+
+These are proved for every chain, calendar and claim, whenever the calculation returns an answer:
+- Filing by the safe date meets every deadline above, given the recorded forwarding times and
+  holidays. Filing any later misses one.
+- A claim stops at the first contract that excludes it, that it reaches too late or whose minimum it
+  doesn't meet, and nobody above pays anything. Otherwise it's passed on, less any deductible.
+- The amounts left with the parties add up to the claim to the cent, and none is negative.
+- If no gap is found between a company's two contracts, it recovers all that it pays on any claim for
+  an incident in those 366 days, given its recorded forwarding time.
+
+These are only tested: loading the right chain, holidays and date of filing; putting the right names,
+dates and reasons in a reply; that each gap shown is real and the right size; that only the team gets
+in; and simultaneous edits and retries. The safe date and the amounts are also compared with a plain
+day-by-day model, and test/largest.py sends the largest chain through the built server.
+
+The database checks on each write that a chain has no contract missing from its numbering, and that
+a claim's claimant is in its chain.
