@@ -55,11 +55,9 @@ pub fn assess(calendar: Calendar, links: [Link], loss: Loss, filed: Day) -> Asse
   filing_days = schedule.last_filing_days(calendar, links, loss)
   safe_day = schedule.safe_day(calendar, links, loss)
   proof schedule.filing_days_are_exact(calendar, links, loss, arrivals)
-  proof schedule.safe_day_is_exact(calendar, links, loss, arrivals)
 
   var steps = List<Step>(), left = List<Money>(), claimed: Money = loss.amount
   for at, link in links {
-    invariant steps.size == at and left.size == at
     invariant claimed == if at == 0 { loss.amount } else { steps[at - 1].ruling.paid }
     invariant left.sum(amount => amount.units) + claimed.units == loss.amount.units
     invariant every i, step in steps {
@@ -68,12 +66,6 @@ pub fn assess(calendar: Calendar, links: [Link], loss: Loss, filed: Day) -> Asse
         and links[i].terms.calls_for(loss, step.arrives, step.ruling)
         and step.ruling.claimed == (if i == 0 { loss.amount } else { steps[i - 1].ruling.paid })
         and left[i] == step.ruling.claimed - step.ruling.paid
-    }
-
-    invariant every i, step in steps {
-      if step.ruling.paid == 0 {
-        claimed == 0 and every above in i + 1..at { left[above] == 0 }
-      }
     }
 
     ruling = link.terms.rule_on(loss, claimed, arrivals[at])

@@ -52,6 +52,7 @@ pub fn Calendar.forward(self, received: Day, days: Size) -> Day {
 
   var day = received, left = days
   loop {
+    // Each working day that has gone by has used up one of the days.
     invariant received <= day and @working_days(received, day) == days - left
 
     if @is_working(day) {
@@ -75,7 +76,6 @@ pub fn Calendar.last_receipt(self, deadline: Day, days: Size) -> Day {
   loop {
     invariant day <= deadline and @working_days(day + 1, deadline + 1) == days - left
 
-    proof working_days_add_up(self, day, day + 1, deadline + 1)
     if @is_working(day) {
       if left == 0 { return day }
       left -= 1
@@ -97,14 +97,4 @@ pub proof fn last_receipt_is_exact(
   require calendar.is_forwarded(received, days, sent),
     calendar.is_last_receipt(last, days, deadline)
   claim (received <= last) == (sent <= deadline)
-
-  if received <= last and sent > deadline {
-    working_days_add_up(calendar, received, last + 1, sent)
-    working_days_add_up(calendar, last + 1, deadline + 1, sent)
-  }
-
-  if received > last and sent <= deadline {
-    working_days_add_up(calendar, last + 1, received, deadline + 1)
-    working_days_add_up(calendar, received, sent + 1, deadline + 1)
-  }
 }

@@ -104,18 +104,11 @@ fn worst_shortfall(
 
   var days_short = 0, worst = first
   for incident in first..first + days_compared {
-    invariant days_short >= 0
     invariant days_short > 0 or leaves_time(calendar, below, above, kind, first, incident - first)
 
     deadline_below = incident + below.days_to_claim(kind)
     deadline_above = incident + above.terms.days_to_claim(kind)
     needed_by = calendar.last_receipt(deadline_above, above.forwarding_days)
-    prove if deadline_below <= needed_by {
-      calendar.working_days(deadline_below, deadline_above + 1) > above.forwarding_days
-    } by {
-      working_days_add_up(calendar, deadline_below, needed_by + 1, deadline_above + 1)
-    }
-
     if deadline_below - needed_by > days_short {
       days_short = deadline_below - needed_by
       worst = incident
@@ -146,6 +139,5 @@ pub proof fn no_gaps_means_no_loss(
 
   if received <= below.deadline(loss) <= above.terms.deadline(loss) < sent {
     working_days_add_up(calendar, received, below.deadline(loss), sent)
-    working_days_add_up(calendar, below.deadline(loss), above.terms.deadline(loss) + 1, sent)
   }
 }

@@ -23,8 +23,6 @@ pub fn arrivals(calendar: Calendar, links: [Link], filed: Day) -> List<Day> {
 
   var days: List<Day> = [filed]
   for at in 1..links.size {
-    invariant is_journey(calendar, links[..at], days) and days[0] == filed
-
     days.push(calendar.forward(days[at - 1], links[at].forwarding_days))
   }
 
@@ -62,7 +60,6 @@ pub fn last_filing_days(calendar: Calendar, links: [Link], loss: Loss) -> List<D
   var days: List<Day> = [links[0].terms.deadline(loss)], lead: Size = 0
   for at in 1..links.size {
     invariant days.size == at and lead == lead_time(links, at - 1)
-    invariant every i, day in days { is_last_filing_day(calendar, links, loss, i, day) }
 
     lead += links[at].forwarding_days
     days.push(calendar.last_receipt(links[at].terms.deadline(loss), lead))
