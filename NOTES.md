@@ -21,6 +21,7 @@
    shown that.
 6. A claim always belongs to a whole chain that has its claimant in it, whoever else is editing.
 7. Only our team can see or change any of this.
+8. A party has only one place in a chain, so the owner is never also one of its charterers.
 
 ## Other rules
 - To file a claim is to deliver it to the company directly above the claimant, on any day of the
@@ -38,7 +39,7 @@
 - All amounts in a chain are taken to be in one currency. A fraction of a cent is refused.
 - Reports aren't stored. Correcting a chain, a party or a holiday changes them, even for a claim
   that's been filed. For a new set of charters on the same ship, record a new chain.
-- Parties' names are unique, and a party can be in a chain only once. The owner can't claim.
+- Parties' names are unique. The owner can't claim.
 - A party that's in a chain can't be deleted. A chain that has claims can't be deleted, or lose one
   of their claimants. Each gets 409.
 - An incident can't be in the future, and `filed_on` is from the day of the incident to today.

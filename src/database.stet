@@ -83,5 +83,15 @@ pub Migrations is db.Schema {
         create index unfiled_claim on claim (id) where filed_on is null
         """,
     ),
+
+    // Together with the unique key on a chain's charterers, this keeps a party to one place in it.
+    db_rules.always(
+      "owner_is_not_a_charterer",
+      "chain",
+      """
+        not exists (select 1 from contract
+          where chain_id = chain.id and charterer_id = chain.owner_id)
+        """,
+    ),
   ]
 }

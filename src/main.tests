@@ -3,6 +3,7 @@
 import error
 import json
 import keys { FakeKeys }
+import sql
 import tasks
 import server/access_test { Customer }
 import server/db { Schema }
@@ -169,6 +170,13 @@ test "a chain needs a contract, and parties that exist and are only in it once" 
   })
 }
 
+test "a correction may swap the owner with a charterer" {
+  with_orchid(() => {
+    expect admin().put("/chains/1", plain_chain(2, [1, 3])).status() == 200
+    expect admin().get("/chains/1").int_at("owner.id") == 2
+  })
+}
+
 test "a party can only be removed once no chain has it" {
   with_orchid(() => {
     for id in [1, 4] { expect admin().delete("/parties/{id}").status() == 409 }
@@ -284,6 +292,60 @@ test "a retry doesn't record a claim twice, even if a reply is lost" {
     kill()
     start([])
     expect admin().get("/claims").int_at("items.size") == 1
+  })
+}
+
+// ## Writes that go around the handlers
+
+// Sends a statement straight to the database, as a later route or another program might.
+fn is_saved(statement: sql.Statement) -> Bool {
+  with db.Pool = db.new_pool(), db.Db = test_db.of_scene() {
+    _ = db.execute(statement) catch _ { return false }
+  }
+
+  true
+}
+
+test "the database keeps a party to one place in a chain" {
+  with_orchid(() => {
+    expect admin().post("/parties", party("Newcomer", 1)).int_at("id") == 5
+    expect not is_saved("update chain set owner_id = 3")
+    expect not is_saved("update contract set charterer_id = 1 where position = 2")
+    expect not is_saved("update contract set charterer_id = 2 where position = 2")
+    for charterer_id in [1, 5] {
+      expect (charterer_id == 5) == is_saved("""
+        insert into contract values (1, 3, {charterer_id}, 30, 30, 0, false, '\{}', '\{}')
+        """)
+    }
+
+    // One ship's owner may charter another.
+    expect admin().post("/chains", plain_chain(2, [1])).status() == 201
+    expect is_saved("update chain set owner_id = 3 where id = 2")
+  })
+}
+
+test "two writes at once can't make a party both the owner and a charterer" {
+  with_orchid(() => {
+    expect admin().post("/parties", party("Newcomer", 1)).int_at("id") == 5
+    saved = simulate(only: [], () => tasks.map_index(2, i => {
+      if i == 0 { return is_saved("update chain set owner_id = 5") }
+      is_saved("update contract set charterer_id = 5 where position = 2")
+    }))
+
+    expect saved[0] != saved[1]
+    chain = admin().get("/chains/1")
+    expect [chain.int_at("owner.id") == 5, chain.int_at("contracts.2.charterer.id") == 5] == saved
+  })
+}
+
+test "the database keeps a claim's claimant in its chain" {
+  with_claim(() => {
+    expect not is_saved("update claim set claimant_id = 1")
+    expect not is_saved("update claim set chain_id = 2")
+    expect not is_saved("delete from contract where position = 2")
+    expect not is_saved("delete from chain")
+    expect is_saved("update claim set claimant_id = 3")
+    expect is_saved("delete from contract where position = 2")
   })
 }
 
