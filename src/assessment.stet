@@ -15,6 +15,9 @@ pub fn assess(calendar: Calendar, links: [Link], loss: Loss, filed: Day) -> Asse
   claim result.steps.size == links.size and result.left.size == links.size + 1
   claim result.steps[0].arrives == filed
   claim is_journey(calendar, links, result.steps.map(step => step.arrives))
+  claim every at, step in result.steps {
+    schedule.is_last_filing_day(calendar, links, loss, at, step.file_by)
+  }
 
   // The safe day is the same whenever the claim is filed.
   claim match result.safe_day {
@@ -42,11 +45,18 @@ pub fn assess(calendar: Calendar, links: [Link], loss: Loss, filed: Day) -> Asse
 
   // A charterer is left with what it can't recover, and no cent is made or lost.
   claim every at, step in result.steps { result.left[at] == step.ruling.claimed - step.ruling.paid }
+  claim result.left[links.size] == result.steps[links.size - 1].ruling.paid
   claim result.left.sum(amount => amount.units) == loss.amount.units
 
   // Nobody pays for a claim that a contract below them excluded, or that was late there.
   claim every at, step in result.steps {
     if links[at].terms.excludes(loss) or step.arrives > links[at].terms.deadline(loss) {
+      every above in at + 1..result.left.size { result.left[above] == 0 }
+    }
+  }
+
+  claim every at, step in result.steps {
+    if step.ruling.outcome is not :accepted {
       every above in at + 1..result.left.size { result.left[above] == 0 }
     }
   }

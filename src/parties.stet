@@ -27,6 +27,8 @@ pub data Mention is Json { id: Id<Parties>, name: Name }
 
 pub fn Party.mention(self) -> Mention { Mention { id: @id, name: @name } }
 
+pub spec fn Mention.names(self, party: Party) -> Bool { @id == party.id and @name == party.name }
+
 fn list_parties(member: Member, paging: owned.Wanted<100>) -> Page<Party> {
   db.page<Party>(access.parties(member), "id", paging.page())
 }

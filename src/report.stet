@@ -6,7 +6,8 @@ import ./calendar { Day }
 import ./chains { Chain }
 import ./holidays
 import ./parties { Mention }
-import ./terms { Loss, Money, Outcome }
+import ./schedule
+import ./terms { Loss, Money, Outcome, Ruling, Terms }
 
 // Both lists run from the claimant toward the owner.
 pub data Report {
@@ -51,6 +52,53 @@ fn share(party: Mention, amount: Money, reason: Reason?) -> Share {
   Share { party, amount, reason: if amount > 0 { reason } else { none } }
 }
 
+// Says that `shown` is this day, or is none if the day is before the incident.
+spec fn shows_day(shown: Date?, day: Int, loss: Loss) -> Bool {
+  match shown {
+    some(date) => date.day_number() == day and day >= loss.incident_on.day_number()
+    none => day < loss.incident_on.day_number()
+  }
+}
+
+// Says that this is what the terms call for, on the day that the claim is shown to arrive.
+spec fn Stage.follows(self, contract: Terms, loss: Loss) -> Bool {
+  @deadline.day_number() == contract.deadline(loss) and match @arrives_on {
+    some(date) => @claimed > 0 and contract.calls_for(loss, date.day_number(), @ruling())
+    none => @outcome is :not_reached and @claimed == 0 and @paid == 0
+  }
+}
+
+spec fn Stage.ruling(self) -> Ruling {
+  Ruling { outcome: @outcome, claimed: @claimed, paid: @paid }
+}
+
+spec fn Stage.shows(self, step: assessment.Step, loss: Loss) -> Bool {
+  @ruling() == step.ruling and shows_day(@file_by, step.file_by, loss) and match @arrives_on {
+    some(date) => @claimed > 0 and date.day_number() == step.arrives
+    none => @claimed == 0
+  }
+}
+
+spec fn Share.is_left_by(self, stage: Stage) -> Bool {
+  @party == stage.from
+    and @amount.units == stage.claimed.units - stage.paid.units
+    and (@reason is none) == (@amount == 0)
+    and match @reason {
+      none => true
+      some(:owner) => false
+      some(:deductible) => stage.outcome is :accepted
+      some(:excluded) => stage.outcome is :excluded
+      some(:too_late) => stage.outcome is :too_late
+      some(:below_minimum) => stage.outcome is :below_minimum
+    }
+}
+
+spec fn Share.is_owners(self, last: Stage) -> Bool {
+  @party == last.to
+    and @amount == last.paid
+    and if @amount > 0 { @reason is some(:owner) } else { @reason is none }
+}
+
 // `position` is that of the claimant's contract in the chain.
 pub fn of(
   chain: Chain,
@@ -60,7 +108,57 @@ pub fn of(
   filed_on: Date,
 ) -> Report {
   require position < chain.contracts.size
+  claim result.contracts.size == position + 1 and result.left_with.size == position + 2
+  claim result.assessed_as_filed_on == filed_on
+
+  // The dates are the schedule's. `safe_date_is_exact` says what that means to a claimant.
+  spec route = chain.links_from(position)
+  claim shows_day(result.safe_date, schedule.safe_day(recorded.calendar, route, loss), loss)
+  claim every at, stage in result.contracts {
+    any day: Day {
+      schedule.is_last_filing_day(recorded.calendar, route, loss, at, day)
+        and shows_day(stage.file_by, day, loss)
+    }
+  }
+
+  // The claim first arrives when it's filed, and each party passes it on in its recorded time.
+  claim result.contracts[0].arrives_on is some(date) and date.day_number() == filed_on.day_number()
+  claim every at in 1..result.contracts.size {
+    if result.contracts[at].arrives_on is some(sent) {
+      result.contracts[at - 1].arrives_on is some(received)
+        and recorded.calendar.is_forwarded(
+          received.day_number(),
+          chain.contracts[position - at].charterer.forwarding_days,
+          sent.day_number(),
+        )
+    }
+  }
+
+  // Each contract names its two parties, and rules on what was paid under the one below it.
+  claim every at, stage in result.contracts {
+    stage.from.names(chain.contracts[position - at].charterer)
+      and stage.to.names(
+        if at == position { chain.owner } else { chain.contracts[position - at - 1].charterer }
+      )
+  }
+
+  claim every at, stage in result.contracts {
+    stage.follows(chain.contracts[position - at].terms, loss)
+      and stage.claimed == if at == 0 { loss.amount } else { result.contracts[at - 1].paid }
+  }
+
+  // A charterer is left with what it can't recover, and the owner with what it pays.
+  claim every at, stage in result.contracts { result.left_with[at].is_left_by(stage) }
+  claim result.left_with[position + 1].is_owners(result.contracts[position])
   claim result.left_with.sum(each => each.amount.units) == loss.amount.units
+
+  // Nobody above a contract that stopped the claim pays anything.
+  claim every at, stage in result.contracts {
+    if stage.outcome is not :accepted {
+      every above in at + 1..result.left_with.size { result.left_with[above].amount == 0 }
+    }
+  }
+
   claim if result.safe_date is some(safe) and filed_on.day_number() <= safe.day_number() {
     every stage in result.contracts { stage.outcome is not :too_late }
   }
@@ -74,7 +172,12 @@ pub fn of(
       == found.left[..at].sum(amount => amount.units)
 
     invariant contracts.size == at
-    invariant every i, stage in contracts { stage.outcome == found.steps[i].ruling.outcome }
+    invariant left_with.size == at
+    invariant every i, stage in contracts {
+      stage.shows(found.steps[i], loss) and stage.follows(links[i].terms, loss)
+    }
+
+    invariant every i, each in left_with { each.amount == found.left[i] }
 
     charterer = chain.contracts[position - at].charterer.mention()
     deadline = date_of(links[at].terms.deadline(loss))
@@ -108,4 +211,34 @@ pub fn of(
   }
 }
 
-fn date_of(day: Day) -> Date { Date.from_day_number(day) }
+// Take a claim that's filed on any day from the incident on, and that reaches the contracts on
+// `days`. It meets every deadline if and only if it was filed by the report's safe date. So the
+// date is neither late nor early, and is only none if no day would do.
+pub proof fn safe_date_is_exact(
+  chain: Chain,
+  position: Size,
+  recorded: holidays.Recorded,
+  loss: Loss,
+  assessed_on: Date,
+  days: [Int],
+) {
+  require position < chain.contracts.size
+  require schedule.is_journey(recorded.calendar, chain.links_from(position), days)
+  require days[0] >= loss.incident_on.day_number()
+
+  // This is about any report that's returned. `of` makes the second call itself.
+  require of(chain, position, recorded, loss, assessed_on) returns _
+  require schedule.safe_day(recorded.calendar, chain.links_from(position), loss) returns _
+  claim (of(chain, position, recorded, loss, assessed_on).safe_date is some(safe)
+      and days[0] <= safe.day_number())
+    == every at, day in days { day <= chain.contracts[position - at].terms.deadline(loss) }
+
+  schedule.safe_day_is_exact(recorded.calendar, chain.links_from(position), loss, days)
+}
+
+fn date_of(day: Day) -> Date {
+  claim result.day_number() == day
+
+  proof time.date_round_trip_from_day(day)
+  Date.from_day_number(day)
+}

@@ -36,7 +36,7 @@ spec fn lead_time(links: [Link], at: Int) -> Int {
   if 0 < at < links.size { lead_time(links, at - 1) + links[at].forwarding_days } else { 0 }
 }
 
-spec fn is_last_filing_day(
+pub spec fn is_last_filing_day(
   calendar: Calendar,
   links: [Link],
   loss: Loss,
