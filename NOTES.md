@@ -22,6 +22,8 @@
 6. A claim always belongs to a whole chain that has its claimant in it, whoever else is editing.
 7. Only our team can see or change any of this.
 8. A party has only one place in a chain, so the owner is never also one of its charterers.
+9. If a date or a gap that I'm shown depends on a year with no holidays recorded, I'm warned of that
+   year.
 
 ## Other rules
 - To file a claim is to deliver it to the company directly above the claimant, on any day of the

@@ -64,7 +64,7 @@ pub fn assess(calendar: Calendar, links: [Link], loss: Loss, filed: Day) -> Asse
   arrivals = schedule.arrivals(calendar, links, filed)
   filing_days = schedule.last_filing_days(calendar, links, loss)
   safe_day = schedule.safe_day(calendar, links, loss)
-  proof schedule.filing_days_are_exact(calendar, links, loss, arrivals)
+  proof schedule.filing_days_are_exact(calendar, calendar, links, loss, arrivals)
 
   var steps = List<Step>(), left = List<Money>(), claimed: Money = loss.amount
   for at, link in links {

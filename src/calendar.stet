@@ -85,16 +85,35 @@ pub fn Calendar.last_receipt(self, deadline: Day, days: Size) -> Day {
   }
 }
 
-// Paperwork is passed on by a deadline if and only if it comes by the last day of receipt.
+// Says that the two calendars have the same holidays in from..until.
+pub spec fn Calendar.agrees_with(self, other: Calendar, from: Int, until: Int) -> Bool {
+  every day in from..until { @holidays.has(day) == other.holidays.has(day) }
+}
+
+pub proof fn working_days_agree(calendar: Calendar, other: Calendar, from: Int, until: Int) {
+  require calendar.agrees_with(other, from, until)
+  decreases until - from
+  claim calendar.working_days(from, until) == other.working_days(from, until)
+
+  if from < until { working_days_agree(calendar, other, from, until - 1) }
+}
+
+// Paperwork is passed on by a deadline if and only if it comes by the last day of receipt. It moves
+// by the `actual` calendar, which may differ before it comes and after the deadline.
 pub proof fn last_receipt_is_exact(
   calendar: Calendar,
+  actual: Calendar,
   received: Int,
   days: Int,
   sent: Int,
   last: Int,
   deadline: Int,
 ) {
-  require calendar.is_forwarded(received, days, sent),
-    calendar.is_last_receipt(last, days, deadline)
+  require actual.is_forwarded(received, days, sent), calendar.is_last_receipt(last, days, deadline)
+  require calendar.agrees_with(actual, received, deadline + 1)
   claim (received <= last) == (sent <= deadline)
+
+  working_days_agree(calendar, actual, received, deadline + 1)
+  prove (sent <= deadline) == (actual.working_days(received, deadline + 1) > days)
+  prove (received <= last) == (calendar.working_days(received, deadline + 1) > days)
 }

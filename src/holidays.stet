@@ -23,15 +23,76 @@ data Holiday is Row { day: Date }
 pub data Recorded { calendar: Calendar, years: Set<Int> }
 
 pub fn load(member: Member, edit tx: Tx) -> Recorded {
-  days = tx.all<Date>("select day from {access.holidays(member)}")
+  Recorded.of(tx.all<Date>("select day from {access.holidays(member)}"))
+}
+
+pub fn Recorded.of(days: [Date]) -> Recorded {
+  claim every n: Int {
+    result.calendar.holidays.has(n) == any day in days { day.day_number() == n }
+  }
+
+  claim every year: Int {
+    result.years.has(year) == any day in days { day.year == year }
+  }
+
   Recorded {
     calendar: Calendar { holidays: Set.of(days.map(day => Int(day.day_number()))) },
     years: Set.of(days.map(day => Int(day.year))),
   }
 }
 
+// Says that each day from `first` to `last` is in a year that's recorded, or else is in `missing`.
+pub spec fn Recorded.accounts_for(self, missing: [Int], first: Int, last: Int) -> Bool {
+  every date: Date {
+    if first <= date.day_number() <= last { @years.has(date.year) or missing.has(date.year) }
+  }
+}
+
+// Says that `actual` only has other holidays in years that are neither recorded nor in `missing`.
+pub spec fn Recorded.only_differs_elsewhere(self, missing: [Int], actual: Calendar) -> Bool {
+  every date: Date {
+    if @years.has(date.year) or missing.has(date.year) {
+      actual.holidays.has(date.day_number()) == @calendar.holidays.has(date.day_number())
+    }
+  }
+}
+
+pub proof fn accounted_days_agree(
+  recorded: Recorded,
+  missing: [Int],
+  actual: Calendar,
+  first: Date,
+  last: Date,
+) {
+  require recorded.accounts_for(missing, first.day_number(), last.day_number())
+  require recorded.only_differs_elsewhere(missing, actual)
+  claim recorded.calendar.agrees_with(actual, first.day_number(), last.day_number() + 1)
+
+  prove every day in first.day_number()..last.day_number() + 1 {
+    recorded.calendar.holidays.has(day) == actual.holidays.has(day)
+  } by {
+    time.date_round_trip_from_day(day)
+    prove time.date_of_epoch_day(day).day_number() == day
+  }
+}
+
 // Every year has holidays, so a date that's worked out across one of these may be too late.
 pub fn Recorded.missing_years(self, first: Date, last: Date) -> List<Int> {
+  claim every year: Int {
+    result.has(year) == (first.year <= year <= last.year and not @years.has(year))
+  }
+
+  claim @accounts_for(result, first.day_number(), last.day_number())
+
+  prove every date: Date {
+    if first.day_number() <= date.day_number() <= last.day_number() {
+      first.year <= date.year <= last.year
+    }
+  } by {
+    time.epoch_day_is_monotonic(date, first)
+    time.epoch_day_is_monotonic(last, date)
+  }
+
   var missing = List<Int>()
   for year in first.year..=last.year {
     if not @years.has(year) { missing.push(year) }

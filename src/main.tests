@@ -420,6 +420,17 @@ test "the safe date follows a new holiday or a slower party" {
   })
 }
 
+test "a report warns of a year that only a late arrival falls in" {
+  with_claim(() => {
+    _ = set_holidays(2026, ["2026-12-25"])
+    _ = admin().put("/chains/1", plain_chain(1, [3, 4]))
+    late = admin().patch("/claims/1", `{"incident_on": "2026-12-01", "filed_on": "2026-12-29"}`)
+    expect late.text_at("contracts.1.deadline") == "2026-12-31"
+    expect late.text_at("contracts.1.arrives_on") == "2027-01-01"
+    expect late.json_at("years_without_holidays") == "[2027]"
+  })
+}
+
 test "only a claim that hasn't been filed runs out of time, at midnight in Singapore" {
   with_claim(() => {
     _ = admin().post("/claims", engine_claim)

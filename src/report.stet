@@ -2,7 +2,7 @@
 import json { Json }
 import time { Date }
 import ./assessment
-import ./calendar { Day }
+import ./calendar { Calendar, Day }
 import ./chains { Chain }
 import ./holidays
 import ./parties { Mention }
@@ -70,6 +70,10 @@ spec fn Stage.follows(self, contract: Terms, loss: Loss) -> Bool {
 
 spec fn Stage.ruling(self) -> Ruling {
   Ruling { outcome: @outcome, claimed: @claimed, paid: @paid }
+}
+
+spec fn Stage.last_day(self) -> Int {
+  max(@deadline.day_number(), (@arrives_on else @deadline).day_number())
 }
 
 spec fn Stage.shows(self, step: assessment.Step, loss: Loss) -> Bool {
@@ -163,10 +167,17 @@ pub fn of(
     every stage in result.contracts { stage.outcome is not :too_late }
   }
 
+  // The warning covers every day from the incident to each deadline and each arrival.
+  spec missing = result.years_without_holidays
+  claim every year in missing { not recorded.years.has(year) }
+  claim every stage in result.contracts {
+    recorded.accounts_for(missing, loss.incident_on.day_number(), stage.last_day())
+  }
+
   links = chain.links_from(position)
   found = assessment.assess(recorded.calendar, links, loss, filed_on.day_number())
 
-  var contracts = List<Stage>(), left_with = List<Share>(), last_date = filed_on
+  var contracts = List<Stage>(), left_with = List<Share>(), last_day: Day = filed_on.day_number()
   for at, step in found.steps {
     invariant left_with.sum(each => each.amount.units)
       == found.left[..at].sum(amount => amount.units)
@@ -177,6 +188,7 @@ pub fn of(
       stage.shows(found.steps[i], loss) and stage.follows(links[i].terms, loss)
     }
 
+    invariant every stage in contracts { stage.last_day() <= last_day }
     invariant every i, each in left_with { each.amount == found.left[i] }
 
     charterer = chain.contracts[position - at].charterer.mention()
@@ -198,7 +210,8 @@ pub fn of(
     })
 
     left_with.push(share(charterer, found.left[at], reason_for(outcome)))
-    last_date = max(last_date, deadline)
+    last_day = max(last_day, deadline.day_number())
+    if outcome is not :not_reached { last_day = max(last_day, step.arrives) }
   }
 
   left_with.push(share(chain.owner.mention(), found.left[links.size], :owner))
@@ -207,33 +220,55 @@ pub fn of(
     assessed_as_filed_on: filed_on,
     contracts,
     left_with,
-    years_without_holidays: recorded.missing_years(loss.incident_on, last_date),
+    years_without_holidays: recorded.missing_years(loss.incident_on, date_of(last_day)),
   }
 }
 
 // Take a claim that's filed on any day from the incident on, and that reaches the contracts on
 // `days`. It meets every deadline if and only if it was filed by the report's safe date. So the
 // date is neither late nor early, and is only none if no day would do.
+//
+// The claim moves by the `actual` calendar, which may have any holidays in the years that are
+// neither recorded nor warned of. So the warning leaves out no year that the date depends on.
 pub proof fn safe_date_is_exact(
   chain: Chain,
   position: Size,
   recorded: holidays.Recorded,
+  actual: Calendar,
   loss: Loss,
   assessed_on: Date,
   days: [Int],
 ) {
   require position < chain.contracts.size
-  require schedule.is_journey(recorded.calendar, chain.links_from(position), days)
+  require schedule.is_journey(actual, chain.links_from(position), days)
   require days[0] >= loss.incident_on.day_number()
 
   // This is about any report that's returned. `of` makes the second call itself.
   require of(chain, position, recorded, loss, assessed_on) returns _
   require schedule.safe_day(recorded.calendar, chain.links_from(position), loss) returns _
+  require recorded.only_differs_elsewhere(
+    of(chain, position, recorded, loss, assessed_on).years_without_holidays,
+    actual,
+  )
   claim (of(chain, position, recorded, loss, assessed_on).safe_date is some(safe)
       and days[0] <= safe.day_number())
     == every at, day in days { day <= chain.contracts[position - at].terms.deadline(loss) }
 
-  schedule.safe_day_is_exact(recorded.calendar, chain.links_from(position), loss, days)
+  shown = of(chain, position, recorded, loss, assessed_on)
+  links = chain.links_from(position)
+  prove every at, link in links {
+    recorded.calendar.agrees_with(actual, days[0], link.terms.deadline(loss) + 1)
+  } by {
+    holidays.accounted_days_agree(
+      recorded,
+      shown.years_without_holidays,
+      actual,
+      loss.incident_on,
+      shown.contracts[at].deadline,
+    )
+  }
+
+  schedule.safe_day_is_exact(recorded.calendar, actual, links, loss, days)
 }
 
 fn date_of(day: Day) -> Date {

@@ -75,9 +75,29 @@ pub fn safe_day(calendar: Calendar, links: [Link], loss: Loss) -> Day {
   last_filing_days(calendar, links, loss).min() else panic("there's a day for each link")
 }
 
+// Says that the two calendars have the same holidays from the day `from` to the last deadline.
+pub spec fn agree_until_deadlines(
+  calendar: Calendar,
+  actual: Calendar,
+  links: [Link],
+  from: Int,
+  loss: Loss,
+) -> Bool {
+  every link in links {
+    calendar.agrees_with(actual, from, link.terms.deadline(loss) + 1)
+  }
+}
+
 // On any journey, a deadline is met if and only if the claim was filed by that contract's day.
-pub proof fn filing_days_are_exact(calendar: Calendar, links: [Link], loss: Loss, days: [Int]) {
-  require not links.is_empty(), is_journey(calendar, links, days)
+pub proof fn filing_days_are_exact(
+  calendar: Calendar,
+  actual: Calendar,
+  links: [Link],
+  loss: Loss,
+  days: [Int],
+) {
+  require not links.is_empty(), is_journey(actual, links, days)
+  require agree_until_deadlines(calendar, actual, links, days[0], loss)
   claim every at, last in last_filing_days(calendar, links, loss) {
     (days[0] <= last) == (days[at] <= links[at].terms.deadline(loss))
   }
@@ -86,9 +106,10 @@ pub proof fn filing_days_are_exact(calendar: Calendar, links: [Link], loss: Loss
   prove every at in 1..links.size {
     (days[0] <= lasts[at]) == (days[at] <= links[at].terms.deadline(loss))
   } by {
-    lead_times_add_up(calendar, links, days, at)
+    lead_times_add_up(actual, links, days, at)
     last_receipt_is_exact(
       calendar,
+      actual,
       days[0],
       lead_time(links, at),
       days[at],
@@ -99,12 +120,19 @@ pub proof fn filing_days_are_exact(calendar: Calendar, links: [Link], loss: Loss
 }
 
 // Filing by the safe day meets every deadline, and filing any later misses one.
-pub proof fn safe_day_is_exact(calendar: Calendar, links: [Link], loss: Loss, days: [Int]) {
-  require not links.is_empty(), is_journey(calendar, links, days)
+pub proof fn safe_day_is_exact(
+  calendar: Calendar,
+  actual: Calendar,
+  links: [Link],
+  loss: Loss,
+  days: [Int],
+) {
+  require not links.is_empty(), is_journey(actual, links, days)
+  require agree_until_deadlines(calendar, actual, links, days[0], loss)
   claim (days[0] <= safe_day(calendar, links, loss))
     == every at, link in links { days[at] <= link.terms.deadline(loss) }
 
-  filing_days_are_exact(calendar, links, loss, days)
+  filing_days_are_exact(calendar, actual, links, loss, days)
 }
 
 // Several parties in a row take as long as one party that needs all of their days.
