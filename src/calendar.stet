@@ -4,6 +4,13 @@ import time { Date }
 // A count of days from 1970-01-01, as `Date.day_number` gives.
 pub type Day = Int
 
+pub fn date_of(day: Day) -> Date {
+  claim result.day_number() == day
+
+  proof time.date_round_trip_from_day(day)
+  Date.from_day_number(day)
+}
+
 pub data Calendar { holidays: Set<Day> = Set() }
 
 // Singapore is 8 hours ahead of UTC all year.

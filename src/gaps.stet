@@ -2,9 +2,9 @@
 // rents it in. Each is a way for the company to have to pay a claim that it can't pass on in full.
 import json { Json }
 import time { Date }
-import ./calendar { Calendar, Day, working_days_add_up }
+import ./calendar { Calendar, Day, date_of, working_days_add_up }
 import ./schedule { Link }
-import ./terms { Cash, Cause, Kind, Loss, Money, Terms }
+import ./terms { Cash, Cause, Kind, Loss, Money, Ruling, Terms, largest_amount }
 
 // Weekends and holidays make a deadline tighter for some incidents than for others, so deadlines
 // are compared for an incident on each of this many days.
@@ -30,22 +30,36 @@ pub fn Gaps.is_empty(self) -> Bool {
 }
 
 pub fn between(calendar: Calendar, below: Terms, above: Link, first: Day) -> Gaps {
+  // An exclusion is shown if and only if it stops a claim that the contract below would pay.
   claim every kind: Kind {
-    if not below.excluded_kinds.has(kind) {
-      if above.terms.excluded_kinds.has(kind) {
-        result.excluded_kinds.has(kind)
-      } else {
-        result.most_held == most_held(below, above.terms)
-          and (every cause in above.terms.excluded_causes {
-            below.excluded_causes.has(cause) or result.excluded_causes.has(cause)
-          })
-          and (not result.deadlines.is_empty()
-            or leaves_time(calendar, below, above, kind, first, days_compared))
-      }
+    result.excluded_kinds.has(kind)
+      == (pays_for(below, kind) and above.terms.excluded_kinds.has(kind))
+  }
+
+  spec has_shared_kind = any kind in Kind.all { is_shared(below, above, kind) }
+  claim every cause: Cause {
+    result.excluded_causes.has(cause)
+      == (has_shared_kind
+        and above.terms.excluded_causes.has(cause)
+        and not below.excluded_causes.has(cause))
+  }
+
+  claim result.most_held == if has_shared_kind { most_held(below, above.terms) } else { 0 }
+
+  // Each shortfall is real and the right size, and a kind that has none always leaves enough time.
+  claim every gap in result.deadlines {
+    is_shared(below, above, gap.kind) and gap.is_worst(calendar, below, above, first)
+  }
+
+  claim every kind: Kind {
+    if is_shared(below, above, kind) {
+      (any gap in result.deadlines { gap.kind == kind })
+        or leaves_time(calendar, below, above, kind, first, days_compared, 0)
     }
   }
 
   var gaps = Gaps { excluded_kinds: [], excluded_causes: [], most_held: 0, deadlines: [] }
+  if below.most_payable() == 0 { return gaps }
   for kind in Kind.all {
     if below.excluded_kinds.has(kind) { continue }
     if above.terms.excluded_kinds.has(kind) {
@@ -64,17 +78,37 @@ pub fn between(calendar: Calendar, below: Terms, above: Link, first: Day) -> Gap
   gaps
 }
 
-fn most_held(below: Terms, above: Terms) -> Money {
-  claim every claimed: Money {
-    below.payable(claimed) - above.payable(below.payable(claimed)) <= result
-  }
-
-  if above.minimum_is_deductible { return above.minimum }
-  least_paid: Cash = if below.minimum_is_deductible { 0.01 } else { max(below.minimum, 0.01) }
-  if least_paid < above.minimum { above.minimum - 0.01 } else { 0 }
+spec fn pays_for(contract: Terms, kind: Kind) -> Bool {
+  not contract.excluded_kinds.has(kind) and contract.most_payable() > 0
 }
 
-// Says that there are enough working days between the two deadlines, for each of `count` incidents.
+// Says that this kind of claim can come from below, and isn't excluded outright above.
+spec fn is_shared(below: Terms, above: Link, kind: Kind) -> Bool {
+  pays_for(below, kind) and not above.terms.excluded_kinds.has(kind)
+}
+
+// What the company is left with on a claim that's in time, and that neither contract excludes.
+spec fn cents_held(below: Terms, above: Terms, claimed: Money) -> Int {
+  below.payable(claimed).units - above.payable(below.payable(claimed)).units
+}
+
+fn most_held(below: Terms, above: Terms) -> Money {
+  claim every claimed: Money { cents_held(below, above, claimed) <= result.units }
+  claim any claimed: Money { cents_held(below, above, claimed) == result.units }
+
+  paid = below.payable(costliest_claim(below, above))
+  paid - above.payable(paid)
+}
+
+// A deductible above costs most on the largest claim, and a threshold on one that just misses it.
+fn costliest_claim(below: Terms, above: Terms) -> Money {
+  if above.minimum_is_deductible or above.minimum == 0 { return largest_amount }
+  deducted: Cash = if below.minimum_is_deductible { below.minimum } else { 0 }
+  min(above.minimum - 0.01 + deducted, largest_amount)
+}
+
+// Says that there are enough working days between the two deadlines, for each of `count` incidents,
+// if the one below is made `days_earlier`.
 spec fn leaves_time(
   calendar: Calendar,
   below: Terms,
@@ -82,13 +116,33 @@ spec fn leaves_time(
   kind: Kind,
   first: Int,
   count: Int,
+  days_earlier: Int,
 ) -> Bool {
   every incident in first..first + count {
     calendar.working_days(
-      incident + below.days_to_claim(kind),
+      incident + below.days_to_claim(kind) - days_earlier,
       incident + above.terms.days_to_claim(kind) + 1,
     ) > above.forwarding_days
   }
+}
+
+// Says that its incident is short of time by exactly that much, and that no other is by more.
+spec fn Shortfall.is_worst(
+  self,
+  calendar: Calendar,
+  below: Terms,
+  above: Link,
+  first: Int,
+) -> Bool {
+  incident = @incident_on.day_number()
+  @days_short > 0
+    and first <= incident < first + days_compared
+    and calendar.is_last_receipt(
+      incident + below.days_to_claim(@kind) - @days_short,
+      above.forwarding_days,
+      incident + above.terms.days_to_claim(@kind),
+    )
+    and leaves_time(calendar, below, above, @kind, first, days_compared, @days_short)
 }
 
 fn worst_shortfall(
@@ -98,13 +152,23 @@ fn worst_shortfall(
   kind: Kind,
   first: Day,
 ) -> Shortfall? {
-  claim if result is none {
-    leaves_time(calendar, below, above, kind, first, days_compared)
+  claim match result {
+    some(gap) => gap.kind == kind and gap.is_worst(calendar, below, above, first)
+    none => leaves_time(calendar, below, above, kind, first, days_compared, 0)
   }
 
   var days_short = 0, worst = first
   for incident in first..first + days_compared {
-    invariant days_short > 0 or leaves_time(calendar, below, above, kind, first, incident - first)
+    invariant leaves_time(calendar, below, above, kind, first, incident - first, days_short)
+    invariant days_short >= 0
+    invariant if days_short > 0 {
+      first <= worst < incident
+        and calendar.is_last_receipt(
+          worst + below.days_to_claim(kind) - days_short,
+          above.forwarding_days,
+          worst + above.terms.days_to_claim(kind),
+        )
+    }
 
     deadline_below = incident + below.days_to_claim(kind)
     deadline_above = incident + above.terms.days_to_claim(kind)
@@ -116,7 +180,69 @@ fn worst_shortfall(
   }
 
   if days_short == 0 { return none }
-  Shortfall { kind, days_short, incident_on: Date.from_day_number(worst) }
+  Shortfall { kind, days_short, incident_on: date_of(worst) }
+}
+
+// Says that these gaps show why the company recovers no more than this ruling above gives it.
+pub spec fn Gaps.explains(self, loss: Loss, ruling: Ruling) -> Bool {
+  match ruling.outcome {
+    :excluded => @excluded_kinds.has(loss.kind) or @excluded_causes.has(loss.cause)
+    :too_late => any gap in @deadlines { gap.kind == loss.kind }
+    :accepted | :below_minimum | :not_reached =>
+      ruling.claimed.units - ruling.paid.units <= @most_held.units
+  }
+}
+
+// Whatever a company is left holding, its gaps show that exclusion, that deadline or that amount.
+pub proof fn every_loss_is_explained(
+  calendar: Calendar,
+  below: Terms,
+  above: Link,
+  first: Day,
+  loss: Loss,
+  received: Day,
+  sent: Day,
+  ruling_below: Ruling,
+  ruling_above: Ruling,
+) {
+  require first <= loss.incident_on.day_number() < first + days_compared
+  require calendar.is_forwarded(received, above.forwarding_days, sent)
+  require below.calls_for(loss, received, ruling_below)
+  require above.terms.calls_for(loss, sent, ruling_above), ruling_above.claimed == ruling_below.paid
+  require between(calendar, below, above, first) returns _
+  claim between(calendar, below, above, first).explains(loss, ruling_above)
+
+  if received <= below.deadline(loss) <= above.terms.deadline(loss) < sent {
+    working_days_add_up(calendar, received, below.deadline(loss), sent)
+  }
+}
+
+// No gap is a false alarm. The contract below pays on the largest claim that arrives on its
+// deadline, and if that falls in an exclusion or a shortfall that's shown, the one above pays none
+// of it.
+pub proof fn every_gap_is_real(
+  calendar: Calendar,
+  below: Terms,
+  above: Link,
+  first: Day,
+  found: Gaps,
+  loss: Loss,
+  sent: Day,
+) {
+  require between(calendar, below, above, first) returns _,
+    found == between(calendar, below, above, first)
+  require calendar.is_forwarded(below.deadline(loss), above.forwarding_days, sent)
+  require if found.excluded_causes.has(loss.cause) {
+    not below.excluded_kinds.has(loss.kind)
+  } else {
+    not below.excluded_causes.has(loss.cause)
+      and (found.excluded_kinds.has(loss.kind) or any gap in found.deadlines {
+        gap.kind == loss.kind and gap.incident_on == loss.incident_on
+      })
+  }
+
+  spec paid = below.rule_on(loss, largest_amount, below.deadline(loss)).paid
+  claim paid > 0 and above.terms.rule_on(loss, paid, sent).paid == 0
 }
 
 // A company with no gaps recovers every cent that it has to pay.

@@ -66,3 +66,10 @@ test "a shortfall is real, and shortening the deadline below by that much remove
     > above.deadline(loss)
   expect compare(within(shortened), above, forwarding_days).is_empty()
 }
+
+test "a gap is no larger than what the contract below could ever pay" {
+  below = Terms { ..within(30), minimum: 999_999_999_990, minimum_is_deductible: true }
+  above = Terms { ..within(7), minimum: 500, minimum_is_deductible: each(false, true) }
+  expect compare(below, above).most_held == 10
+  expect compare(Terms { ..below, minimum: largest_amount }, above).is_empty()
+}

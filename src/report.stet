@@ -2,7 +2,7 @@
 import json { Json }
 import time { Date }
 import ./assessment
-import ./calendar { Calendar, Day }
+import ./calendar { Calendar, Day, date_of }
 import ./chains { Chain }
 import ./holidays
 import ./parties { Mention }
@@ -269,11 +269,4 @@ pub proof fn safe_date_is_exact(
   }
 
   schedule.safe_day_is_exact(recorded.calendar, actual, links, loss, days)
-}
-
-fn date_of(day: Day) -> Date {
-  claim result.day_number() == day
-
-  proof time.date_round_trip_from_day(day)
-  Date.from_day_number(day)
 }

@@ -8,6 +8,7 @@ import ./calendar { Day }
 pub type Cash = Decimal(2)
 pub type Money = Cash where 0 <= it <= 1_000_000_000_000
 pub type ClaimAmount = Cash where 0.01 <= it <= 1_000_000_000_000
+pub const largest_amount: Cash = 1_000_000_000_000
 
 pub type Kind = breakdown | fuel
 pub Kind is Json
@@ -78,6 +79,13 @@ pub fn Terms.payable(self, claimed: Money) -> Money {
 
   if claimed < @minimum { return 0 }
   if @minimum_is_deductible { claimed - @minimum } else { claimed }
+}
+
+// What's paid on the largest claim that there can be.
+pub fn Terms.most_payable(self) -> Money {
+  claim every claimed: Money { @payable(claimed) <= result }
+
+  @payable(largest_amount)
 }
 
 pub type Outcome = accepted | excluded | too_late | below_minimum | not_reached
