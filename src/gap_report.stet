@@ -7,11 +7,14 @@ import server/http
 import server/row_ids { Id }
 import server/verbs { Verbs }
 import ./access { Chains, Member }
-import ./calendar { today }
-import ./chains
+import ./calendar { Calendar, today }
+import ./chains { Chain }
 import ./gaps { Gaps }
 import ./holidays
-import ./parties { Mention }
+import ./parties { Mention, Party }
+import ./report
+import ./schedule { Link }
+import ./terms { Loss }
 
 pub fn add_routes(edit router: http.Router<Text>) {
   router.query("GET /chains/:id/gaps", show_gaps)
@@ -28,31 +31,127 @@ data Exposure is Json { party: Mention, gaps: Flat<Gaps> }
 
 fn show_gaps(member: Member, edit tx: Tx, id: Id<Chains>) -> GapReport {
   chain = chains.load(member, edit tx, id)
-  recorded = holidays.load(member, edit tx)
-  first = today()
-  last = days_after(first, gaps.days_compared - 1)
+  of(chain, holidays.load(member, edit tx), today())
+}
 
-  var exposed = List<Exposure>(), longest_deadline = 0
-  for position in 1..chain.contracts.size {
-    above = chain.contracts[position - 1]
-    below = chain.contracts[position].terms
-    found = gaps.between(recorded.calendar, below, above.link(), first.day_number())
-    if not found.is_empty() {
-      exposed.push(Exposure { party: above.charterer.mention(), gaps: Flat(found) })
+// The gaps of the charterer at this position, who rents the ship out again under the next contract.
+fn gaps_at(chain: Chain, position: Size, calendar: Calendar, first: Date) -> Gaps {
+  require position + 1 < chain.contracts.size
+  claim result == gaps.between(
+    calendar,
+    chain.contracts[position + 1].terms,
+    Link {
+      forwarding_days: chain.contracts[position].charterer.forwarding_days,
+      terms: chain.contracts[position].terms,
+    },
+    first.day_number(),
+  )
+
+  below = chain.contracts[position + 1].terms
+  gaps.between(calendar, below, chain.contracts[position].link(), first.day_number())
+}
+
+spec fn Exposure.shows(self, party: Party, found: Gaps) -> Bool {
+  @party.names(party) and @gaps.value == found and not found.is_empty()
+}
+
+fn of(chain: Chain, recorded: holidays.Recorded, first: Date) -> GapReport {
+  claim result.incidents_from == first
+  claim result.incidents_to.day_number() == first.day_number() + 365
+
+  // Each company in the middle is listed with its own gaps, if it has any, and nothing else is.
+  claim every position in 0..chain.contracts.size - 1 {
+    if gaps_at(chain, position, recorded.calendar, first) returns found {
+      found.is_empty()
+        or any each in result.exposed { each.shows(chain.contracts[position].charterer, found) }
     }
-
-    days = above.terms.deadline_days
-    longest_deadline = max(longest_deadline, max(days.breakdown, days.fuel))
   }
 
+  claim every each in result.exposed {
+    any position in 0..chain.contracts.size - 1 {
+      each.shows(
+        chain.contracts[position].charterer,
+        gaps_at(chain, position, recorded.calendar, first),
+      )
+    }
+  }
+
+  var exposed = List<Exposure>()
+  for position in 0..chain.contracts.size - 1 {
+    found = gaps_at(chain, position, recorded.calendar, first)
+    if not found.is_empty() {
+      exposed.push(Exposure {
+        party: chain.contracts[position].charterer.mention(),
+        gaps: Flat(found),
+      })
+    }
+  }
+
+  last = days_after(first, gaps.days_compared - 1)
   GapReport {
     incidents_from: first,
     incidents_to: last,
     exposed,
-    years_without_holidays: recorded.missing_years(first, days_after(last, longest_deadline)),
+    years_without_holidays: missing_years(chain, recorded, first, last),
   }
 }
 
+fn missing_years(chain: Chain, recorded: holidays.Recorded, first: Date, last: Date) -> List<Int> {
+  var longest_deadline = 0
+  for position in 0..chain.contracts.size - 1 {
+    days = chain.contracts[position].terms.deadline_days
+    longest_deadline = max(longest_deadline, max(days.breakdown, days.fuel))
+  }
+
+  recorded.missing_years(first, days_after(last, longest_deadline))
+}
+
 fn days_after(date: Date, days: Int) -> Date {
+  claim result.day_number() == date.day_number() + days
+
+  proof time.date_round_trip_from_day(date.day_number() + days)
   date.plus_days(days) else panic("the year 9999 is a long way off")
+}
+
+// No claim takes a company in the middle by surprise. If a claim's report leaves it with anything,
+// the chain's gaps list that company, with the exclusion, the deadline or the amount that did it.
+pub proof fn every_loss_is_foreseen(
+  chain: Chain,
+  recorded: holidays.Recorded,
+  first: Date,
+  position: Size,
+  loss: Loss,
+  filed_on: Date,
+  at: Size,
+) {
+  require 0 < at <= position < chain.contracts.size
+  require first.day_number() <= loss.incident_on.day_number() <= first.day_number() + 365
+
+  // This is about any reports that are returned. `of` makes the last call itself.
+  require report.of(chain, position, recorded, loss, filed_on) returns _
+  require of(chain, recorded, first) returns _
+  require gaps_at(chain, position - at, recorded.calendar, first) returns _
+
+  spec shown = report.of(chain, position, recorded, loss, filed_on)
+  claim if shown.left_with[at].amount > 0 {
+    any each in of(chain, recorded, first).exposed {
+      each.party == shown.left_with[at].party
+        and each.gaps.value.explains(loss, shown.contracts[at].ruling())
+    }
+  }
+
+  (below, above) = (shown.contracts[at - 1], shown.contracts[at])
+  if below.arrives_on is some(received) and above.arrives_on is some(sent) {
+    gaps.every_loss_is_explained(
+      recorded.calendar,
+      chain.contracts[position - at + 1].terms,
+      chain.contracts[position - at].link(),
+      first.day_number(),
+      loss,
+      received.day_number(),
+      sent.day_number(),
+      below.ruling(),
+      above.ruling(),
+    )
+  }
 }

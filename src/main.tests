@@ -479,6 +479,13 @@ test "a chain whose terms fit together has no gaps" {
   })
 }
 
+test "a chain of one contract has no company in the middle" {
+  with_orchid(() => {
+    expect admin().post("/chains", plain_chain(1, [2])).int_at("id") == 2
+    expect admin().get("/chains/2/gaps").json_at("exposed") == "[]"
+  })
+}
+
 // ## Access
 
 fn set_up_member(name: Str) -> Customer {

@@ -68,7 +68,7 @@ spec fn Stage.follows(self, contract: Terms, loss: Loss) -> Bool {
   }
 }
 
-spec fn Stage.ruling(self) -> Ruling {
+pub spec fn Stage.ruling(self) -> Ruling {
   Ruling { outcome: @outcome, claimed: @claimed, paid: @paid }
 }
 
