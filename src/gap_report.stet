@@ -7,14 +7,14 @@ import server/http
 import server/row_ids { Id }
 import server/verbs { Verbs }
 import ./access { Chains, Member }
-import ./calendar { Calendar, today }
+import ./calendar { Calendar, Day, date_of, today }
 import ./chains { Chain }
 import ./gaps { Gaps }
 import ./holidays
 import ./parties { Mention, Party }
 import ./report
 import ./schedule { Link }
-import ./terms { Loss }
+import ./terms { Deadlines, Kind, Loss }
 
 pub fn add_routes(edit router: http.Router<Text>) {
   router.query("GET /chains/:id/gaps", show_gaps)
@@ -76,6 +76,9 @@ fn of(chain: Chain, recorded: holidays.Recorded, first: Date) -> GapReport {
     }
   }
 
+  claim every year in result.years_without_holidays { not recorded.years.has(year) }
+  claim warns_of_enough(result.years_without_holidays, chain, recorded, first, result.incidents_to)
+
   var exposed = List<Exposure>()
   for position in 0..chain.contracts.size - 1 {
     found = gaps_at(chain, position, recorded.calendar, first)
@@ -96,14 +99,53 @@ fn of(chain: Chain, recorded: holidays.Recorded, first: Date) -> GapReport {
   }
 }
 
+// Says that the warning covers each day that's counted for an incident from `first` to `last`.
+// Those run back from each deadline above, for as many working days as the company needs.
+spec fn warns_of_enough(
+  missing: [Int],
+  chain: Chain,
+  recorded: holidays.Recorded,
+  first: Date,
+  last: Date,
+) -> Bool {
+  every position in 0..chain.contracts.size - 1 {
+    every kind in Kind.all {
+      above = chain.contracts[position]
+      days = above.terms.days_to_claim(kind)
+      any start: Day {
+        start <= first.day_number()
+          and recorded.calendar.working_days(start, first.day_number() + days + 1)
+            > above.charterer.forwarding_days
+          and recorded.accounts_for(missing, start, last.day_number() + days)
+      }
+    }
+  }
+}
+
 fn missing_years(chain: Chain, recorded: holidays.Recorded, first: Date, last: Date) -> List<Int> {
-  var longest_deadline = 0
+  claim every year in result { not recorded.years.has(year) }
+  claim warns_of_enough(result, chain, recorded, first, last)
+
+  var earliest: Day = first.day_number(), latest: Day = last.day_number()
   for position in 0..chain.contracts.size - 1 {
-    days = chain.contracts[position].terms.deadline_days
-    longest_deadline = max(longest_deadline, max(days.breakdown, days.fuel))
+    invariant earliest <= first.day_number()
+    invariant every done in 0..position {
+      every kind in Kind.all {
+        days = chain.contracts[done].terms.days_to_claim(kind)
+        last.day_number() + days <= latest
+          and recorded.calendar.working_days(earliest, first.day_number() + days + 1)
+            > chain.contracts[done].charterer.forwarding_days
+      }
+    }
+
+    above = chain.contracts[position].link()
+    Deadlines { breakdown, fuel } = above.terms.deadline_days
+    first_deadline = first.day_number() + min(breakdown, fuel)
+    earliest = min(earliest, recorded.calendar.last_receipt(first_deadline, above.forwarding_days))
+    latest = max(latest, last.day_number() + max(breakdown, fuel))
   }
 
-  recorded.missing_years(first, days_after(last, longest_deadline))
+  recorded.missing_years(date_of(earliest), date_of(latest))
 }
 
 fn days_after(date: Date, days: Int) -> Date {

@@ -479,6 +479,14 @@ test "a chain whose terms fit together has no gaps" {
   })
 }
 
+test "a chain's gaps warn of last year, if a shortfall is counted back into it" {
+  with_orchid(() => {
+    _ = set_holidays(2027, ["2027-03-26"])
+    _ = admin().put("/parties/2", party("Head", 90))
+    expect admin().get("/chains/1/gaps").json_at("years_without_holidays") == "[2026,2028]"
+  })
+}
+
 test "a chain of one contract has no company in the middle" {
   with_orchid(() => {
     expect admin().post("/chains", plain_chain(1, [2])).int_at("id") == 2
