@@ -28,6 +28,12 @@ pub data Contract is Json, Row { charterer: Party, terms: Terms }
 pub Contract is row_ids.Searchable { skip terms }
 
 pub fn Chain.position_of(self, charterer_id: Id<Parties>) -> Int? {
+  claim match result {
+    some(position) =>
+      0 <= position < @contracts.size and @contracts[position].charterer.id == charterer_id
+    none => every contract in @contracts { contract.charterer.id != charterer_id }
+  }
+
   @contracts.find_where(contract => contract.charterer.id == charterer_id)
 }
 

@@ -49,18 +49,36 @@ fn Claim.view(
   self,
   chain: Chain,
   recorded: holidays.Recorded,
+  viewed_on: Date,
   if_filed_on: Date? = none,
 ) -> ClaimView {
+  // The report starts at the claimant's own contract, and is about the loss that's shown beside it.
+  claim result.id == @id and result.details.value == @details
+  claim result.report.value.contracts[0].from.id == @details.claimant_id
+  claim chain.position_of(@details.claimant_id) is some(start)
+    and result.report.value == report.of(
+      chain,
+      start,
+      recorded,
+      Loss {
+        kind: @details.kind,
+        cause: @details.cause,
+        amount: @details.amount,
+        incident_on: @details.incident_on,
+      },
+      if_filed_on else @details.filed_on else viewed_on,
+    )
+
   Details { claimant_id, kind, cause, amount, incident_on, filed_on, .. } = @details
   position = chain.position_of(claimant_id) else panic("a foreign key keeps it in its chain")
   loss = Loss { kind, cause, amount, incident_on }
-  found = report.of(chain, position, recorded, loss, if_filed_on else filed_on else today())
+  found = report.of(chain, position, recorded, loss, if_filed_on else filed_on else viewed_on)
   ClaimView { id: @id, details: Flat(@details), report: Flat(found) }
 }
 
 fn load_view(member: Member, edit tx: Tx, saved: Claim, if_filed_on: Date? = none) -> ClaimView {
   chain = chains.load(member, edit tx, saved.details.chain_id)
-  saved.view(chain, holidays.load(member, edit tx), if_filed_on)
+  saved.view(chain, holidays.load(member, edit tx), today(), if_filed_on)
 }
 
 data Filter is http.Query { chain_id: Id<Chains>? = none, is_filed: Bool? = none }
@@ -80,7 +98,7 @@ fn list_claims(
   page = tx.page<Claim>(rows, "id", paging.page())
   recorded = holidays.load(member, edit tx)
   items = page.items.map(
-    saved => saved.view(chains.load(member, edit tx, saved.details.chain_id), recorded)
+    saved => saved.view(chains.load(member, edit tx, saved.details.chain_id), recorded, today())
   )
   Page { items, next: page.next }
 }

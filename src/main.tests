@@ -404,6 +404,38 @@ test "a claim from the middle of a chain only goes up" {
   })
 }
 
+test "each claim in a list follows its own chain, though they share parties" {
+  with_claim(() => {
+    expect admin().post("/chains", plain_chain(2, [3, 4, 1])).int_at("id") == 2
+    _ = admin().post("/claims", engine_claim.replace(`"chain_id": 1`, `"chain_id": 2`))
+    expect shares(admin().get("/claims/2"))
+      == ["Shipper 0.00 null", "Middle 0.00 null", "Head 12000.50 owner"]
+    listed = admin().get("/claims")
+    expect listed.text_at("items.0.safe_date") == "2027-03-24"
+    expect listed.text_at("items.1.safe_date") == "2027-03-26"
+    for at in 0..2 {
+      expect listed.json_at("items.{at}") == admin().get("/claims/{at + 1}").body
+    }
+  })
+}
+
+test "a claim reads back with each field that was posted or corrected" {
+  with_claim(() => {
+    expect admin().post("/chains", plain_chain(1, [2, 3])).int_at("id") == 2
+    fields =
+      `"chain_id":2,"claimant_id":3,"kind":"fuel","cause":"off_spec","amount":999999999999.99,`
+        + `"incident_on":"2027-01-04","filed_on":"2027-02-02"`
+    expect admin().patch("/claims/1", "\{{fields}}").status() == 200
+    expect admin().post("/claims", "\{{fields}}").status() == 201
+    for id in [1, 2] {
+      saved = admin().get("/claims/{id}")
+      expect saved.body.contains(fields) and shares(saved)[1] == "Head 999999999999.99 too_late"
+      expect shares(admin().get("/claims/{id}?if_filed_on=2027-02-01"))[2]
+        == "Owner 999999999999.99 owner"
+    }
+  })
+}
+
 test "the safe date follows a new holiday or a slower party" {
   with_claim(() => {
     expect admin().get("/claims/1").json_at("years_without_holidays") == "[2027]"
