@@ -20,6 +20,11 @@ with Keys, KeyChecks =
 
 fn with_server(scene: fn()) { test_db.run(main, database.Migrations.steps, scene) }
 
+// Makes these calls at once. The test is run again for other orders of their steps.
+fn in_any_order(count: Size, call: concurrent fn(Int) -> Reply) -> List<Reply> {
+  simulate(only: [], () => tasks.map_index(count, i => call(i)))
+}
+
 // ## Accounts
 
 fn with_token(name: Str, token: Str) -> TestClient {
@@ -99,7 +104,8 @@ test "a year's holidays are replaced together, and other years are left alone" {
 
 test "two lists of holidays that are saved at once aren't mixed" {
   with_server(() => {
-    statuses = tasks.map_index(2, i => set_holidays(2027, ["2027-01-0{i + 1}"]).status())
+    statuses =
+      in_any_order(2, i => set_holidays(2027, ["2027-01-0{i + 1}"])).map(reply => reply.status())
     expect statuses == [200, 200]
     expect admin().get("/holidays/2027").int_at("days.size") == 1
   })
@@ -192,7 +198,7 @@ test "a party can only be removed once no chain has it" {
 test "two versions of a chain that are saved at once aren't mixed" {
   with_orchid(() => {
     versions = [plain_chain(1, [2]), plain_chain(4, [3, 2, 1])]
-    replies = tasks.map_index(2, i => admin().put("/chains/1", versions[i]))
+    replies = in_any_order(2, i => admin().put("/chains/1", versions[i]))
     expect replies.all(reply => reply.status() == 200)
     saved = admin().get("/chains/1")
     expect replies.any(reply => reply.body == saved.body)
@@ -274,11 +280,12 @@ test "a chain can be corrected, but can't lose a party that has a claim" {
 
 test "if a party claims just as it's taken out of the chain, only one of those happens" {
   with_orchid(() => {
-    statuses = tasks.map_index(2, i => {
-      if i == 0 { return admin().post("/claims", engine_claim).status() }
-      admin().put("/chains/1", plain_chain(1, [2, 3])).status()
+    replies = in_any_order(2, i => {
+      if i == 0 { return admin().post("/claims", engine_claim) }
+      admin().put("/chains/1", plain_chain(1, [2, 3]))
     })
 
+    statuses = replies.map(reply => reply.status())
     expect statuses == [201, 409] or statuses == [400, 200]
     expect admin().get("/claims").int_at("items.size") == Int(statuses[0] == 201)
   })
@@ -476,6 +483,23 @@ test "only a claim that hasn't been filed runs out of time, at midnight in Singa
     expect later.text_at("items.0.assessed_as_filed_on") == "2027-03-25"
     expect later.text_at("items.0.contracts.2.outcome") == "too_late"
     expect later.text_at("items.1.contracts.2.outcome") == "accepted"
+  })
+}
+
+test "a report that's read during a correction follows one whole version of the chain" {
+  with_claim(() => {
+    before = admin().get("/claims/1").body
+    replies = in_any_order(3, i => {
+      if i == 0 {
+        admin().put("/chains/1", plain_chain(3, [1, 4]))
+      } else {
+        admin().get("/claims/1")
+      }
+    })
+
+    after = admin().get("/claims/1").body
+    expect replies.all(reply => reply.status() == 200) and after != before
+    expect replies[1..].all(reply => reply.body == before or reply.body == after)
   })
 }
 
