@@ -18,6 +18,11 @@ import ./holidays
 import ./parties
 
 fn add_routes(edit router: http.Router<Text>) {
+  // A stranger can only ask whether the server is up, whatever routes are added later.
+  claim before http.Router.adds(_, route, _) {
+    route.entry is :credential | :staff or (route.text == "GET /healthz" and not route.writes)
+  }
+
   accounts.add_routes(edit router)
   parties.add_routes(edit router)
   holidays.add_routes(edit router)

@@ -9,6 +9,7 @@ import server/access_test { Customer }
 import server/db { Schema }
 import server/scenarios { Reply, TestClient, anonymous, as_user, day, kill, start, wait }
 import server/test_db
+import server/two_worlds
 
 with scenarios
 
@@ -592,5 +593,17 @@ test "a stranger can't read or change anything" {
     for (method, paths) in routes {
       for path in paths.words() { expect anonymous().call(method, path, "").status() == 401 }
     }
+  })
+}
+
+test "nobody without a current token can tell that there's a claim" {
+  two_worlds.run(with_orchid, worlds => {
+    former = add_member("ann")
+    expect admin().post("/accounts/2/token", "").status() == 201
+    _ = worlds.secretly(
+      owner: admin(),
+      outsiders: [anonymous(), former, with_token("guesser", "{admin_token}?")],
+      () => admin().post("/claims", engine_claim),
+    )
   })
 }
