@@ -600,10 +600,8 @@ test "nobody without a current token can tell that there's a claim" {
   two_worlds.run(with_orchid, worlds => {
     former = add_member("ann")
     expect admin().post("/accounts/2/token", "").status() == 201
-    _ = worlds.secretly(
-      owner: admin(),
-      outsiders: [anonymous(), former, with_token("guesser", "{admin_token}?")],
-      () => admin().post("/claims", engine_claim),
-    )
+    outsiders = [anonymous(), former, with_token("guesser", "{admin_token}?")]
+    _ = worlds.secretly(admin(), outsiders, () => admin().post("/claims", engine_claim))
+    for outsider in outsiders { expect outsider.delete("/parties/4").status() == 401 }
   })
 }
