@@ -32,7 +32,8 @@
 - A party that needs N working days passes a claim on N working days after it picks it up. It picks
   it up on the day that it arrives, or on the next working day if that's a day off. So the safe date
   is a day off only if it's the claimant's own deadline.
-- No holidays are built in. Record the Monday that's given in place of a Sunday holiday too.
+- No holidays are built in. Record the Monday that's given in place of a Sunday holiday too. A
+  year counts as recorded once it has one holiday, so record all of a year's together.
 - A claim that equals a threshold passes in full. One that equals a deductible stops there.
 - If a contract has several reasons to stop a claim, the one shown is the first of: excluded, too
   late, below the minimum.

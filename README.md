@@ -76,19 +76,44 @@ NOTES.md has the rules for counting days, the limits, and the open questions.
 
 ## What's proved, and what's only tested
 
-These are proved for every chain, calendar and claim, whenever the calculation returns an answer:
-- Filing by the safe date meets every deadline above, given the recorded forwarding times and
-  holidays. Filing any later misses one.
-- A claim stops at the first contract that excludes it, that it reaches too late or whose minimum it
+These are proved of the reports that the routes return, for every chain, calendar and claim.
+
+**A claim's report**
+- Filing by `safe_date` meets every deadline above, given the recorded forwarding times and holidays.
+  Filing any later misses one, and it's only null if no day from the incident on would do. The same
+  goes for each contract's `file_by` and its own deadline.
+- The claim starts at its claimant's contract, on the day that it's assessed for. Each contract shows
+  its own parties and deadline, and the day on which the claim gets there.
+- It stops at the first contract that excludes it, that it reaches too late or whose minimum it
   doesn't meet, and nobody above pays anything. Otherwise it's passed on, less any deductible.
-- The amounts left with the parties add up to the claim to the cent, and none is negative.
-- If no gap is found between a company's two contracts, it recovers all that it pays on any claim for
-  an incident in those 366 days, given its recorded forwarding time.
+- Each charterer is left with just what it can't recover, for the reason shown, and the owner with
+  what it pays. Those amounts add up to the claim to the cent, and none is negative.
+- `years_without_holidays` has every unrecorded year from the incident to the last deadline or
+  arrival, and no recorded one. No holiday in any other unrecorded year could make the safe date wrong.
 
-These are only tested: loading the right chain, holidays and date of filing; putting the right names,
-dates and reasons in a reply; that each gap shown is real and the right size; that only the team gets
-in; and simultaneous edits and retries. The safe date and the amounts are also compared with a plain
-day-by-day model, and test/largest.py sends the largest chain through the built server.
+**A chain's gaps**
+- Each company in the middle is compared on its own two contracts and forwarding time, and is listed
+  if any gap is found. Nobody else is.
+- If a claim from below, for an incident in those 366 days, leaves such a company with anything, its
+  gaps show that exclusion, that kind's deadline, or a `most_held` of at least that amount.
+- Each exclusion and deadline that's shown stops claims that the company has to pay. Some amount
+  leaves it with exactly `most_held`, and `days_short` is exact for the incident shown, which is a
+  worst one. This looks at its two contracts alone, so the claim may have to be its own charterer's.
+- `years_without_holidays` has every unrecorded year in which working days were counted.
 
-The database checks on each write that a chain has no contract missing from its numbering, and that
-a claim's claimant is in its chain.
+**Access:** every route but /healthz requires a caller who is signed in, and the accounts' routes
+require staff.
+
+**Where the proofs stop.** They start from the chain, claim, holidays and date that a handler passes
+in, and end before the report is written as JSON. They cover each report that's returned, and don't
+show that one always is. Nothing can tell whether a recorded year's holidays are complete.
+
+**The database checks at each commit,** whoever wrote it, that a chain has no contract missing from
+its numbering, that a party is in it only once, even as its owner, and that a claim's claimant is in
+its chain. Tests send it writes that break each of those.
+
+**These are only tested:** saving and loading the right rows; today's date in Singapore; the JSON;
+refusing bad input; the order of the exposed companies, and that each is listed once; that a token
+signs in the right account, and that an outsider can't tell whether there's a claim; and simultaneous
+edits and retries. The safe date and the amounts are also compared with a plain day-by-day model, and
+test/largest.py sends the largest chain through the built server.
