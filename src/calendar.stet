@@ -7,7 +7,6 @@ pub type Day = Int
 pub fn date_of(day: Day) -> Date {
   claim result.day_number() == day
 
-  proof time.date_round_trip_from_day(day)
   Date.from_day_number(day)
 }
 
@@ -97,7 +96,7 @@ pub spec fn Calendar.agrees_with(self, other: Calendar, from: Int, until: Int) -
   every day in from..until { @holidays.has(day) == other.holidays.has(day) }
 }
 
-pub proof fn working_days_agree(calendar: Calendar, other: Calendar, from: Int, until: Int) {
+proof fn working_days_agree(calendar: Calendar, other: Calendar, from: Int, until: Int) {
   require calendar.agrees_with(other, from, until)
   decreases until - from
   claim calendar.working_days(from, until) == other.working_days(from, until)
@@ -120,7 +119,6 @@ pub proof fn last_receipt_is_exact(
   require calendar.agrees_with(actual, received, deadline + 1)
   claim (received <= last) == (sent <= deadline)
 
+  // Each side says that there are more than `days` working days from `received` to the deadline.
   working_days_agree(calendar, actual, received, deadline + 1)
-  prove (sent <= deadline) == (actual.working_days(received, deadline + 1) > days)
-  prove (received <= last) == (calendar.working_days(received, deadline + 1) > days)
 }

@@ -151,7 +151,6 @@ fn missing_years(chain: Chain, recorded: holidays.Recorded, first: Date, last: D
 fn days_after(date: Date, days: Int) -> Date {
   claim result.day_number() == date.day_number() + days
 
-  proof time.date_round_trip_from_day(date.day_number() + days)
   date.plus_days(days) else panic("the year 9999 is a long way off")
 }
 

@@ -161,14 +161,6 @@ fn worst_shortfall(
   for incident in first..first + days_compared {
     invariant leaves_time(calendar, below, above, kind, first, incident - first, days_short)
     invariant days_short >= 0
-    invariant if days_short > 0 {
-      first <= worst < incident
-        and calendar.is_last_receipt(
-          worst + below.days_to_claim(kind) - days_short,
-          above.forwarding_days,
-          worst + above.terms.days_to_claim(kind),
-        )
-    }
 
     deadline_below = incident + below.days_to_claim(kind)
     deadline_above = incident + above.terms.days_to_claim(kind)

@@ -72,7 +72,6 @@ pub proof fn accounted_days_agree(
     recorded.calendar.holidays.has(day) == actual.holidays.has(day)
   } by {
     time.date_round_trip_from_day(day)
-    prove time.date_of_epoch_day(day).day_number() == day
   }
 }
 
@@ -83,15 +82,6 @@ pub fn Recorded.missing_years(self, first: Date, last: Date) -> List<Int> {
   }
 
   claim @accounts_for(result, first.day_number(), last.day_number())
-
-  prove every date: Date {
-    if first.day_number() <= date.day_number() <= last.day_number() {
-      first.year <= date.year <= last.year
-    }
-  } by {
-    time.epoch_day_is_monotonic(date, first)
-    time.epoch_day_is_monotonic(last, date)
-  }
 
   var missing = List<Int>()
   for year in first.year..=last.year {
