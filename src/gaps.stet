@@ -23,6 +23,10 @@ pub data Gaps is Json {
 pub data Shortfall is Json { kind: Kind, days_short: Int, incident_on: Date }
 
 pub fn Gaps.is_empty(self) -> Bool {
+  // The gap report and its claims both call this, so they wouldn't notice a slip in it.
+  claim result
+    == (@excluded_kinds.size + @excluded_causes.size + @most_held.units + @deadlines.size == 0)
+
   @excluded_kinds.is_empty()
     and @excluded_causes.is_empty()
     and @most_held == 0
