@@ -34,8 +34,8 @@ fn with_token(name: Str, token: Str) -> TestClient {
 
 fn admin() -> TestClient { with_token("admin", admin_token) }
 
-fn add_member(name: Str) -> TestClient {
-  body = json.object().text("name", name).text("role", "member").finish()
+fn add_member(name: Str, role: Role = :member) -> TestClient {
+  body = json.object().text("name", name).text("role", role.name).finish()
   id = admin().post("/accounts", body).int_at("id")
   with_token(name, admin().post("/accounts/{id}/token", "").text_at("token"))
 }
@@ -47,6 +47,19 @@ test "only staff hand out tokens, and a new token ends the last one" {
     expect ann.post("/accounts/2/token", "").status() == 403
     expect admin().post("/accounts/2/token", "").status() == 201
     expect ann.get("/parties").status() == 401
+  })
+}
+
+test "staff whose token has ended can't get another with a request that they'd begun" {
+  with_server(() => {
+    slow = add_member("ann", :staff).with_slow_body(2s)
+    statuses = tasks.map_index(2, i => {
+      if i == 0 { return slow.post("/accounts/2/token", `{    }`).status() }
+      wait(1s)
+      admin().post("/accounts/2/token", "").status()
+    })
+
+    expect statuses == [401, 201]
   })
 }
 
