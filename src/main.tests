@@ -50,16 +50,24 @@ test "only staff hand out tokens, and a new token ends the last one" {
   })
 }
 
+// Account 2 begins a request, and its token is ended before the whole body has arrived.
+fn status_if_ended_midway(method: Str, path: Str) -> Int {
+  slow =
+    with_token("ann", admin().post("/accounts/2/token", "").text_at("token")).with_slow_body(2s)
+  statuses = tasks.map_index(2, i => {
+    if i == 0 { return slow.call(method, path, `{    }`).status() }
+    wait(1s)
+    admin().post("/accounts/2/token", "").status()
+  })
+
+  expect statuses[1] == 201
+  statuses[0]
+}
+
 test "staff whose token has ended can't get another with a request that they'd begun" {
   with_server(() => {
-    slow = add_member("ann", :staff).with_slow_body(2s)
-    statuses = tasks.map_index(2, i => {
-      if i == 0 { return slow.post("/accounts/2/token", `{    }`).status() }
-      wait(1s)
-      admin().post("/accounts/2/token", "").status()
-    })
-
-    expect statuses == [401, 201]
+    _ = add_member("ann", :staff)
+    expect status_if_ended_midway("POST", "/accounts/2/token") == 401
   })
 }
 
@@ -616,5 +624,18 @@ test "nobody without a current token can tell that there's a claim" {
     outsiders = [anonymous(), former, with_token("guesser", "{admin_token}?")]
     _ = worlds.secretly(admin(), outsiders, () => admin().post("/claims", engine_claim))
     for outsider in outsiders { expect outsider.delete("/parties/4").status() == 401 }
+  })
+}
+
+// This finds each route by itself.
+test "no route serves a request whose token ended while it was being sent" {
+  with_claim(() => {
+    _ = add_member("ann", :staff)
+    open_routes = scenarios.served_routes().filter(((method, pattern)) => {
+      path = pattern.replace(":id", "1").replace(":year", "2027")
+      status_if_ended_midway(method, path) != 401
+    })
+
+    expect open_routes == [("GET", "/healthz")]
   })
 }
