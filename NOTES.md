@@ -20,7 +20,8 @@
 5. If the terms above a company would leave it holding a cost that it had to accept from below, I'm
    shown that, and I'm shown no gap that couldn't cost it anything.
 6. A claim always belongs to a whole chain that has its claimant in it, whoever else is editing.
-7. Only our team can see or change any of this.
+7. Only our team can see or change any of this. Once a token has ended, it can't even finish a
+   request that it had begun to send.
 8. A party has only one place in a chain, so the owner is never also one of its charterers.
 9. If a date or a gap that I'm shown depends on a year with no holidays recorded, I'm warned of that
    year.

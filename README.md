@@ -114,6 +114,7 @@ its chain. Tests send it writes that break each of those.
 
 **These are only tested:** saving and loading the right rows; today's date in Singapore; the JSON;
 refusing bad input; the order of the exposed companies, and that each is listed once; that a token
-signs in the right account, and that an outsider can't tell whether there's a claim; and simultaneous
-edits and retries. The safe date and the amounts are also compared with a plain day-by-day model, and
-test/largest.py sends the largest chain through the built server.
+signs in the right account, that every route refuses one that ended during the request, and that an
+outsider can't tell whether there's a claim; and simultaneous edits and retries. The safe date and
+the amounts are also compared with a plain day-by-day model, and test/largest.py sends the largest
+chain through the built server.

@@ -8,3 +8,6 @@ limits src/main.stet
   // One file says which rows a statement can reach.
   only src/access may use server/tables
   nobody may use db.unchecked
+
+  // A route takes its caller from src/access, which checks that their token is still current.
+  only src/access may use http.SignedIn.admit, http.Staff.admit

@@ -1,13 +1,16 @@
 // Who is calling, and which rows they may reach. A statement takes each table from one of these
-// functions, each of which needs a caller who is signed in.
+// functions, each of which needs a caller whose token is current.
 
+import error
 import json { Json }
 import keys
 import sql { Row }
 import server/auth
-import server/http { SignedIn, Staff }
+import server/db { Tx }
+import server/http { SignedIn }
 import server/row_ids
 import server/tables
+import server/verbs
 
 // ## Callers
 
@@ -17,24 +20,66 @@ pub Role is Json
 pub Role is Row
 
 // The first migration adds this account, which is staff.
-const admin_id: Str = "1"
+const admin_id = 1
+
+// Who signed in. The admin's token is a setting. Every other is stored, as its hash.
+pub type Bearer { account_id: Int, token_hash: [u8; 32]? }
 
 data TokenOwner is Row { id: Int, role: Role }
 
-// The admin's token is a setting. Every other is stored, as its hash.
-pub fn sign_in(request: http.SignInRequest, admin_token: keys.Key) -> auth.SignIn<Text> {
+pub fn sign_in(request: http.SignInRequest, admin_token: keys.Key) -> auth.SignIn<Bearer> {
   proof = auth.verify_key("ADMIN_TOKEN", request.bearer(), admin_token) catch e {
     return auth.key_unavailable(e)
   }
 
   if proof is not none {
-    return auth.by_proof_lookup(proof, _ => :found(copy admin_id, Int(Role.staff)))
+    return auth.by_proof_lookup_with_id(
+      proof,
+      _ => :found(Bearer { account_id: admin_id, token_hash: none }, Int(Role.staff)),
+      bearer => "{bearer.account_id}",
+    )
   }
 
-  auth.by_hash(request.bearer(), hash => {
-    owner = Accounts.whole().find_by_token<TokenOwner>("token_hash", hash) else return :unknown
-    :found("{owner.id}", Int(owner.role))
-  })
+  auth.by_hash_with_id(request.bearer(), find_bearer, bearer => "{bearer.account_id}")
+}
+
+fn find_bearer(take hash: [u8; 32]) -> auth.LookupResult<Bearer> {
+  owner = Accounts.whole().find_by_token<TokenOwner>("token_hash", hash) else return :unknown
+  :found(Bearer { account_id: owner.id, token_hash: hash }, Int(owner.role))
+}
+
+// A caller signs in before their request's body has arrived, and their token may be ended in
+// between. So it's looked up again in the transaction that serves them.
+fn check_token(caller: SignedIn<Bearer>, edit tx: Tx) {
+  hash = caller.id.token_hash else return
+  own = Accounts.readable(caller.owner())
+  if tx.one<Int>("select id from {own} where token_hash = {hash}") is none {
+    fail error.new(401, "that token has ended", code: "token_ended")
+  }
+}
+
+// Anyone on the team, with a current token.
+pub check Member {}
+
+pub Member is verbs.Caller<Bearer> {
+  checks = ["current token"]
+
+  fn admit(take by: SignedIn<Bearer>, _given: (), edit tx: Tx) -> Member {
+    check_token(by, edit tx)
+    Member {}
+  }
+}
+
+// One of the staff, with a current token.
+pub check Staff { by: http.Staff<Bearer> }
+
+pub Staff is verbs.Caller<Bearer> {
+  checks = ["current token"]
+
+  fn admit(take by: http.Staff<Bearer>, _given: (), edit tx: Tx) -> Staff {
+    check_token(http.caller_of_staff(by), edit tx)
+    Staff { by }
+  }
 }
 
 // ## Tables
@@ -46,13 +91,11 @@ Accounts is tables.OfMember {
   member_column = "id"
 }
 
-pub fn accounts_for_staff(staff: Staff<Text>) -> sql.Writable<Accounts, sql.Everyone> {
-  Accounts.whole().for_staff(staff)
+pub fn accounts_for_staff(staff: Staff) -> sql.Writable<Accounts, sql.Everyone> {
+  Accounts.whole().for_staff(staff.by)
 }
 
 // The service belongs to one finance team, so anyone with an account shares all of the rest.
-pub type Member = SignedIn<Text>
-
 pub type Parties {}
 Parties is tables.Shared { name = "party" }
 pub fn parties(_: Member) -> sql.Writable<Parties, sql.Everyone> { Parties.rows() }

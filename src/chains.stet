@@ -14,8 +14,8 @@ import ./refusals { bad_field }
 import ./schedule { Link }
 import ./terms { Terms }
 
-pub fn add_routes(edit router: http.Router<Text>) {
-  router.read("GET /chains", list_chains)
+pub fn add_routes(edit router: http.Router<access.Bearer>) {
+  router.query("GET /chains", list_chains)
   router.query("GET /chains/:id", load)
   router.change("POST /chains", add_chain)
   router.change("PUT /chains/:id", replace_chain)
@@ -71,10 +71,15 @@ data ContractRow is Row { chain_id: Id<Chains>, position: Int, contract: NewCont
 
 data Filter is http.Query { ship: Name? = none }
 
-fn list_chains(member: Member, filter: Filter, paging: owned.Wanted<100>) -> Page<ChainRow> {
+fn list_chains(
+  member: Member,
+  edit tx: Tx,
+  filter: Filter,
+  paging: owned.Wanted<100>,
+) -> Page<ChainRow> {
   var rows = access.chains(member)
   if filter.ship is some(ship) { rows = rows.where("ship = {ship}") }
-  db.page<ChainRow>(rows, "id", paging.page())
+  tx.page<ChainRow>(rows, "id", paging.page())
 }
 
 pub fn find(member: Member, edit tx: Tx, id: Id<Chains>) -> Chain? {

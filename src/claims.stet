@@ -18,7 +18,7 @@ import ./refusals { bad_field }
 import ./report { Report }
 import ./terms { Cause, ClaimAmount, Kind, Loss }
 
-pub fn add_routes(edit router: http.Router<Text>) {
+pub fn add_routes(edit router: http.Router<access.Bearer>) {
   router.query("GET /claims", list_claims)
   router.query("GET /claims/:id", show_claim)
   router.change("POST /claims", add_claim)

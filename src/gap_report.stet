@@ -16,7 +16,7 @@ import ./report
 import ./schedule { Link }
 import ./terms { Deadlines, Kind, Loss }
 
-pub fn add_routes(edit router: http.Router<Text>) {
+pub fn add_routes(edit router: http.Router<access.Bearer>) {
   router.query("GET /chains/:id/gaps", show_gaps)
 }
 

@@ -9,7 +9,7 @@ import ./access { Member }
 import ./calendar { Calendar }
 import ./refusals { bad_field }
 
-pub fn add_routes(edit router: http.Router<Text>) {
+pub fn add_routes(edit router: http.Router<access.Bearer>) {
   router.query("GET /holidays/:year", show_year)
   router.change("PUT /holidays/:year", replace_year, key: :ignored)
 }

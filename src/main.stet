@@ -17,7 +17,7 @@ import ./gap_report
 import ./holidays
 import ./parties
 
-fn add_routes(edit router: http.Router<Text>) {
+fn add_routes(edit router: http.Router<access.Bearer>) {
   // A stranger can only ask whether the server is up, whatever routes are added later.
   claim before http.Router.adds(_, route, _) {
     route.entry is :credential | :staff or (route.text == "GET /healthz" and not route.writes)

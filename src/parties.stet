@@ -10,8 +10,8 @@ import server/verbs { Verbs }
 import ./access { Member, Parties }
 import ./schedule { ForwardingDays }
 
-pub fn add_routes(edit router: http.Router<Text>) {
-  router.read("GET /parties", list_parties)
+pub fn add_routes(edit router: http.Router<access.Bearer>) {
+  router.query("GET /parties", list_parties)
   router.change("POST /parties", add_party)
   router.change("PUT /parties/:id", replace_party)
   router.change("DELETE /parties/:id", remove_party)
@@ -29,8 +29,8 @@ pub fn Party.mention(self) -> Mention { Mention { id: @id, name: @name } }
 
 pub spec fn Mention.names(self, party: Party) -> Bool { @id == party.id and @name == party.name }
 
-fn list_parties(member: Member, paging: owned.Wanted<100>) -> Page<Party> {
-  db.page<Party>(access.parties(member), "id", paging.page())
+fn list_parties(member: Member, edit tx: Tx, paging: owned.Wanted<100>) -> Page<Party> {
+  tx.page<Party>(access.parties(member), "id", paging.page())
 }
 
 fn add_party(member: Member, edit tx: Tx, new: NewParty) -> Created<Party> {
