@@ -71,6 +71,14 @@ test "staff whose token has ended can't get another with a request that they'd b
   })
 }
 
+test "the admin's token is a setting, so the API doesn't claim to replace it" {
+  with_server(() => {
+    for staff in [admin(), add_member("ann", :staff)] {
+      expect staff.post("/accounts/1/token", "").status() == 409
+    }
+  })
+}
+
 // ## Parties
 
 fn party(name: Str, forwarding_days: Int) -> Text {
