@@ -79,6 +79,19 @@ test "the admin's token is a setting, so the API doesn't claim to replace it" {
   })
 }
 
+test "each account has one token that works, whoever asks for another" {
+  with_server(() => {
+    boss = add_member("boss", :staff)
+    holders = [(1, admin()), (3, add_member("ann")), (4, add_member("bo", :staff))]
+    for (id, holder) in holders {
+      reply = boss.post("/accounts/{id}/token", "")
+      var clients: List<TestClient> = [holder]
+      if reply.status() == 201 { clients.push(with_token("new", reply.text_at("token"))) }
+      expect clients.count(client => client.get("/parties").status() == 200) == 1
+    }
+  })
+}
+
 // ## Parties
 
 fn party(name: Str, forwarding_days: Int) -> Text {
@@ -341,6 +354,14 @@ fn is_saved(statement: sql.Statement) -> Bool {
   }
 
   true
+}
+
+test "the database stores no token for the admin" {
+  with_server(() => {
+    _ = add_member("ann")
+    expect not is_saved("update account set token_hash = sha256('spare') where id = 1")
+    expect is_saved("update account set token_hash = sha256('spare') where id = 2")
+  })
 }
 
 test "the database keeps a party to one place in a chain" {
