@@ -25,6 +25,7 @@
 8. A party has only one place in a chain, so the owner is never also one of its charterers.
 9. If a date or a gap that I'm shown depends on a year with no holidays recorded, I'm warned of that
    year.
+10. Each account has only one token that works, so replacing it shuts out whoever had the last.
 
 ## Other rules
 - To file a claim is to deliver it to the company directly above the claimant, on any day of the
@@ -43,6 +44,8 @@
 - All amounts in a chain are taken to be in one currency. A fraction of a cent is refused.
 - Reports aren't stored. Correcting a chain, a party or a holiday changes them, even for a claim
   that's been filed. For a new set of charters on the same ship, record a new chain.
+- Account 1 is the admin, whose token is only replaced by changing ADMIN_TOKEN. Asking the API for
+  one gets 409.
 - Parties' names are unique. The owner can't claim.
 - A party that's in a chain can't be deleted. A chain that has claims can't be deleted, or lose one
   of their claimants. Each gets 409.

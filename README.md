@@ -109,8 +109,8 @@ in, and end before the report is written as JSON. They cover each report that's 
 show that one always is. Nothing can tell whether a recorded year's holidays are complete.
 
 **The database checks at each commit,** whoever wrote it, that a chain has no contract missing from
-its numbering, that a party is in it only once, even as its owner, and that a claim's claimant is in
-its chain. Tests send it writes that break each of those.
+its numbering, that a party is in it only once, even as its owner, that a claim's claimant is in its
+chain, and that no token is stored for the admin. Tests send it writes that break each of those.
 
 **These are only tested:** saving and loading the right rows; today's date in Singapore; the JSON;
 refusing bad input; the order of the exposed companies, and that each is listed once; that a token

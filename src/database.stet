@@ -93,5 +93,15 @@ pub Migrations is db.Schema {
           where chain_id = chain.id and charterer_id = chain.owner_id)
         """,
     ),
+
+    // The admin's only token is the setting ADMIN_TOKEN.
+    db.step(
+      "admin_has_no_stored_token",
+      """
+        update account set token_hash = null where id = 1;
+        alter table account add constraint admin_has_no_stored_token
+          check (id <> 1 or token_hash is null)
+        """,
+    ),
   ]
 }

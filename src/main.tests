@@ -79,6 +79,17 @@ test "the admin's token is a setting, so the API doesn't claim to replace it" {
   })
 }
 
+test "a token that an older build issued to the admin stops working, and a member's doesn't" {
+  tokens: Sql = """
+    insert into account (name, role) values ('ann', 'member');
+    update account set token_hash = sha256(convert_to('the token of ' || name, 'utf8'))
+    """
+  test_db.run(main, database.Migrations.steps[..9], inserts: [tokens], () => {
+    expect with_token("spare", "the token of admin").get("/parties").status() == 401
+    expect with_token("ann", "the token of ann").get("/parties").status() == 200
+  })
+}
+
 test "each account has one token that works, whoever asks for another" {
   with_server(() => {
     boss = add_member("boss", :staff)
