@@ -597,6 +597,26 @@ test "a chain whose terms fit together has no gaps" {
   })
 }
 
+test "a chain's gaps cover a past incident that can still be claimed for" {
+  with_orchid(() => {
+    // Four days leave Head enough time over any weekend, but not over this holiday as well.
+    _ = set_holidays(2027, ["2027-03-10"])
+    _ = set_holidays(2028, ["2028-01-01"])
+    tight = """
+      \{"ship": "Orchid", "owner_id": 1, "contracts": [
+        \{"charterer_id": 2, "terms": \{"deadline_days": \{"breakdown": 34, "fuel": 34}}},
+        \{"charterer_id": 4, "terms": \{"deadline_days": \{"breakdown": 30, "fuel": 0}}}]}
+      """
+    expect admin().put("/chains/1", tight).status() == 200
+    _ = admin().post("/claims", engine_claim.replace("2027-03-01", "2027-02-04"))
+    expect shares(admin().get("/claims/1?if_filed_on=2027-03-06"))[1] == "Head 12000.50 too_late"
+    expect admin().get("/chains/1/gaps").json_at("exposed")
+      == `[{"party":{"id":2,"name":"Head"},"excluded_kinds":[],"excluded_causes":[],`
+        + `"most_held":0.00,`
+        + `"deadlines":[{"kind":"breakdown","days_short":1,"incident_on":"2027-02-04"}]}]`
+  })
+}
+
 test "a chain's gaps warn of last year, if a shortfall is counted back into it" {
   with_orchid(() => {
     _ = set_holidays(2027, ["2027-03-26"])
