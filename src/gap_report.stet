@@ -154,8 +154,9 @@ fn days_after(date: Date, days: Int) -> Date {
   date.plus_days(days) else panic("the year 9999 is a long way off")
 }
 
-// No claim takes a company in the middle by surprise. If a claim's report leaves it with anything,
-// the chain's gaps list that company, with the exclusion, the deadline or the amount that did it.
+// No claim takes a company in the middle by surprise, however old its incident. If one that reaches
+// it on the day `first` or later leaves it with anything, the chain's gaps list that company, with
+// the exclusion, the deadline or the amount that did it.
 pub proof fn every_loss_is_foreseen(
   chain: Chain,
   recorded: holidays.Recorded,
@@ -166,7 +167,7 @@ pub proof fn every_loss_is_foreseen(
   at: Size,
 ) {
   require 0 < at <= position < chain.contracts.size
-  require first.day_number() <= loss.incident_on.day_number() <= first.day_number() + 365
+  require loss.incident_on.day_number() <= first.day_number() + 365
 
   // This is about any reports that are returned. `of` makes the last call itself.
   require report.of(chain, position, recorded, loss, filed_on) returns _
@@ -174,7 +175,9 @@ pub proof fn every_loss_is_foreseen(
   require gaps_at(chain, position - at, recorded.calendar, first) returns _
 
   spec shown = report.of(chain, position, recorded, loss, filed_on)
-  claim if shown.left_with[at].amount > 0 {
+  claim if shown.left_with[at].amount > 0
+      and shown.contracts[at - 1].arrives_on is some(arrival)
+      and arrival.day_number() >= first.day_number() {
     any each in of(chain, recorded, first).exposed {
       each.party == shown.left_with[at].party
         and each.gaps.value.explains(loss, shown.contracts[at].ruling())
@@ -182,7 +185,9 @@ pub proof fn every_loss_is_foreseen(
   }
 
   (below, above) = (shown.contracts[at - 1], shown.contracts[at])
-  if below.arrives_on is some(received) and above.arrives_on is some(sent) {
+  if below.arrives_on is some(received)
+      and received.day_number() >= first.day_number()
+      and above.arrives_on is some(sent) {
     gaps.every_loss_is_explained(
       recorded.calendar,
       chain.contracts[position - at + 1].terms,

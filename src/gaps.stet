@@ -201,7 +201,7 @@ pub proof fn every_loss_is_explained(
   ruling_below: Ruling,
   ruling_above: Ruling,
 ) {
-  require first <= loss.incident_on.day_number() < first + days_compared
+  require first <= received, loss.incident_on.day_number() < first + days_compared
   require calendar.is_forwarded(received, above.forwarding_days, sent)
   require below.calls_for(loss, received, ruling_below)
   require above.terms.calls_for(loss, sent, ruling_above), ruling_above.claimed == ruling_below.paid
@@ -253,7 +253,7 @@ pub proof fn no_gaps_means_no_loss(
   received: Day,
   sent: Day,
 ) {
-  require first <= loss.incident_on.day_number() < first + days_compared
+  require first <= received, loss.incident_on.day_number() < first + days_compared
   require calendar.is_forwarded(received, above.forwarding_days, sent)
   require between(calendar, below, above, first).is_empty()
   require paid == below.rule_on(loss, claimed, received).paid
