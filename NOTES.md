@@ -18,7 +18,8 @@
    it's under. Nobody above that contract pays anything, and nothing else stops a claim.
 4. The amounts left with all parties add up to the claim to the cent, and none is negative.
 5. If the terms above a company would leave it holding a cost that it had to accept from below, I'm
-   shown that, and I'm shown no gap that couldn't cost it anything.
+   shown that, for any claim still to reach it whose incident is past or in the next 366 days. I'm
+   shown no gap that couldn't cost it anything.
 6. A claim always belongs to a whole chain that has its claimant in it, whoever else is editing.
 7. Only our team can see or change any of this. Once a token has ended, it can't even finish a
    request that it had begun to send.

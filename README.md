@@ -70,7 +70,8 @@ which are your own codes, such as `main_engine`.
 **A chain's gaps** list, for each `exposed` company, the `excluded_kinds` and `excluded_causes` that
 it has to accept but can't pass on, the `most_held` on one claim because of the minimum above it, and
 its `deadlines` that are `days_short` of the time it needs. Deadlines are compared for an incident
-on each of the 366 days from today, and the worst is shown.
+on each of the 366 days from today, and for each earlier one whose deadline below hasn't passed. The
+worst is shown.
 
 NOTES.md has the rules for counting days, the limits, and the open questions.
 
@@ -94,11 +95,13 @@ These are proved of the reports that the routes return, for every chain, calenda
 **A chain's gaps**
 - Each company in the middle is compared on its own two contracts and forwarding time, and is listed
   if any gap is found. Nobody else is.
-- If a claim from below, for an incident in those 366 days, leaves such a company with anything, its
-  gaps show that exclusion, that kind's deadline, or a `most_held` of at least that amount.
+- If a claim from below reaches such a company today or later and leaves it with anything, its gaps
+  show that exclusion, that kind's deadline, or a `most_held` of at least that amount. That's for
+  any incident up to `incidents_to`, however old.
 - Each exclusion and deadline that's shown stops claims that the company has to pay. Some amount
   leaves it with exactly `most_held`, and `days_short` is exact for the incident shown, which is a
-  worst one. This looks at its two contracts alone, so the claim may have to be its own charterer's.
+  worst one and can still be claimed for. This looks at its two contracts alone, so the claim may
+  have to be its own charterer's.
 - `years_without_holidays` has every unrecorded year in which working days were counted.
 
 **Access:** every route but /healthz requires a caller who is signed in, and the accounts' routes

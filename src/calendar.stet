@@ -91,6 +91,19 @@ pub fn Calendar.last_receipt(self, deadline: Day, days: Size) -> Day {
   }
 }
 
+// Given the last day of receipt for the day before `deadline`, returns the one for `deadline`,
+// without counting all the way back again.
+pub fn Calendar.next_last_receipt(self, last: Day, days: Size, deadline: Day) -> Day {
+  proved require @is_last_receipt(last, days, deadline - 1)
+  claim @is_last_receipt(result, days, deadline)
+
+  if not @is_working(deadline) { return last }
+  next = @forward(last + 1, 0)
+  proof if next > deadline { working_days_add_up(self, last + 1, deadline + 1, next) }
+  proof working_days_add_up(self, last + 1, next + 1, deadline + 1)
+  next
+}
+
 // Says that the two calendars have the same holidays in from..until.
 pub spec fn Calendar.agrees_with(self, other: Calendar, from: Int, until: Int) -> Bool {
   every day in from..until { @holidays.has(day) == other.holidays.has(day) }

@@ -56,7 +56,7 @@ spec fn Exposure.shows(self, party: Party, found: Gaps) -> Bool {
 }
 
 fn of(chain: Chain, recorded: holidays.Recorded, first: Date) -> GapReport {
-  claim result.incidents_from == first
+  claim is_oldest_open(result.incidents_from.day_number(), chain, first)
   claim result.incidents_to.day_number() == first.day_number() + 365
 
   // Each company in the middle is listed with its own gaps, if it has any, and nothing else is.
@@ -92,15 +92,40 @@ fn of(chain: Chain, recorded: holidays.Recorded, first: Date) -> GapReport {
 
   last = days_after(first, gaps.days_compared - 1)
   GapReport {
-    incidents_from: first,
+    incidents_from: date_of(oldest_open_incident(chain, first)),
     incidents_to: last,
     exposed,
     years_without_holidays: missing_years(chain, recorded, first, last),
   }
 }
 
-// Says that the warning covers each day that's counted for an incident from `first` to `last`.
-// Those run back from each deadline above, for as many working days as the company needs.
+// Says that this is the day of the oldest incident for which a company in the middle can still be
+// sent a claim on `first`.
+spec fn is_oldest_open(incident: Int, chain: Chain, first: Date) -> Bool {
+  age = first.day_number() - incident
+  (every position in 1..chain.contracts.size {
+    every kind in Kind.all { chain.contracts[position].terms.days_to_claim(kind) <= age }
+  })
+    and (age == 0 or any position in 1..chain.contracts.size {
+      any kind in Kind.all { chain.contracts[position].terms.days_to_claim(kind) == age }
+    })
+}
+
+fn oldest_open_incident(chain: Chain, first: Date) -> Day {
+  claim is_oldest_open(result, chain, first)
+
+  var age = 0
+  for position in 1..chain.contracts.size {
+    Deadlines { breakdown, fuel } = chain.contracts[position].terms.deadline_days
+    age = max(age, max(breakdown, fuel))
+  }
+
+  first.day_number() - age
+}
+
+// Says that the warning covers each day that's counted, for the incidents up to `last` that can
+// still be claimed for on `first`. Those run back from each deadline above, for as many working
+// days as the company needs.
 spec fn warns_of_enough(
   missing: [Int],
   chain: Chain,
@@ -112,9 +137,10 @@ spec fn warns_of_enough(
     every kind in Kind.all {
       above = chain.contracts[position]
       days = above.terms.days_to_claim(kind)
+      oldest = first.day_number() - chain.contracts[position + 1].terms.days_to_claim(kind)
       any start: Day {
         start <= first.day_number()
-          and recorded.calendar.working_days(start, first.day_number() + days + 1)
+          and recorded.calendar.working_days(start, oldest + days + 1)
             > above.charterer.forwarding_days
           and recorded.accounts_for(missing, start, last.day_number() + days)
       }
@@ -132,15 +158,19 @@ fn missing_years(chain: Chain, recorded: holidays.Recorded, first: Date, last: D
     invariant every done in 0..position {
       every kind in Kind.all {
         days = chain.contracts[done].terms.days_to_claim(kind)
+        oldest = first.day_number() - chain.contracts[done + 1].terms.days_to_claim(kind)
         last.day_number() + days <= latest
-          and recorded.calendar.working_days(earliest, first.day_number() + days + 1)
+          and recorded.calendar.working_days(earliest, oldest + days + 1)
             > chain.contracts[done].charterer.forwarding_days
       }
     }
 
     above = chain.contracts[position].link()
     Deadlines { breakdown, fuel } = above.terms.deadline_days
-    first_deadline = first.day_number() + min(breakdown, fuel)
+    below = chain.contracts[position + 1].terms.deadline_days
+
+    // The earliest deadline above is that of an incident whose deadline below is on `first`.
+    first_deadline = first.day_number() + min(breakdown - below.breakdown, fuel - below.fuel)
     earliest = min(earliest, recorded.calendar.last_receipt(first_deadline, above.forwarding_days))
     latest = max(latest, last.day_number() + max(breakdown, fuel))
   }

@@ -7,7 +7,8 @@ import ./schedule { Link }
 import ./terms { Cash, Cause, Kind, Loss, Money, Ruling, Terms, largest_amount }
 
 // Weekends and holidays make a deadline tighter for some incidents than for others, so deadlines
-// are compared for an incident on each of this many days.
+// are compared for an incident on each of this many days to come, and for each earlier one that can
+// still be claimed for.
 pub const days_compared = 366
 
 // `most_held` is the most that the minimum above can leave the company with on one claim.
@@ -33,6 +34,7 @@ pub fn Gaps.is_empty(self) -> Bool {
     and @deadlines.is_empty()
 }
 
+// `first` is the first day on which a claim may still arrive from below.
 pub fn between(calendar: Calendar, below: Terms, above: Link, first: Day) -> Gaps {
   // An exclusion is shown if and only if it stops a claim that the contract below would pay.
   claim every kind: Kind {
@@ -58,7 +60,7 @@ pub fn between(calendar: Calendar, below: Terms, above: Link, first: Day) -> Gap
   claim every kind: Kind {
     if is_shared(below, above, kind) {
       (any gap in result.deadlines { gap.kind == kind })
-        or leaves_time(calendar, below, above, kind, first, days_compared, 0)
+        or leaves_time(calendar, below, above, kind, first, first + days_compared, 0)
     }
   }
 
@@ -111,18 +113,18 @@ fn costliest_claim(below: Terms, above: Terms) -> Money {
   min(above.minimum - 0.01 + deducted, largest_amount)
 }
 
-// Says that there are enough working days between the two deadlines, for each of `count` incidents,
-// if the one below is made `days_earlier`.
+// Says that there are enough working days between the two deadlines, if the one below is made
+// `days_earlier`. That's for each incident before `until` that can still be claimed for on `first`.
 spec fn leaves_time(
   calendar: Calendar,
   below: Terms,
   above: Link,
   kind: Kind,
   first: Int,
-  count: Int,
+  until: Int,
   days_earlier: Int,
 ) -> Bool {
-  every incident in first..first + count {
+  every incident in first - below.days_to_claim(kind)..until {
     calendar.working_days(
       incident + below.days_to_claim(kind) - days_earlier,
       incident + above.terms.days_to_claim(kind) + 1,
@@ -140,13 +142,14 @@ spec fn Shortfall.is_worst(
 ) -> Bool {
   incident = @incident_on.day_number()
   @days_short > 0
-    and first <= incident < first + days_compared
+    and first <= incident + below.days_to_claim(@kind)
+    and incident < first + days_compared
     and calendar.is_last_receipt(
       incident + below.days_to_claim(@kind) - @days_short,
       above.forwarding_days,
       incident + above.terms.days_to_claim(@kind),
     )
-    and leaves_time(calendar, below, above, @kind, first, days_compared, @days_short)
+    and leaves_time(calendar, below, above, @kind, first, first + days_compared, @days_short)
 }
 
 fn worst_shortfall(
@@ -158,21 +161,25 @@ fn worst_shortfall(
 ) -> Shortfall? {
   claim match result {
     some(gap) => gap.kind == kind and gap.is_worst(calendar, below, above, first)
-    none => leaves_time(calendar, below, above, kind, first, days_compared, 0)
+    none => leaves_time(calendar, below, above, kind, first, first + days_compared, 0)
   }
 
-  var days_short = 0, worst = first
-  for incident in first..first + days_compared {
-    invariant leaves_time(calendar, below, above, kind, first, incident - first, days_short)
+  (days_below, days_above) = (below.days_to_claim(kind), above.terms.days_to_claim(kind))
+  oldest = first - days_below
+  var days_short = 0, worst = oldest
+  var needed_by = calendar.last_receipt(oldest + days_above, above.forwarding_days)
+  for incident in oldest..first + days_compared {
+    invariant calendar.is_last_receipt(needed_by, above.forwarding_days, incident + days_above)
+    invariant leaves_time(calendar, below, above, kind, first, incident, days_short)
     invariant days_short >= 0
 
-    deadline_below = incident + below.days_to_claim(kind)
-    deadline_above = incident + above.terms.days_to_claim(kind)
-    needed_by = calendar.last_receipt(deadline_above, above.forwarding_days)
-    if deadline_below - needed_by > days_short {
-      days_short = deadline_below - needed_by
+    if incident + days_below - needed_by > days_short {
+      days_short = incident + days_below - needed_by
       worst = incident
     }
+
+    needed_by =
+      calendar.next_last_receipt(needed_by, above.forwarding_days, incident + days_above + 1)
   }
 
   if days_short == 0 { return none }

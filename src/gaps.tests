@@ -13,10 +13,10 @@ fn compare(
 }
 
 test "equal deadlines leave no time to forward a claim" {
-  // The deadlines for March 3 fall on a Friday, and those for March 5 on a Sunday.
+  // The deadlines for January 30 fall on March 1, a Monday, so it's the oldest incident still open.
   above = Terms { deadline_days: Deadlines { breakdown: 30, fuel: 90 } }
   expect compare(within(30), above).deadlines
-    == [Shortfall { kind: :breakdown, days_short: 4, incident_on: date("2027-03-05") }]
+    == [Shortfall { kind: :breakdown, days_short: 4, incident_on: date("2027-01-30") }]
 }
 
 test "a margin that covers any weekend may not cover a holiday" {

@@ -574,12 +574,13 @@ test "a chain shows each company that mismatched terms leave exposed" {
     expect found.json_at("exposed.0")
       == `{"party":{"id":2,"name":"Head"},"excluded_kinds":[],"excluded_causes":["crane"],`
         + `"most_held":4999.99,`
-        + `"deadlines":[{"kind":"breakdown","days_short":19,"incident_on":"2027-03-05"}]}`
+        + `"deadlines":[{"kind":"breakdown","days_short":20,"incident_on":"2027-02-26"}]}`
     expect found.json_at("exposed.1")
       == `{"party":{"id":3,"name":"Middle"},"excluded_kinds":["fuel"],"excluded_causes":[],`
         + `"most_held":1000.25,`
-        + `"deadlines":[{"kind":"breakdown","days_short":20,"incident_on":"2027-03-04"}]}`
+        + `"deadlines":[{"kind":"breakdown","days_short":21,"incident_on":"2027-02-11"}]}`
     expect found.int_at("exposed.size") == 2 and found.text_at("incidents_to") == "2028-02-29"
+    expect found.text_at("incidents_from") == "2026-12-31"
     expect found.json_at("years_without_holidays") == "[2028]"
   })
 }
