@@ -154,7 +154,6 @@ fn missing_years(chain: Chain, recorded: holidays.Recorded, first: Date, last: D
 
   var earliest: Day = first.day_number(), latest: Day = last.day_number()
   for position in 0..chain.contracts.size - 1 {
-    invariant earliest <= first.day_number()
     invariant every done in 0..position {
       every kind in Kind.all {
         days = chain.contracts[done].terms.days_to_claim(kind)

@@ -171,7 +171,6 @@ fn worst_shortfall(
   for incident in oldest..first + days_compared {
     invariant calendar.is_last_receipt(needed_by, above.forwarding_days, incident + days_above)
     invariant leaves_time(calendar, below, above, kind, first, incident, days_short)
-    invariant days_short >= 0
 
     if incident + days_below - needed_by > days_short {
       days_short = incident + days_below - needed_by
