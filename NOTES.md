@@ -1,6 +1,14 @@
 # Notes
 
 ## Open questions about the spec
+- **When is a year's list of holidays complete?** A year counts as recorded once it has one holiday,
+  and saving a year replaces its whole list. So a half-entered year, or a save of just one new
+  holiday, can make a safe date too late with no warning. The alternative is to warn until someone
+  has confirmed the year, and to ask again when a save drops a holiday.
+- **Should staff be able to list and close accounts?** No route does. To shut someone out, replace
+  their token. Staff who leave may have added other accounts, which only the database shows.
+- **Are "Straits" and "straits " one company?** Names are compared exactly, so they're two, each
+  with its own forwarding time. The alternative is to ignore case and outer spaces.
 - **Is a contract's minimum a threshold or a deductible?** Both are usual, so each contract says
   which. By default it's a threshold: a claim of at least the minimum passes in full.
 - **Does the safe date count the deadlines beyond a contract that would stop the claim anyway?** Yes,
@@ -35,8 +43,7 @@
 - A party that needs N working days passes a claim on N working days after it picks it up. It picks
   it up on the day that it arrives, or on the next working day if that's a day off. So the safe date
   is a day off only if it's the claimant's own deadline.
-- No holidays are built in. Record the Monday that's given in place of a Sunday holiday too. A
-  year counts as recorded once it has one holiday, so record all of a year's together.
+- No holidays are built in. Record the Monday that's given in place of a Sunday holiday too.
 - A claim that equals a threshold passes in full. One that equals a deductible stops there.
 - If a contract has several reasons to stop a claim, the one shown is the first of: excluded, too
   late, below the minimum.
