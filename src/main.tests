@@ -565,6 +565,47 @@ test "a report that's read during a correction follows one whole version of the 
   })
 }
 
+// README.md's example. Straits has to reach Pacific by 2026-12-29, and needs three working days.
+const example_chain: Str = """
+  \{"ship": "Orchid", "owner_id": 1, "contracts": [
+    \{"charterer_id": 2, "terms": \{"deadline_days": \{"breakdown": 28, "fuel": 14},
+      "minimum": 5000, "minimum_is_deductible": true, "excluded_causes": ["crane"]}},
+    \{"charterer_id": 3, "terms": \{"deadline_days": \{"breakdown": 60, "fuel": 7}}}]}
+  """
+
+fn with_example(scene: fn()) {
+  with_server(() => {
+    expect set_holidays(2026, ["2026-12-25"]).status() == 200
+    for (name, days) in [("Pacific", 0), ("Straits", 3), ("Merlion", 2)] {
+      expect admin().post("/parties", party(name, days)).status() == 201
+    }
+
+    expect admin().post("/chains", example_chain).status() == 201
+    expect admin()
+        .post(
+          "/claims",
+          """
+            \{"chain_id": 1, "claimant_id": 3, "kind": "breakdown", "cause": "main_engine",
+              "amount": 42000.50, "incident_on": "2026-12-01"}
+            """,
+        )
+        .status()
+      == 201
+    scene()
+  })
+}
+
+fn example_report() -> Reply { admin().get("/claims/1?if_filed_on=2026-12-23") }
+
+test "saving just a new holiday doesn't lose Christmas, and so make the safe date too late" {
+  with_example(() => {
+    refused = set_holidays(2026, ["2026-11-09"])
+    expect example_report().text_at("safe_date") == "2026-12-23"
+    expect refused.status() == 409 and refused.text_at("error").contains("2026-12-25")
+    expect admin().get("/holidays/2026").json_at("days") == `["2026-12-25"]`
+  })
+}
+
 // ## Gaps
 
 test "a chain shows each company that mismatched terms leave exposed" {
