@@ -139,8 +139,14 @@ test "a party needs a name of its own, and a forwarding time in range" {
 
 // ## Holidays
 
-fn set_holidays(year: Int, days: [Text]) -> Reply {
-  admin().put("/holidays/{year}", json.object().put("days", days).finish())
+fn set_holidays(year: Int, days: [Text], removing: [Text] = []) -> Reply {
+  var body = json.object().put("days", days)
+  if not removing.is_empty() { body = body.put("removing", removing) }
+  admin().put("/holidays/{year}", body.finish())
+}
+
+fn recorded_holidays(year: Int) -> List<Text> {
+  json.decode<List<Text>>(admin().get("/holidays/{year}").json_at("days"))
 }
 
 test "a year's holidays are replaced together, and other years are left alone" {
@@ -162,6 +168,59 @@ test "two lists of holidays that are saved at once aren't mixed" {
       in_any_order(2, i => set_holidays(2027, ["2027-01-0{i + 1}"])).map(reply => reply.status())
     expect statuses == [200, 200]
     expect admin().get("/holidays/2027").int_at("days.size") == 1
+  })
+}
+
+// There are few years and days, so that saves often name the same ones.
+type DrawnYear = Int where 2027 <= it <= 2028
+type DrawnDay = Int where 1 <= it <= 3
+
+data DrawnSave { year: DrawnYear, days: List<DrawnDay>, removing: List<(DrawnYear, DrawnDay)> }
+  where days.size <= 4 and removing.size <= 2
+
+type DrawnSaves = List<DrawnSave> where it.size <= 8
+
+fn in_january(year: Int, n: Int) -> Text { "{year}-01-0{n}" }
+
+test "whatever is saved, a holiday only goes if it's named for removal" (saves: DrawnSaves) {
+  with_server(() => {
+    var model = List<Text>()
+    for save in saves {
+      days = save.days.map(n => in_january(save.year, n))
+      removing = save.removing.map(((year, n)) => in_january(year, n))
+      (own, others) = (
+        model.filter(date => date.starts_with("{save.year}")),
+        model.filter(date => not date.starts_with("{save.year}")),
+      )
+      forgotten = own.filter(date => not days.has(date) and not removing.has(date))
+
+      reply = set_holidays(save.year, days, removing)
+      if days.any(date => removing.has(date)) {
+        expect_refusal(reply, "removing")
+      } else if forgotten.is_empty() {
+        expect reply.status() == 200
+        model = (others + days).sorted()
+        model.dedup()
+      } else {
+        expect reply.status() == 409
+        expect model.filter(date => reply.text_at("error").contains(date)) == forgotten
+      }
+
+      expect recorded_holidays(2027) + recorded_holidays(2028) == model
+    }
+  })
+}
+
+test "of two people who each add a holiday at once, the second is told of the first one's" {
+  with_server(() => {
+    known: List<Text> = each([], ["2027-12-25"])
+    _ = set_holidays(2027, known)
+    lists = [1, 2].map(n => [in_january(2027, n)] + known)
+    replies = in_any_order(2, i => set_holidays(2027, lists[i]))
+    expect replies.map(reply => reply.status()).sorted() == [200, 409]
+    first = if replies[0].status() == 200 { 0 } else { 1 }
+    expect recorded_holidays(2027) == lists[first]
+    expect replies[1 - first].text_at("error").contains(lists[first][0])
   })
 }
 
