@@ -1,10 +1,9 @@
 # Notes
 
 ## Open questions about the spec
-- **When is a year's list of holidays complete?** A year counts as recorded once it has one holiday,
-  and saving a year replaces its whole list. So a half-entered year, or a save of just one new
-  holiday, can make a safe date too late with no warning. The alternative is to warn until someone
-  has confirmed the year, and to ask again when a save drops a holiday.
+- **When is a year's list of holidays complete?** A year counts as recorded once it has one holiday.
+  So a half-entered year can make a safe date too late with no warning. The alternative is to warn
+  until someone has confirmed the year.
 - **Should staff be able to list and close accounts?** No route does. To shut someone out, replace
   their token. Staff who leave may have added other accounts, which only the database shows.
 - **Are "Straits" and "straits " one company?** Names are compared exactly, so they're two, each
@@ -35,6 +34,8 @@
 9. If a date or a gap that I'm shown depends on a year with no holidays recorded, I'm warned of that
    year.
 10. Each account has only one token that works, so replacing it shuts out whoever had the last.
+11. A recorded holiday is never lost unless someone names it for removal, even when two people save
+    at once.
 
 ## Other rules
 - To file a claim is to deliver it to the company directly above the claimant, on any day of the
@@ -44,6 +45,8 @@
   it up on the day that it arrives, or on the next working day if that's a day off. So the safe date
   is a day off only if it's the claimant's own deadline.
 - No holidays are built in. Record the Monday that's given in place of a Sunday holiday too.
+- A save only changes its own year, so another year's day in `removing` is ignored. The 409 for a
+  holiday that's left out has the code `holiday_left_out`.
 - A claim that equals a threshold passes in full. One that equals a deductible stops there.
 - If a contract has several reasons to stop a claim, the one shown is the first of: excluded, too
   late, below the minimum.

@@ -48,11 +48,15 @@ to pass as `?after=`. A POST that's repeated with the same `idempotency-key` hea
 | Route | What it does |
 |-|-|
 | `POST /accounts`, `POST /accounts/:id/token` | Staff add a `name` with a `role` of `member` or `staff`, and issue its token, which ends the last one |
-| `GET`, `PUT /holidays/:year` | A year's public holidays, as `days` |
+| `GET`, `PUT /holidays/:year` | A year's public holidays, as `days`. A save may have `removing` too |
 | `GET`, `POST /parties`; `PUT`, `DELETE /parties/:id` | Companies, and the working days that each needs to forward a claim |
 | `GET /chains?ship=`, `POST /chains`; `GET`, `PUT`, `DELETE /chains/:id` | Chains, with the owner's contract first |
 | `GET /chains/:id/gaps` | The companies that mismatched terms leave exposed |
 | `GET /claims?chain_id=&is_filed=`, `POST /claims`; `GET /claims/:id?if_filed_on=`, `PATCH`, `DELETE /claims/:id` | Claims, each with its report. Set `filed_on` once one is filed |
+
+**A save of a year** lists all of its `days`. If it leaves out a recorded holiday, it gets 409 with a
+message that names each such day, and changes nothing. To drop a holiday, list it in `removing`. A day
+there that isn't recorded is ignored, so a save can be repeated, and a day in both lists gets 400.
 
 **A contract's terms** need `deadline_days`, in calendar days after the incident. They may have a
 `minimum`, `minimum_is_deductible`, `excluded_kinds` (`breakdown` or `fuel`) and `excluded_causes`,

@@ -1,4 +1,5 @@
 // The public holidays, which the team records a year at a time, as Singapore announces them.
+import error
 import json { Json }
 import sql { Row }
 import time { Date }
@@ -11,12 +12,15 @@ import ./refusals { bad_field }
 
 pub fn add_routes(edit router: http.Router<access.Bearer>) {
   router.query("GET /holidays/:year", show_year)
-  router.change("PUT /holidays/:year", replace_year, key: :ignored)
+  router.change("PUT /holidays/:year", save_year, key: :ignored)
 }
 
 pub type Year = Int where 2000 <= it <= 2099
 
-data Holidays is Json { days: List<Date> where it.size <= 100 }
+type Days = List<Date> where it.size <= 100
+
+data Holidays is Json { days: Days }
+data Save is Json { days: Days, removing: List<Date> = [] }
 data Holiday is Row { day: Date }
 
 // The working days, and the years for which any holiday is known.
@@ -99,14 +103,42 @@ fn show_year(member: Member, edit tx: Tx, year: Year) -> Holidays {
   }
 }
 
-fn replace_year(member: Member, edit tx: Tx, year: Year, new: Holidays) -> Holidays {
-  if new.days.any(day => day.year != year) {
-    fail bad_field("days", "must all be in the year {year}")
+// Transactions are serializable, so of two saves at once, one is checked against the other's days.
+fn save_year(member: Member, edit tx: Tx, year: Year, save: Save) -> Holidays {
+  recorded = show_year(member, edit tx, year).days
+  save.check(year, recorded)
+
+  removed = recorded.filter(day => save.removing.has(day))
+  var added = save.days.filter(day => not recorded.has(day)).sorted()
+  added.dedup()
+  tx.execute("delete from {access.holidays(member)} where day = any({removed})")
+  _ = tx.insert_all(access.holidays(member), added.map(day => Holiday { day }))
+  show_year(member, edit tx, year)
+}
+
+fn Save.check(self, year: Year, recorded: [Date]) {
+  if @days.any(day => day.year != year) { fail bad_field("days", "must all be in the year {year}") }
+  if @days.any(day => @removing.has(day)) {
+    fail bad_field("removing", "can't have a day that's also in days")
   }
 
-  var days = new.days.sorted()
-  days.dedup()
-  tx.execute("delete from {access.holidays(member)} where extract(year from day) = {year}")
-  _ = tx.insert_all(access.holidays(member), days.map(day => Holiday { day }))
-  Holidays { days }
+  left_out = recorded.filter(day => not @days.has(day) and not @removing.has(day))
+  if not left_out.is_empty() {
+    fail error.conflict(
+      "list each recorded holiday in days or in removing; this leaves out {listed(left_out)}",
+      code: "holiday_left_out",
+    )
+  }
+}
+
+// An error's message takes numbers but no dates or text, so each date is spelled out.
+fn listed(days: [Date]) -> error.Sentence {
+  var sentence: error.Sentence = ""
+  for at, date in days {
+    if at > 0 { sentence = "{sentence}, " }
+    sentence =
+      "{sentence}{date.year}-{date.month / 10}{date.month % 10}-{date.day / 10}{date.day % 10}"
+  }
+
+  sentence
 }

@@ -153,10 +153,11 @@ test "a year's holidays are replaced together, and other years are left alone" {
   with_server(() => {
     _ = set_holidays(2028, ["2028-01-01"])
     _ = set_holidays(2027, ["2027-01-01"])
-    expect set_holidays(2027, ["2027-12-31", "2027-03-26", "2027-12-31"]).status() == 200
+    saved = set_holidays(2027, ["2027-12-31", "2027-03-26", "2027-12-31"], ["2027-01-01"])
+    expect saved.status() == 200 and saved.body == admin().get("/holidays/2027").body
     expect_refusal(set_holidays(2027, ["2028-01-01"]), "days")
     expect admin().get("/holidays/2027").json_at("days") == `["2027-03-26","2027-12-31"]`
-    expect set_holidays(2027, []).status() == 200
+    expect set_holidays(2027, [], ["2027-03-26", "2027-12-31"]).status() == 200
     expect admin().get("/holidays/2027").json_at("days") == "[]"
     expect admin().get("/holidays/2028").json_at("days") == `["2028-01-01"]`
   })
@@ -164,10 +165,19 @@ test "a year's holidays are replaced together, and other years are left alone" {
 
 test "two lists of holidays that are saved at once aren't mixed" {
   with_server(() => {
-    statuses =
-      in_any_order(2, i => set_holidays(2027, ["2027-01-0{i + 1}"])).map(reply => reply.status())
-    expect statuses == [200, 200]
+    replies = in_any_order(2, i => set_holidays(2027, ["2027-01-0{i + 1}"], ["2027-01-0{2 - i}"]))
+    expect replies.map(reply => reply.status()) == [200, 200]
     expect admin().get("/holidays/2027").int_at("days.size") == 1
+  })
+}
+
+test "a refusal names every holiday that's left out, even of a full year" {
+  with_server(() => {
+    days = List.filled_by(100, n => "2027-{(n / 10 + 1).zero_pad(2)}-1{n % 10}")
+    expect set_holidays(2027, days).status() == 200
+    refused = set_holidays(2027, ["2027-12-25"])
+    expect refused.status() == 409 and refused.text_at("code") == "holiday_left_out"
+    expect days.all(date => refused.text_at("error").contains(date))
   })
 }
 
