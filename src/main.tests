@@ -675,6 +675,14 @@ test "saving just a new holiday doesn't lose Christmas, and so make the safe dat
   })
 }
 
+test "a report warns of a year that's only half entered" {
+  with_example(() => {
+    expect example_report().json_at("years_without_holidays") == "[2026,2027]"
+    expect example_report().text_at("safe_date") == "2026-12-23"
+    expect admin().get("/holidays/2026").body == `{"days":["2026-12-25"],"is_complete":false}`
+  })
+}
+
 // ## Gaps
 
 test "a chain shows each company that mismatched terms leave exposed" {
