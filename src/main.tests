@@ -139,9 +139,15 @@ test "a party needs a name of its own, and a forwarding time in range" {
 
 // ## Holidays
 
-fn set_holidays(year: Int, days: [Text], removing: [Text] = []) -> Reply {
+fn set_holidays(
+  year: Int,
+  days: [Text],
+  removing: [Text] = [],
+  is_complete: Bool? = none,
+) -> Reply {
   var body = json.object().put("days", days)
   if not removing.is_empty() { body = body.put("removing", removing) }
+  if is_complete is some(said) { body = body.put("is_complete", said) }
   admin().put("/holidays/{year}", body.finish())
 }
 
@@ -185,8 +191,12 @@ test "a refusal names every holiday that's left out, even of a full year" {
 type DrawnYear = Int where 2027 <= it <= 2028
 type DrawnDay = Int where 1 <= it <= 3
 
-data DrawnSave { year: DrawnYear, days: List<DrawnDay>, removing: List<(DrawnYear, DrawnDay)> }
-  where days.size <= 4 and removing.size <= 2
+data DrawnSave {
+  year: DrawnYear,
+  days: List<DrawnDay>,
+  removing: List<(DrawnYear, DrawnDay)>,
+  is_complete: Bool?,
+} where days.size <= 4 and removing.size <= 2
 
 type DrawnSaves = List<DrawnSave> where it.size <= 8
 
@@ -204,9 +214,11 @@ test "whatever is saved, a holiday only goes if it's named for removal" (saves: 
       )
       forgotten = own.filter(date => not days.has(date) and not removing.has(date))
 
-      reply = set_holidays(save.year, days, removing)
+      reply = set_holidays(save.year, days, removing, save.is_complete)
       if days.any(date => removing.has(date)) {
         expect_refusal(reply, "removing")
+      } else if days.is_empty() and save.is_complete == true {
+        expect_refusal(reply, "days")
       } else if forgotten.is_empty() {
         expect reply.status() == 200
         model = (others + days).sorted()
@@ -680,6 +692,48 @@ test "a report warns of a year that's only half entered" {
     expect example_report().json_at("years_without_holidays") == "[2026,2027]"
     expect example_report().text_at("safe_date") == "2026-12-23"
     expect admin().get("/holidays/2026").body == `{"days":["2026-12-25"],"is_complete":false}`
+  })
+}
+
+test "claims and gaps warn of each year whose latest save didn't call it complete" (
+  saves: DrawnSaves,
+) {
+  with_claim(() => {
+    // The claim now depends on 2027 and 2028, and the gaps on 2029 as well.
+    expect admin().put("/chains/1", plain_chain(1, [2, 4]).replace("30", "365")).status() == 200
+    var is_complete = Map.of_pairs([(2027, false), (2028, false)])
+    for save in saves {
+      days = save.days.map(n => in_january(save.year, n))
+      removing = save.removing.map(((year, n)) => in_january(year, n))
+      if set_holidays(save.year, days, removing, save.is_complete).status() == 200 {
+        is_complete[save.year] = save.is_complete else false
+      }
+
+      unsure = is_complete.filter_map((year, is_known) => if is_known { none } else { some(year) })
+      expect admin().get("/claims/1").json_at("years_without_holidays") == json.encode(unsure)
+      expect admin().get("/chains/1/gaps").json_at("years_without_holidays")
+        == json.encode(unsure + [2029])
+      for year, is_known in is_complete {
+        expect admin().get("/holidays/{year}").json_at("is_complete") == "{is_known}"
+      }
+    }
+  })
+}
+
+test "two saves at once don't leave one's days with the other's word that they're complete" {
+  with_server(() => {
+    replies = in_any_order(2, i => {
+      if i == 0 {
+        return set_holidays(2027, ["2027-01-01"], ["2027-01-02"], true)
+      }
+
+      set_holidays(2027, ["2027-01-01", "2027-01-02"])
+    })
+
+    expect replies.all(reply => reply.status() == 200)
+    expect admin().get("/holidays/2027").body == `{"days":["2027-01-01"],"is_complete":true}`
+      or admin().get("/holidays/2027").body
+        == `{"days":["2027-01-01","2027-01-02"],"is_complete":false}`
   })
 }
 
