@@ -1,9 +1,6 @@
 # Notes
 
 ## Open questions about the spec
-- **When is a year's list of holidays complete?** A year counts as recorded once it has one holiday.
-  So a half-entered year can make a safe date too late with no warning. The alternative is to warn
-  until someone has confirmed the year.
 - **Should staff be able to list and close accounts?** No route does. To shut someone out, replace
   their token. Staff who leave may have added other accounts, which only the database shows.
 - **Are "Straits" and "straits " one company?** Names are compared exactly, so they're two, each
@@ -31,8 +28,8 @@
 7. Only our team can see or change any of this. Once a token has ended, it can't even finish a
    request that it had begun to send.
 8. A party has only one place in a chain, so the owner is never also one of its charterers.
-9. If a date or a gap that I'm shown depends on a year with no holidays recorded, I'm warned of that
-   year.
+9. If a date or a gap that I'm shown depends on a year that nobody has called complete, I'm warned
+   of that year.
 10. Each account has only one token that works, so replacing it shuts out whoever had the last.
 11. A recorded holiday is never lost unless someone names it for removal, even when two people save
     at once.
@@ -47,6 +44,8 @@
 - No holidays are built in. Record the Monday that's given in place of a Sunday holiday too.
 - A save only changes its own year, so another year's day in `removing` is ignored. The 409 for a
   holiday that's left out has the code `holiday_left_out`.
+- Years that were saved before there was `is_complete` aren't complete. A build from before then
+  won't start on this database, since it could drop a holiday from a complete year.
 - A claim that equals a threshold passes in full. One that equals a deductible stops there.
 - If a contract has several reasons to stop a claim, the one shown is the first of: excluded, too
   late, below the minimum.

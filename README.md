@@ -21,7 +21,7 @@ Pacific owns the Orchid and rents it to Straits, who rents it on to Merlion.
 
     api() { curl -s "127.0.0.1:8080$1" -H "Authorization: Bearer $ADMIN_TOKEN" "${@:2}"; echo; }
 
-    api /holidays/2026 -X PUT --json '{"days": ["2026-12-25"]}'  # List all of the year's.
+    api /holidays/2026 -X PUT --json '{"days": ["2026-12-25"]}'
     api /parties --json '{"name": "Pacific", "forwarding_days": 0}'
     api /parties --json '{"name": "Straits", "forwarding_days": 3}'
     api /parties --json '{"name": "Merlion", "forwarding_days": 2}'
@@ -39,6 +39,7 @@ Pacific owns the Orchid and rents it to Straits, who rents it on to Merlion.
 Merlion's own contract gives it until January 30, but the `safe_date` is December 23, since Straits
 needs three working days and has to reach Pacific by the 29th. Filed then, the claim leaves 5,000.00
 with Straits and 37,000.50 with Pacific. Filed a day later, it leaves all 42,000.50 with Straits.
+The report warns of 2026 and 2027, since nobody has said that their holidays are complete.
 
 ## The API
 
@@ -48,7 +49,7 @@ to pass as `?after=`. A POST that's repeated with the same `idempotency-key` hea
 | Route | What it does |
 |-|-|
 | `POST /accounts`, `POST /accounts/:id/token` | Staff add a `name` with a `role` of `member` or `staff`, and issue its token, which ends the last one |
-| `GET`, `PUT /holidays/:year` | A year's public holidays, as `days`. A save may have `removing` too |
+| `GET`, `PUT /holidays/:year` | A year's public holidays, as `days`, and whether that list `is_complete`. A save may have `removing` too |
 | `GET`, `POST /parties`; `PUT`, `DELETE /parties/:id` | Companies, and the working days that each needs to forward a claim |
 | `GET /chains?ship=`, `POST /chains`; `GET`, `PUT`, `DELETE /chains/:id` | Chains, with the owner's contract first |
 | `GET /chains/:id/gaps` | The companies that mismatched terms leave exposed |
@@ -57,6 +58,8 @@ to pass as `?after=`. A POST that's repeated with the same `idempotency-key` hea
 **A save of a year** lists all of its `days`. If it leaves out a recorded holiday, it gets 409 with a
 message that names each such day, and changes nothing. To drop a holiday, list it in `removing`. A day
 there that isn't recorded is ignored, so a save can be repeated, and a day in both lists gets 400.
+A year is only complete if its latest save said `"is_complete": true`, which needs at least one holiday.
+Its holidays count as days off either way.
 
 **A contract's terms** need `deadline_days`, in calendar days after the incident. They may have a
 `minimum`, `minimum_is_deductible`, `excluded_kinds` (`breakdown` or `fuel`) and `excluded_causes`,
@@ -69,13 +72,13 @@ which are your own codes, such as `main_engine`.
 | `safe_date` | The last day of filing that meets every deadline up to the owner, or null if no day does |
 | `contracts` | For each contract on the way up: its `deadline`, the day to `file_by` to meet that one deadline, the day that the claim `arrives_on`, what's `claimed` and `paid`, and an `outcome` of `accepted`, `excluded`, `too_late`, `below_minimum` or `not_reached` |
 | `left_with` | Each party's `amount`, and the `reason` for it |
-| `years_without_holidays` | Years in the report that have no holidays recorded. **Until they do, its dates may be too late** |
+| `years_without_holidays` | Years in the report that aren't complete. **Until they are, its dates may be too late** |
 
 **A chain's gaps** list, for each `exposed` company, the `excluded_kinds` and `excluded_causes` that
 it has to accept but can't pass on, the `most_held` on one claim because of the minimum above it, and
 its `deadlines` that are `days_short` of the time it needs. Deadlines are compared for an incident
 on each of the 366 days from today, and for each earlier one whose deadline below hasn't passed. The
-worst is shown.
+worst is shown. Gaps have `years_without_holidays` too.
 
 NOTES.md has the rules for counting days, the limits, and the open questions.
 
@@ -93,8 +96,8 @@ These are proved of the reports that the routes return, for every chain, calenda
   doesn't meet, and nobody above pays anything. Otherwise it's passed on, less any deductible.
 - Each charterer is left with just what it can't recover, for the reason shown, and the owner with
   what it pays. Those amounts add up to the claim to the cent, and none is negative.
-- `years_without_holidays` has every unrecorded year from the incident to the last deadline or
-  arrival, and no recorded one. No holiday in any other unrecorded year could make the safe date wrong.
+- `years_without_holidays` has every incomplete year from the incident to the last deadline or
+  arrival, and no complete one. No holiday in any other incomplete year could make the safe date wrong.
 
 **A chain's gaps**
 - Each company in the middle is compared on its own two contracts and forwarding time, and is listed
@@ -106,14 +109,16 @@ These are proved of the reports that the routes return, for every chain, calenda
   leaves it with exactly `most_held`, and `days_short` is exact for the incident shown, which is a
   worst one and can still be claimed for. This looks at its two contracts alone, so the claim may
   have to be its own charterer's.
-- `years_without_holidays` has every unrecorded year in which working days were counted.
+- `years_without_holidays` has every incomplete year in which working days were counted, and no
+  complete one.
 
 **Access:** every route but /healthz requires a caller who is signed in, and the accounts' routes
 require staff.
 
-**Where the proofs stop.** They start from the chain, claim, holidays and date that a handler passes
-in, and end before the report is written as JSON. They cover each report that's returned, and don't
-show that one always is. Nothing can tell whether a recorded year's holidays are complete.
+**Where the proofs stop.** They start from the chain, claim, holidays, complete years and date that a
+handler passes in, and end before the report is written as JSON. They cover each report that's
+returned, and don't show that one always is. Nothing can tell whether a year that's called complete
+really is.
 
 **The database checks at each commit,** whoever wrote it, that a chain has no contract missing from
 its numbering, that a party is in it only once, even as its owner, that a claim's claimant is in its

@@ -109,6 +109,13 @@ pub type Holidays {}
 Holidays is tables.Shared { name = "holiday" }
 pub fn holidays(_: Member) -> sql.Writable<Holidays, sql.Everyone> { Holidays.rows() }
 
+pub type CompleteYears {}
+CompleteYears is tables.Shared { name = "complete_year" }
+
+pub fn complete_years(_: Member) -> sql.Writable<CompleteYears, sql.Everyone> {
+  CompleteYears.rows()
+}
+
 pub type Chains {}
 Chains is tables.Shared { name = "chain" }
 pub fn chains(_: Member) -> sql.Writable<Chains, sql.Everyone> { Chains.rows() }

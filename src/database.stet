@@ -103,5 +103,10 @@ pub Migrations is db.Schema {
           check (id <> 1 or token_hash is null)
         """,
     ),
+
+    // The years whose latest save said that it had all of their holidays. An older build could drop
+    // a holiday and leave its year here, so it must not start.
+    db.step("create_complete_year", "create table complete_year (year integer primary key)")
+      .block_rollback(),
   ]
 }

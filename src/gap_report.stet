@@ -76,7 +76,7 @@ fn of(chain: Chain, recorded: holidays.Recorded, first: Date) -> GapReport {
     }
   }
 
-  claim every year in result.years_without_holidays { not recorded.years.has(year) }
+  claim every year in result.years_without_holidays { not recorded.complete_years.has(year) }
   claim warns_of_enough(result.years_without_holidays, chain, recorded, first, result.incidents_to)
 
   var exposed = List<Exposure>()
@@ -149,7 +149,7 @@ spec fn warns_of_enough(
 }
 
 fn missing_years(chain: Chain, recorded: holidays.Recorded, first: Date, last: Date) -> List<Int> {
-  claim every year in result { not recorded.years.has(year) }
+  claim every year in result { not recorded.complete_years.has(year) }
   claim warns_of_enough(result, chain, recorded, first, last)
 
   var earliest: Day = first.day_number(), latest: Day = last.day_number()

@@ -19,43 +19,47 @@ pub type Year = Int where 2000 <= it <= 2099
 
 type Days = List<Date> where it.size <= 100
 
-data Holidays is Json { days: Days }
-data Save is Json { days: Days, removing: List<Date> = [] }
+data Holidays is Json { days: Days, is_complete: Bool }
+data Save is Json { days: Days, removing: List<Date> = [], is_complete: Bool = false }
 data Holiday is Row { day: Date }
 
-// The working days, and the years for which any holiday is known.
-pub data Recorded { calendar: Calendar, years: Set<Int> }
+// The working days, and the years that are said to have no other holidays. The calendar has the
+// holidays of every year, complete or not.
+pub data Recorded { calendar: Calendar, complete_years: Set<Int> }
 
 pub fn load(member: Member, edit tx: Tx) -> Recorded {
-  Recorded.of(tx.all<Date>("select day from {access.holidays(member)}"))
+  Recorded.of(
+    tx.all<Date>("select day from {access.holidays(member)}"),
+    tx.all<Int>("select year from {access.complete_years(member)}"),
+  )
 }
 
-pub fn Recorded.of(days: [Date]) -> Recorded {
+pub fn Recorded.of(days: [Date], complete_years: [Int]) -> Recorded {
   claim every n: Int {
     result.calendar.holidays.has(n) == any day in days { day.day_number() == n }
   }
 
-  claim every year: Int {
-    result.years.has(year) == any day in days { day.year == year }
-  }
+  claim every year: Int { result.complete_years.has(year) == complete_years.has(year) }
 
   Recorded {
     calendar: Calendar { holidays: Set.of(days.map(day => Int(day.day_number()))) },
-    years: Set.of(days.map(day => Int(day.year))),
+    complete_years: Set.of(complete_years),
   }
 }
 
-// Says that each day from `first` to `last` is in a year that's recorded, or else is in `missing`.
+// Says that each day from `first` to `last` is in a year that's complete, or else is in `missing`.
 pub spec fn Recorded.accounts_for(self, missing: [Int], first: Int, last: Int) -> Bool {
   every date: Date {
-    if first <= date.day_number() <= last { @years.has(date.year) or missing.has(date.year) }
+    if first <= date.day_number() <= last {
+      @complete_years.has(date.year) or missing.has(date.year)
+    }
   }
 }
 
-// Says that `actual` only has other holidays in years that are neither recorded nor in `missing`.
+// Says that `actual` only has other holidays in years that are neither complete nor in `missing`.
 pub spec fn Recorded.only_differs_elsewhere(self, missing: [Int], actual: Calendar) -> Bool {
   every date: Date {
-    if @years.has(date.year) or missing.has(date.year) {
+    if @complete_years.has(date.year) or missing.has(date.year) {
       actual.holidays.has(date.day_number()) == @calendar.holidays.has(date.day_number())
     }
   }
@@ -79,17 +83,18 @@ pub proof fn accounted_days_agree(
   }
 }
 
-// Every year has holidays, so a date that's worked out across one of these may be too late.
+// These may have holidays that aren't recorded, so a date that's worked out across one may be too
+// late.
 pub fn Recorded.missing_years(self, first: Date, last: Date) -> List<Int> {
   claim every year: Int {
-    result.has(year) == (first.year <= year <= last.year and not @years.has(year))
+    result.has(year) == (first.year <= year <= last.year and not @complete_years.has(year))
   }
 
   claim @accounts_for(result, first.day_number(), last.day_number())
 
   var missing = List<Int>()
   for year in first.year..=last.year {
-    if not @years.has(year) { missing.push(year) }
+    if not @complete_years.has(year) { missing.push(year) }
   }
 
   missing
@@ -100,6 +105,8 @@ fn show_year(member: Member, edit tx: Tx, year: Year) -> Holidays {
     days: tx.all<Date>("""
       select day from {access.holidays(member)} where extract(year from day) = {year} order by day
       """),
+    is_complete: tx.one<Int>("select year from {access.complete_years(member)} where year = {year}")
+      is not none,
   }
 }
 
@@ -113,6 +120,12 @@ fn save_year(member: Member, edit tx: Tx, year: Year, save: Save) -> Holidays {
   added.dedup()
   tx.execute("delete from {access.holidays(member)} where day = any({removed})")
   _ = tx.insert_all(access.holidays(member), added.map(day => Holiday { day }))
+
+  tx.execute("delete from {access.complete_years(member)} where year = {year}")
+  if save.is_complete {
+    tx.execute("insert into {access.complete_years(member)} (year) values ({year})")
+  }
+
   show_year(member, edit tx, year)
 }
 
@@ -120,6 +133,10 @@ fn Save.check(self, year: Year, recorded: [Date]) {
   if @days.any(day => day.year != year) { fail bad_field("days", "must all be in the year {year}") }
   if @days.any(day => @removing.has(day)) {
     fail bad_field("removing", "can't have a day that's also in days")
+  }
+
+  if @is_complete and @days.is_empty() {
+    fail bad_field("days", "can't be empty in a complete year")
   }
 
   left_out = recorded.filter(day => not @days.has(day) and not @removing.has(day))

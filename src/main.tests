@@ -187,6 +187,13 @@ test "a refusal names every holiday that's left out, even of a full year" {
   })
 }
 
+test "a year that an older build saved keeps its days, and isn't complete" {
+  christmas: Sql = "insert into holiday values ('2026-12-25')"
+  test_db.run(main, database.Migrations.steps[..10], inserts: [christmas], () => {
+    expect admin().get("/holidays/2026").body == `{"days":["2026-12-25"],"is_complete":false}`
+  })
+}
+
 // There are few years and days, so that saves often name the same ones.
 type DrawnYear = Int where 2027 <= it <= 2028
 type DrawnDay = Int where 1 <= it <= 3
@@ -589,7 +596,7 @@ test "a claim reads back with each field that was posted or corrected" {
 test "the safe date follows a new holiday or a slower party" {
   with_claim(() => {
     expect admin().get("/claims/1").json_at("years_without_holidays") == "[2027]"
-    _ = set_holidays(2027, ["2027-03-26"])
+    _ = set_holidays(2027, ["2027-03-26"], is_complete: true)
     expect admin().get("/claims/1").json_at("years_without_holidays") == "[]"
     expect admin().get("/claims").text_at("items.0.safe_date") == "2027-03-23"
     _ = admin().put("/parties/2", party("Head", 18))
@@ -604,7 +611,7 @@ test "the safe date follows a new holiday or a slower party" {
 
 test "a report warns of a year that only a late arrival falls in" {
   with_claim(() => {
-    _ = set_holidays(2026, ["2026-12-25"])
+    _ = set_holidays(2026, ["2026-12-25"], is_complete: true)
     _ = admin().put("/chains/1", plain_chain(1, [3, 4]))
     late = admin().patch("/claims/1", `{"incident_on": "2026-12-01", "filed_on": "2026-12-29"}`)
     expect late.text_at("contracts.1.deadline") == "2026-12-31"
@@ -695,6 +702,33 @@ test "a report warns of a year that's only half entered" {
   })
 }
 
+fn expect_example(safe_date: Str, warning: Str) {
+  expect example_report().text_at("safe_date") == safe_date
+  expect example_report().json_at("years_without_holidays") == warning
+}
+
+test "a year is called complete, added to and corrected, and the report follows" {
+  with_example(() => {
+    expect set_holidays(2026, ["2026-12-25"], is_complete: true).status() == 200
+    expect_refusal(set_holidays(2027, [], is_complete: true), "days")
+    expect_example("2026-12-23", "[2027]")
+
+    expect set_holidays(2026, ["2026-11-09"]).status() == 409
+    expect admin().get("/holidays/2026").body == `{"days":["2026-12-25"],"is_complete":true}`
+    expect set_holidays(2026, ["2026-11-09", "2026-12-25"]).body
+      == `{"days":["2026-11-09","2026-12-25"],"is_complete":false}`
+    expect_example("2026-12-23", "[2026,2027]")
+
+    for _ in 0..2 {
+      expect set_holidays(2026, ["2026-11-09"], ["2026-12-25"], true).body
+        == `{"days":["2026-11-09"],"is_complete":true}`
+    }
+
+    expect_example("2026-12-24", "[2027]")
+    expect_refusal(set_holidays(2026, ["2026-11-09"], ["2026-11-09"]), "removing")
+  })
+}
+
 test "claims and gaps warn of each year whose latest save didn't call it complete" (
   saves: DrawnSaves,
 ) {
@@ -741,7 +775,7 @@ test "two saves at once don't leave one's days with the other's word that they'r
 
 test "a chain shows each company that mismatched terms leave exposed" {
   with_orchid(() => {
-    _ = set_holidays(2027, ["2027-03-26"])
+    _ = set_holidays(2027, ["2027-03-26"], is_complete: true)
     found = admin().get("/chains/1/gaps")
     expect found.json_at("exposed.0")
       == `{"party":{"id":2,"name":"Head"},"excluded_kinds":[],"excluded_causes":["crane"],`
@@ -792,7 +826,7 @@ test "a chain's gaps cover a past incident that can still be claimed for" {
 
 test "a chain's gaps warn of last year, if a shortfall is counted back into it" {
   with_orchid(() => {
-    _ = set_holidays(2027, ["2027-03-26"])
+    _ = set_holidays(2027, ["2027-03-26"], is_complete: true)
     _ = admin().put("/parties/2", party("Head", 90))
     expect admin().get("/chains/1/gaps").json_at("years_without_holidays") == "[2026,2028]"
   })

@@ -169,7 +169,7 @@ pub fn of(
 
   // The warning covers every day from the incident to each deadline and each arrival.
   spec missing = result.years_without_holidays
-  claim every year in missing { not recorded.years.has(year) }
+  claim every year in missing { not recorded.complete_years.has(year) }
   claim every stage in result.contracts {
     recorded.accounts_for(missing, loss.incident_on.day_number(), stage.last_day())
   }
@@ -229,7 +229,7 @@ pub fn of(
 // date is neither late nor early, and is only none if no day would do.
 //
 // The claim moves by the `actual` calendar, which may have any holidays in the years that are
-// neither recorded nor warned of. So the warning leaves out no year that the date depends on.
+// neither complete nor warned of. So the warning leaves out no year that the date depends on.
 pub proof fn safe_date_is_exact(
   chain: Chain,
   position: Size,

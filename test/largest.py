@@ -40,7 +40,7 @@ def record_holidays():
     holidays = set()
     for year in range(2000, 2100):
         days = [date(year, 1, 1) + timedelta(3 * n) for n in range(100)]
-        call("PUT", f"/holidays/{year}", {"days": [str(day) for day in days]})
+        call("PUT", f"/holidays/{year}", {"days": [str(day) for day in days], "is_complete": True})
         holidays.update(days)
     return holidays
 
@@ -97,7 +97,7 @@ def check():
     claims = timed("/claims")["items"]
     assert len(claims) == PAGE
     for claim in claims:
-        assert claim["safe_date"] is None
+        assert claim["safe_date"] is None and claim["years_without_holidays"] == []
         assert sum(share["amount"] for share in claim["left_with"]) == AMOUNT
         assert claim["left_with"][in_time]["reason"] == "too_late"
         for n in range(1, in_time):
