@@ -137,6 +137,25 @@ test "a party needs a name of its own, and a forwarding time in range" {
   })
 }
 
+fn party_names() -> List<Text> {
+  listed = admin().get("/parties")
+  List.filled_by(listed.int_at("items.size"), at => listed.text_at("items.{at}.name"))
+}
+
+fn expect_name_taken(reply: Reply) {
+  expect reply.status() == 409 and reply.text_at("code") == "name_taken"
+}
+
+test "a company can't be recorded again in another case or with spaces, nor with a blank name" {
+  with_example(() => {
+    expect_name_taken(admin().post("/parties", party("straits ", 1)))
+    expect_refusal(admin().post("/parties", party(" ", 1)), "name")
+    expect_name_taken(admin().put("/parties/3", party("PACIFIC", 2)))
+    expect admin().put("/parties/3", party(" MERLION ", 2)).text_at("name") == "MERLION"
+    expect party_names() == ["Pacific", "Straits", "MERLION"]
+  })
+}
+
 // ## Holidays
 
 fn set_holidays(
