@@ -156,6 +156,77 @@ test "a company can't be recorded again in another case or with spaces, nor with
   })
 }
 
+// Names with the same `company` are twins. Only the case of A to Z and outer spaces don't count.
+table Spelling   | typed: Str | saved: Str | company: Int {
+  plain          | "Kai Li"   | "Kai Li"   | 1
+  lower          | "kai li "  | "kai li"   | 1
+  upper          | "  KAI LI" | "KAI LI"   | 1
+  inner_spaces   | "Kai  Li " | "Kai  Li"  | 2
+  accented       | "Éa"       | "Éa"       | 3
+  accented_upper | " ÉA"      | "ÉA"       | 3
+  accented_lower | "éa"       | "éa"       | 4
+  one_space      | " "        | ""         | 0
+  two_spaces     | "  "       | ""         | 0
+}
+
+// It adds a party, or else saves the one at that place in the list.
+data DrawnParty { at: DrawnPlace?, name: Spelling }
+type DrawnPlace = Int where 0 <= it <= 4
+type DrawnParties = List<DrawnParty> where it.size <= 10
+data ModelParty { id: Int, name: Text, company: Int }
+
+test "whatever is added or renamed, no party gains a twin or a blank name" (saves: DrawnParties) {
+  older: Sql = """
+    insert into party (name, forwarding_days)
+    values ('Kai Li', 1), ('kai li ', 1), (' ', 1), (' ÉA', 1)
+    """
+  test_db.run(main, database.Migrations.steps[..10], inserts: [older], () => {
+    var model = List<ModelParty>()
+    for at, name in [Spelling.plain, :lower, :one_space, :accented_upper] {
+      model.push(ModelParty { id: at + 1, name: name.typed, company: name.company })
+    }
+
+    for DrawnParty { at, name } in saves {
+      own = if at is some(place) { model.get(place) } else { none }
+      body = party(name.typed, 4)
+      reply = if own is some(known) {
+        admin().put("/parties/{known.id}", body)
+      } else {
+        admin().post("/parties", body)
+      }
+
+      has_twin = model.any(other => other.company == name.company and other.id != own?.id)
+      if name.saved != "" and not has_twin {
+        saved = ModelParty { id: reply.int_at("id"), name: name.saved, company: name.company }
+        model = (model.filter(other => other.id != own?.id) + [saved]).sorted_by(other => other.id)
+      } else if own is some(known) and known.name == name.typed {
+        expect reply.int_at("forwarding_days") == 4
+      } else if name.saved == "" {
+        expect_refusal(reply, "name")
+      } else {
+        expect_name_taken(reply)
+      }
+
+      expect party_names() == model.map(known => known.name)
+    }
+  })
+}
+
+test "of two people who give parties the same name at once, only one does" {
+  with_server(() => {
+    add_parties()
+    names = ["Straits", each("Straits", "straits ")]
+    renames = each(0..3)
+    replies = in_any_order(2, i => {
+      if i < renames { return admin().put("/parties/{i + 1}", party(names[i], 1)) }
+      admin().post("/parties", party(names[i], 1))
+    })
+
+    expect party_names().count(name => name.trim().lower_ascii() == "straits") == 1
+    expect_name_taken(replies[if replies[0].status() < 300 { 1 } else { 0 }])
+  })
+}
+
 // ## Holidays
 
 fn set_holidays(
@@ -479,6 +550,19 @@ test "the database stores no token for the admin" {
     _ = add_member("ann")
     expect not is_saved("update account set token_hash = sha256('spare') where id = 1")
     expect is_saved("update account set token_hash = sha256('spare') where id = 2")
+  })
+}
+
+test "the database gives no party a twin, a blank name or outer spaces" {
+  with_server(() => {
+    add_parties()
+    for name in ["HEAD", "Head ", " Keppel", " ", ""] {
+      expect not is_saved("insert into party (name, forwarding_days) values ({name}, 1)")
+      expect not is_saved("update party set name = {name} where id = 1")
+    }
+
+    expect is_saved("update party set name = 'OWNER' where id = 1")
+    expect is_saved("insert into party (name, forwarding_days) values ('Keppel', 1)")
   })
 }
 
