@@ -3,8 +3,6 @@
 ## Open questions about the spec
 - **Should staff be able to list and close accounts?** No route does. To shut someone out, replace
   their token. Staff who leave may have added other accounts, which only the database shows.
-- **Are "Straits" and "straits " one company?** Names are compared exactly, so they're two, each
-  with its own forwarding time. The alternative is to ignore case and outer spaces.
 - **Is a contract's minimum a threshold or a deductible?** Both are usual, so each contract says
   which. By default it's a threshold: a claim of at least the minimum passes in full.
 - **Does the safe date count the deadlines beyond a contract that would stop the claim anyway?** Yes,
@@ -33,6 +31,8 @@
 10. Each account has only one token that works, so replacing it shuts out whoever had the last.
 11. A recorded holiday is never lost unless someone names it for removal, even when two people save
     at once.
+12. No party is added under, or renamed to, a name that's the same as another's apart from the case
+    of A to Z and outer spaces.
 
 ## Other rules
 - To file a claim is to deliver it to the company directly above the claimant, on any day of the
@@ -56,7 +56,12 @@
   that's been filed. For a new set of charters on the same ship, record a new chain.
 - Account 1 is the admin, whose token is only replaced by changing ADMIN_TOKEN. Asking the API for
   one gets 409.
-- Parties' names are unique. The owner can't claim.
+- Twins and blank names that are already recorded stay. Each can be saved under exactly the name that
+  it has, or be renamed to one that's free, but a twin can't just change its case. Any other old
+  name loses its outer spaces when its party is next saved.
+- Only the ordinary space is taken off a party's name, and before its length is counted. Tabs and
+  no-break spaces stay, and so do the spaces around a ship's or an account's name.
+- The owner can't claim.
 - A party that's in a chain can't be deleted. A chain that has claims can't be deleted, or lose one
   of their claimants. Each gets 409.
 - An incident can't be in the future, and `filed_on` is from the day of the incident to today.

@@ -61,6 +61,9 @@ there that isn't recorded is ignored, so a save can be repeated, and a day in bo
 A year is only complete if its latest save said `"is_complete": true`, which needs at least one holiday.
 Its holidays count as days off either way.
 
+**A party's name** is saved without spaces at either end, and can't be blank. One that differs from
+another party's only in those spaces or in the case of A to Z gets 409, with the code `name_taken`.
+
 **A contract's terms** need `deadline_days`, in calendar days after the incident. They may have a
 `minimum`, `minimum_is_deductible`, `excluded_kinds` (`breakdown` or `fuel`) and `excluded_causes`,
 which are your own codes, such as `main_engine`.
@@ -122,7 +125,8 @@ really is.
 
 **The database checks at each commit,** whoever wrote it, that a chain has no contract missing from
 its numbering, that a party is in it only once, even as its owner, that a claim's claimant is in its
-chain, and that no token is stored for the admin. Tests send it writes that break each of those.
+chain, that no party is given a blank name or a twin of another's, and that no token is stored for
+the admin. Tests send it writes that break each of those.
 
 **These are only tested:** saving and loading the right rows; today's date in Singapore; the JSON;
 refusing bad input; the order of the exposed companies, and that each is listed once; that a token

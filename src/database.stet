@@ -108,5 +108,28 @@ pub Migrations is db.Schema {
     // a holiday and leave its year here, so it must not start.
     db.step("create_complete_year", "create table complete_year (year integer primary key)")
       .block_rollback(),
+
+    // These rules are only about a name that's new, since older builds allowed twins and blank
+    // names. So the index can't be unique.
+    db.step(
+      "index_party_by_name",
+      `create index party_by_name on party (lower(btrim(name) collate "C"))`,
+    ),
+    db_rules.on_insert(
+      "new_party_has_own_name",
+      "party",
+      """
+        new.name <> '' and new.name = btrim(new.name) and not exists (select 1 from party other
+          where lower(btrim(other.name) collate "C") = lower(new.name collate "C") and other.id <> new.id)
+        """,
+    ),
+    db_rules.on_update(
+      "renamed_party_has_own_name",
+      "party",
+      """
+        new.name = old.name or (new.name <> '' and new.name = btrim(new.name) and not exists (select 1 from party other
+          where lower(btrim(other.name) collate "C") = lower(new.name collate "C") and other.id <> new.id))
+        """,
+    ),
   ]
 }

@@ -156,6 +156,37 @@ test "a company can't be recorded again in another case or with spaces, nor with
   })
 }
 
+test "a name's outer spaces don't count toward its limit, and a ship's are kept" {
+  with_orchid(() => {
+    longest = "船".repeat(200)
+    expect admin().post("/parties", party(" {longest} ", 1)).text_at("name") == longest
+    expect_refusal(admin().post("/parties", party("{longest}s", 1)), "name")
+    expect admin().put("/chains/1", orchid.replace("Orchid", " Orchid ")).text_at("ship")
+      == " Orchid "
+  })
+}
+
+test "twins and blank names that an older build saved stay, and can be given a forwarding time" {
+  older: Sql =
+    "insert into party (name, forwarding_days) values ('Straits', 3), ('straits ', 3), (' ', 3)"
+  test_db.run(main, database.Migrations.steps[..10], inserts: [older], () => {
+    names: List<Text> = ["Straits", "straits ", " "]
+    expect party_names() == names
+    for at, name in names {
+      expect admin().put("/parties/{at + 1}", party(name, 4)).status() == 200
+      expect admin().get("/parties").int_at("items.{at}.forwarding_days") == 4
+    }
+
+    expect_name_taken(admin().post("/parties", party("STRAITS", 1)))
+    expect_name_taken(admin().put("/parties/2", party("straits", 1)))
+    expect party_names() == names
+
+    // The twin that's left still holds the name.
+    expect admin().delete("/parties/1").status() == 204
+    expect_name_taken(admin().post("/parties", party("Straits", 1)))
+  })
+}
+
 // Names with the same `company` are twins. Only the case of A to Z and outer spaces don't count.
 table Spelling   | typed: Str | saved: Str | company: Int {
   plain          | "Kai Li"   | "Kai Li"   | 1

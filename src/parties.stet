@@ -8,6 +8,7 @@ import server/owned
 import server/row_ids { Id }
 import server/verbs { Verbs }
 import ./access { Member, Parties }
+import ./refusals { bad_field }
 import ./schedule { ForwardingDays }
 
 pub fn add_routes(edit router: http.Router<access.Bearer>) {
@@ -20,7 +21,12 @@ pub fn add_routes(edit router: http.Router<access.Bearer>) {
 pub type Name = Text where 1 <= it.char_count() <= 200
 
 pub data Party is Json, Row { id: Id<Parties>, name: Name, forwarding_days: ForwardingDays }
-data NewParty is Json { name: Name, forwarding_days: ForwardingDays }
+data NewParty is Json { name: TypedName, forwarding_days: ForwardingDays }
+
+// Outer spaces aren't saved, so they don't count toward the limit.
+type TypedName = Text
+  where not it.is_empty() and it.trim_chars(" ").char_count() <= 200,
+    "must have 1 to 200 characters"
 
 // How a report names a party.
 pub data Mention is Json { id: Id<Parties>, name: Name }
@@ -34,20 +40,47 @@ fn list_parties(member: Member, edit tx: Tx, paging: owned.Wanted<100>) -> Page<
 }
 
 fn add_party(member: Member, edit tx: Tx, new: NewParty) -> Created<Party> {
+  name = name_to_save(member, edit tx, new.name, none)
   added = tx.execute_one<Party>("""
     insert into {access.parties(member)} (name, forwarding_days)
-    values ({new.name}, {new.forwarding_days})
+    values ({name}, {new.forwarding_days})
     on conflict (name) do nothing returning *
     """)
-  Created(added else fail error.conflict("another party has that name", code: "name_taken"))
+  Created(added else fail name_taken())
 }
 
-// If another party has the name, the unique key makes the reply a 409.
 fn replace_party(member: Member, edit tx: Tx, id: Id<Parties>, new: NewParty) -> Party {
-  error.found(tx.execute_one<Party>("""
-    update {access.parties(member)} set name = {new.name}, forwarding_days = {new.forwarding_days}
+  saved = error.found(tx.find<Party>(access.parties(member), id))
+  name = name_to_save(member, edit tx, new.name, saved)
+  changed = tx.execute_one<Party>("""
+    update {access.parties(member)} set name = {name}, forwarding_days = {new.forwarding_days}
     where id = {id} returning *
-    """))
+    """) catch error.Error { cause: :duplicate(_), .. } {
+    fail name_taken()  // Someone else has just given a party this very name.
+  }
+
+  error.found(changed)
+}
+
+// `saved` is the party that's to have the name, unless it's a new one. Older builds allowed twins
+// and blank names, so a party that has one may keep it, exactly as it is.
+fn name_to_save(member: Member, edit tx: Tx, typed: TypedName, saved: Party?) -> Name {
+  name = typed.trim_chars(" ")
+
+  // With the collation "C", only A to Z have a lower case, whatever the database's locale is.
+  twin = tx.one<Id<Parties>>("""
+    select id from {access.parties(member)}
+    where lower(btrim(name) collate "C") = lower({name} collate "C") and id is distinct from {saved?.id}
+    limit 1
+    """)
+  if not name.is_empty() and twin is none { return name }
+  if saved is some(party) and party.name == typed { return party.name }
+  if name.is_empty() { fail bad_field("name", "can't be blank") }
+  fail name_taken()
+}
+
+fn name_taken() -> error.Error {
+  error.conflict("another party has that name", code: "name_taken")
 }
 
 // If the party is in a chain, a foreign key makes the reply a 409.
