@@ -103,6 +103,32 @@ test "each account has one token that works, whoever asks for another" {
   })
 }
 
+test "the admin sees an account that staff added, and can close it or theirs" {
+  with_server(() => {
+    ann = add_member("Ann", :staff)
+    expect ann.post("/accounts", `{"name": "Bob", "role": "member"}`).int_at("id") == 3
+    bob = with_token("Bob", ann.post("/accounts/3/token", "").text_at("token"))
+    expect ann.post("/accounts", `{"name": "Cy", "role": "member"}`).int_at("id") == 4
+    expect ann.post("/parties", party("Straits", 3)).status() == 201
+    rows = [
+      `{"id":1,"name":"admin","role":"staff","has_token":true}`,
+      `{"id":2,"name":"Ann","role":"staff","has_token":true}`,
+      `{"id":3,"name":"Bob","role":"member","has_token":true}`,
+      `{"id":4,"name":"Cy","role":"member","has_token":false}`,
+    ]
+    expect admin().get("/accounts").json_at("items") == "[{rows.join(",")}]"
+    expect bob.get("/accounts").status() == 403 and bob.delete("/accounts/4").status() == 403
+
+    expect admin().delete("/accounts/2").status() == 204
+    expect ann.get("/parties").status() == 401
+    expect admin().delete("/accounts/2").status() == 404
+    expect admin().post("/accounts/2/token", "").status() == 404
+    expect admin().get("/accounts").json_at("items") == "[{rows[0]},{rows[2]},{rows[3]}]"
+    expect bob.get("/parties").text_at("items.0.name") == "Straits"
+    expect admin().delete("/accounts/1").status() == 409
+  })
+}
+
 // ## Parties
 
 fn party(name: Str, forwarding_days: Int) -> Text {
