@@ -1,7 +1,7 @@
 // These tests run the real server beside an empty database, on a simulated network and clock. The
 // clock starts on Monday 2027-03-01, just after 17:00 in Singapore.
 import error
-import json
+import json { Json }
 import keys { FakeKeys }
 import sql
 import tasks
@@ -126,6 +126,122 @@ test "the admin sees an account that staff added, and can close it or theirs" {
     expect admin().get("/accounts").json_at("items") == "[{rows[0]},{rows[2]},{rows[3]}]"
     expect bob.get("/parties").text_at("items.0.name") == "Straits"
     expect admin().delete("/accounts/1").status() == 409
+  })
+}
+
+data ListedAccount is Json { id: Int, name: Text, role: Role, has_token: Bool }
+
+// Follows the list through pages of two.
+fn listed_accounts() -> List<ListedAccount> {
+  var listed = List<ListedAccount>(), after = ""
+  loop {
+    page = admin().get("/accounts?limit=2&after={after}")
+    listed.append(json.decode_strict<List<ListedAccount>>(page.json_at("items")))
+    after = json.parse(page.body).at("next").opt_text() else return listed
+  }
+}
+
+type DrawnId = Int where 1 <= it <= 4
+type AccountAction = add(Role) | issue(DrawnId) | close(DrawnId)
+
+// Each is done with one of the tokens that have been issued so far, even one that has ended.
+type AccountActions = List<(u8, AccountAction)> where it.size <= 12
+data Holder { id: Int, client: TestClient, is_current: Bool = true }
+
+test "whoever adds or closes accounts, each token that works is a listed account's" (
+  actions: AccountActions,
+) {
+  with_server(() => {
+    var holders: List<Holder> = [
+      Holder { id: 1, client: admin() },
+      Holder { id: 2, client: add_member("ann", :staff) },
+    ]
+    var model: List<ListedAccount> = [
+      ListedAccount { id: 1, name: "admin", role: :staff, has_token: true },
+      ListedAccount { id: 2, name: "ann", role: :staff, has_token: true },
+    ]
+    for (pick, action) in actions {
+      by = holders[Int(pick) % holders.size]
+      reply = match action {
+        :add(role) => by.client.post(
+          "/accounts",
+          json.object().text("name", "new").text("role", role.name).finish(),
+        )
+        :issue(id) => by.client.post("/accounts/{id}/token", "")
+        :close(id) => by.client.delete("/accounts/{id}")
+      }
+
+      if not by.is_current {
+        expect reply.status() == 401
+      } else if model.any(account => account.id == by.id and account.role == :member) {
+        expect reply.status() == 403
+      } else {
+        match action {
+          :add(role) => model.push(ListedAccount {
+            id: reply.int_at("id"),
+            name: "new",
+            role,
+            has_token: false,
+          })
+          :issue(1) | :close(1) => expect reply.status() == 409
+          :issue(id) | :close(id) if not model.any(account => account.id == id) =>
+            expect reply.status() == 404
+          :issue(id) => {
+            for edit account in model {
+              if account.id == id { account.has_token = true }
+            }
+
+            for edit holder in holders {
+              if holder.id == id { holder.is_current = false }
+            }
+
+            holders.push(Holder { id, client: with_token("new", reply.text_at("token")) })
+          }
+          :close(id) => {
+            expect reply.status() == 204
+            model.retain(account => account.id != id)
+            for edit holder in holders {
+              if holder.id == id { holder.is_current = false }
+            }
+          }
+        }
+      }
+
+      listed = listed_accounts()
+      expect listed == model
+      working = holders.filter(holder => holder.client.get("/parties").status() == 200)
+      expect working.map(holder => holder.id).sorted()
+        == listed.filter(account => account.has_token).map(account => account.id)
+    }
+  })
+}
+
+test "an account that's closed just as it's issued a token is left with none that works" {
+  with_server(() => {
+    ann = add_member("ann", :staff)
+    issuer = if each(true, false) { ann } else { admin() }
+    replies = in_any_order(2, i => {
+      if i == 0 { admin().delete("/accounts/2") } else { issuer.post("/accounts/2/token", "") }
+    })
+
+    expect replies[0].status() == 204 and listed_accounts().size == 1
+    expect ann.get("/parties").status() == 401
+    if replies[1].status() == 201 {
+      expect with_token("new", replies[1].text_at("token")).get("/parties").status() == 401
+    }
+  })
+}
+
+test "staff may close their own account, and of two who close each other's at once, one stays" {
+  with_server(() => {
+    staff = [add_member("ann", :staff), add_member("bo", :staff)]
+    statuses =
+      in_any_order(2, i => staff[i].delete("/accounts/{3 - i}")).map(reply => reply.status())
+    expect statuses.sorted() == [204, 401]
+    left = if statuses[0] == 204 { 0 } else { 1 }
+    expect staff[left].delete("/accounts/{2 + left}").status() == 204
+    expect staff.all(client => client.get("/parties").status() == 401)
+    expect listed_accounts().size == 1
   })
 }
 
@@ -607,6 +723,14 @@ test "the database stores no token for the admin" {
     _ = add_member("ann")
     expect not is_saved("update account set token_hash = sha256('spare') where id = 1")
     expect is_saved("update account set token_hash = sha256('spare') where id = 2")
+  })
+}
+
+test "the database keeps the admin's account, since its token works without one" {
+  with_server(() => {
+    _ = add_member("ann")
+    expect not is_saved("delete from account where id = 1")
+    expect is_saved("delete from account where id = 2")
   })
 }
 
