@@ -1,8 +1,6 @@
 # Notes
 
 ## Open questions about the spec
-- **Should staff be able to list and close accounts?** No route does. To shut someone out, replace
-  their token. Staff who leave may have added other accounts, which only the database shows.
 - **Is a contract's minimum a threshold or a deductible?** Both are usual, so each contract says
   which. By default it's a threshold: a claim of at least the minimum passes in full.
 - **Does the safe date count the deadlines beyond a contract that would stop the claim anyway?** Yes,
@@ -33,6 +31,7 @@
     at once.
 12. No party is added under, or renamed to, a name that's the same as another's apart from the case
     of A to Z and outer spaces.
+13. Every token that works belongs to an account that staff can see in the list.
 
 ## Other rules
 - To file a claim is to deliver it to the company directly above the claimant, on any day of the
@@ -55,7 +54,9 @@
 - Reports aren't stored. Correcting a chain, a party or a holiday changes them, even for a claim
   that's been filed. For a new set of charters on the same ship, record a new chain.
 - Account 1 is the admin, whose token is only replaced by changing ADMIN_TOKEN. Asking the API for
-  one gets 409.
+  one, or closing that account, gets 409.
+- Staff may close their own account. No record of a closed account is kept, and its id isn't used
+  again. The accounts that it added stay open.
 - Twins and blank names that are already recorded stay. Each can be saved under exactly the name that
   it has, or be renamed to one that's free, but a twin can't just change its case. Any other old
   name loses its outer spaces when its party is next saved.

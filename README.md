@@ -49,6 +49,7 @@ to pass as `?after=`. A POST that's repeated with the same `idempotency-key` hea
 | Route | What it does |
 |-|-|
 | `POST /accounts`, `POST /accounts/:id/token` | Staff add a `name` with a `role` of `member` or `staff`, and issue its token, which ends the last one |
+| `GET /accounts`, `DELETE /accounts/:id` | Staff list each account's `id`, `name`, `role` and `has_token`, and close any but the admin's. That ends its token for good, and keeps all that it recorded |
 | `GET`, `PUT /holidays/:year` | A year's public holidays, as `days`, and whether that list `is_complete`. A save may have `removing` too |
 | `GET`, `POST /parties`; `PUT`, `DELETE /parties/:id` | Companies, and the working days that each needs to forward a claim |
 | `GET /chains?ship=`, `POST /chains`; `GET`, `PUT`, `DELETE /chains/:id` | Chains, with the owner's contract first |
@@ -125,8 +126,8 @@ really is.
 
 **The database checks at each commit,** whoever wrote it, that a chain has no contract missing from
 its numbering, that a party is in it only once, even as its owner, that a claim's claimant is in its
-chain, that no party is given a blank name or a twin of another's, and that no token is stored for
-the admin. Tests send it writes that break each of those.
+chain, that no party is given a blank name or a twin of another's, and that the admin's account stays
+and has no token stored. Tests send it writes that break each of those.
 
 **These are only tested:** saving and loading the right rows; today's date in Singapore; the JSON;
 refusing bad input; the order of the exposed companies, and that each is listed once; that a token

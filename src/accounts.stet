@@ -1,10 +1,11 @@
-// Staff add accounts, and hand out their tokens.
+// Staff add, list and close accounts, and hand out their tokens.
 import error
 import json { Json }
 import sql { Row }
 import server/auth
-import server/db { Tx }
+import server/db { Page, Tx }
 import server/http { Created }
+import server/owned
 import server/row
 import server/verbs { Verbs }
 import ./access { Role, Staff }
@@ -12,7 +13,9 @@ import ./access { Role, Staff }
 pub fn add_routes(edit router: http.Router<access.Bearer>) {
   claim before http.Router.adds(_, route, _) { route.entry is :staff }
 
+  router.query("GET /accounts", list_accounts)
   router.change("POST /accounts", add_account)
+  router.change("DELETE /accounts/:id", close_account)
 
   // A token is never stored, so a retry can't be sent the same one. It gets a new one.
   router.change("POST /accounts/:id/token", replace_token, key: :ignored)
@@ -22,6 +25,15 @@ type Name = Text where 1 <= it.char_count() <= 100
 
 data NewAccount is Json { name: Name, role: Role }
 data Added is Json, Row { id: Int }
+data Account is Json, Row { id: Int, name: Name, role: Role, has_token: Bool }
+
+fn list_accounts(staff: Staff, edit tx: Tx, paging: owned.Wanted<100>) -> Page<Account> {
+  rows: sql.Rows<Account> = """
+    select id, name, role, (token_hash is not null or id = {access.admin_id}) as has_token
+    from {access.accounts_for_staff(staff)}
+    """
+  tx.page<Account>(rows, "id", paging.page())
+}
 
 fn add_account(staff: Staff, edit tx: Tx, new: NewAccount) -> Created<Added> {
   Created(row.required(tx.execute_one<Added>("""
@@ -41,4 +53,14 @@ fn replace_token(staff: Staff, edit tx: Tx, id: Int) -> http.Response {
     "update {access.accounts_for_staff(staff)} set token_hash = {token.hash} where id = {id}"
   )
   http.json_with_token(201, "token", token)
+}
+
+// The token's hash is in the same row, so it can't outlast the account. Nothing else refers to that
+// row, and its id is never used again.
+fn close_account(staff: Staff, edit tx: Tx, id: Int) {
+  if id == access.admin_id {
+    fail error.conflict("the admin's account can't be closed", code: "is_admin")
+  }
+
+  tx.must_change("delete from {access.accounts_for_staff(staff)} where id = {id}")
 }

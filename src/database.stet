@@ -131,5 +131,8 @@ pub Migrations is db.Schema {
           where lower(btrim(other.name) collate "C") = lower(new.name collate "C") and other.id <> new.id))
         """,
     ),
+
+    // ADMIN_TOKEN signs in without this row, so the list of accounts would be missing a token.
+    db_rules.on_delete("admin_is_never_closed", "account", "old.id <> 1"),
   ]
 }
