@@ -1075,6 +1075,16 @@ test "a chain shows each company that mismatched terms leave exposed" {
   })
 }
 
+test "a cause that a contract excludes twice is one gap" {
+  with_example(() => {
+    twice = example_chain.replace(`["crane"]`, `["crane", "crane"]`)
+    expect admin().put("/chains/1", twice).status() == 200
+    found = admin().get("/chains/1/gaps")
+    expect found.text_at("exposed.0.party.name") == "Straits"
+    expect found.json_at("exposed.0.excluded_causes") == `["crane"]`
+  })
+}
+
 test "a chain whose terms fit together has no gaps" {
   with_orchid(() => {
     fitting = """
