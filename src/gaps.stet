@@ -50,6 +50,11 @@ pub fn between(calendar: Calendar, below: Terms, above: Link, first: Day) -> Gap
         and not below.excluded_causes.has(cause))
   }
 
+  // No gap is shown twice, whatever a contract repeats.
+  claim every kind: Kind { result.excluded_kinds.count(each => each == kind) <= 1 }
+  claim every cause: Cause { result.excluded_causes.count(each => each == cause) <= 1 }
+  claim every kind: Kind { result.deadlines.count(gap => gap.kind == kind) <= 1 }
+
   claim result.most_held == if has_shared_kind { most_held(below, above.terms) } else { 0 }
 
   // Each shortfall is real and the right size, and a kind that has none always leaves enough time.
