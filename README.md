@@ -105,7 +105,7 @@ These are proved of the reports that the routes return, for every chain, calenda
 
 **A chain's gaps**
 - Each company in the middle is compared on its own two contracts and forwarding time, and is listed
-  if any gap is found. Nobody else is.
+  if any gap is found. Nobody else is. Its gaps show each kind, cause and deadline only once.
 - If a claim from below reaches such a company today or later and leaves it with anything, its gaps
   show that exclusion, that kind's deadline, or a `most_held` of at least that amount. That's for
   any incident up to `incidents_to`, however old.

@@ -78,8 +78,7 @@ pub fn between(calendar: Calendar, below: Terms, above: Link, first: Day) -> Gap
       continue
     }
 
-    gaps.excluded_causes =
-      above.terms.excluded_causes.filter(cause => not below.excluded_causes.has(cause))
+    gaps.excluded_causes = only_excluded_above(below, above.terms)
     gaps.most_held = most_held(below, above.terms)
     if worst_shortfall(calendar, below, above, kind, first) is some(shortfall) {
       gaps.deadlines.push(shortfall)
@@ -96,6 +95,21 @@ spec fn pays_for(contract: Terms, kind: Kind) -> Bool {
 // Says that this kind of claim can come from below, and isn't excluded outright above.
 spec fn is_shared(below: Terms, above: Link, kind: Kind) -> Bool {
   pays_for(below, kind) and not above.terms.excluded_kinds.has(kind)
+}
+
+fn only_excluded_above(below: Terms, above: Terms) -> List<Cause> {
+  claim every cause: Cause {
+    result.has(cause) == (above.excluded_causes.has(cause) and not below.excluded_causes.has(cause))
+  }
+
+  claim every cause: Cause { result.count(each => each == cause) <= 1 }
+
+  var causes = List<Cause>()
+  for cause in above.excluded_causes {
+    if not below.excluded_causes.has(cause) { causes.push_unique(cause) }
+  }
+
+  causes
 }
 
 // What the company is left with on a claim that's in time, and that neither contract excludes.
