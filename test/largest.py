@@ -1,6 +1,7 @@
 #!/usr/bin/env python3
 # Sends the built server the largest chain, calendar and page of claims that it allows, from several
-# clients at once, and checks the answers against dates that are worked out here.
+# clients at once, and checks the answers against dates that are worked out here. It also sends the
+# largest save of a year, and reads a full page of accounts.
 import json
 import os
 import subprocess
@@ -43,6 +44,25 @@ def record_holidays():
         call("PUT", f"/holidays/{year}", {"days": [str(day) for day in days], "is_complete": True})
         holidays.update(days)
     return holidays
+
+
+def check_largest_save():
+    # Naming all the other days from 2000 on nearly fills a request's 512 KiB.
+    days = [str(date(2099, 1, 2) + timedelta(3 * n)) for n in range(100)]
+    every_day = (str(date(2000, 1, 1) + timedelta(n)) for n in range(37_000))
+    save = {"days": days, "removing": [day for day in every_day if day not in days]}
+    start = time.monotonic()
+    assert call("PUT", "/holidays/2099", save) == {"days": days, "is_complete": False}
+    print(f"PUT /holidays/2099: {time.monotonic() - start:.3f} s")
+
+
+def check_accounts():
+    for _ in range(100):
+        call("POST", "/accounts", {"name": "船" * 100, "role": "member"})
+    first = timed("/accounts")
+    rest = timed(f"/accounts?after={first['next']}")
+    assert len(first["items"]) == 100
+    assert [account["id"] for account in first["items"] + rest["items"]] == list(range(1, 102))
 
 
 def record_chain():
@@ -107,6 +127,9 @@ def check():
     assert len(timed(f"/chains/{chain_id}/gaps")["exposed"]) == CONTRACTS - 1
     with ThreadPoolExecutor(8) as clients:
         list(clients.map(timed, ["/claims", f"/chains/{chain_id}/gaps"] * 4))
+
+    check_largest_save()
+    check_accounts()
 
 
 server = subprocess.Popen([os.environ["PROGRAM"]], env={**os.environ, "ADMIN_TOKEN": TOKEN})
