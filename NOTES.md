@@ -1,14 +1,7 @@
 # Notes
 
 ## Open questions about the spec
-- **Is a contract's minimum a threshold or a deductible?** Both are usual, so each contract says
-  which. By default it's a threshold: a claim of at least the minimum passes in full.
-- **Does the safe date count the deadlines beyond a contract that would stop the claim anyway?** Yes,
-  since the spec says "every deadline above". Each contract also shows its own last filing date.
-- **Whose working days?** Singapore's, for every party: Monday to Friday, less the holidays that the
-  team has recorded. A party abroad needs a longer forwarding time to cover its own holidays.
-- **What starts a deadline?** The day of the incident, in every contract. A deadline that runs from
-  redelivery or from a delivery of fuel has to be recorded as days from the incident.
+None.
 
 ## Rules that must always hold
 1. If I file by the safe date, the claim meets every deadline above me, given the recorded
@@ -36,6 +29,12 @@
 ## Other rules
 - To file a claim is to deliver it to the company directly above the claimant, on any day of the
   week. So the claimant's forwarding time isn't counted, and nor is the owner's.
+- Every deadline runs from the day of the incident. One that a contract counts from redelivery or
+  from a delivery of fuel has to be recorded as days from the incident.
+- The safe date counts every deadline up to the owner, even beyond a contract that would stop the
+  claim anyway.
+- Working days are Singapore's, for every party: Monday to Friday, less the recorded holidays. A
+  party abroad needs a longer forwarding time to cover its own holidays.
 - A claim that arrives on the day of a deadline is in time. A deadline isn't moved for a day off.
 - A party that needs N working days passes a claim on N working days after it picks it up. It picks
   it up on the day that it arrives, or on the next working day if that's a day off. So the safe date
@@ -45,7 +44,9 @@
   holiday that's left out has the code `holiday_left_out`.
 - Years that were saved before there was `is_complete` aren't complete. A build from before then
   won't start on this database, since it could drop a holiday from a complete year.
-- A claim that equals a threshold passes in full. One that equals a deductible stops there.
+- A minimum is a threshold unless it's marked as a deductible. A claim that equals a threshold passes
+  in full. One that equals a deductible stops there.
+- Gaps look a year ahead, so they say nothing of a later incident.
 - If a contract has several reasons to stop a claim, the one shown is the first of: excluded, too
   late, below the minimum.
 - A cause is 1 to 60 lower-case letters, digits or underscores, and is only excluded by exactly the

@@ -55,6 +55,7 @@ to pass as `?after=`. A POST that's repeated with the same `idempotency-key` hea
 | `GET /chains?ship=`, `POST /chains`; `GET`, `PUT`, `DELETE /chains/:id` | Chains, with the owner's contract first |
 | `GET /chains/:id/gaps` | The companies that mismatched terms leave exposed |
 | `GET /claims?chain_id=&is_filed=`, `POST /claims`; `GET /claims/:id?if_filed_on=`, `PATCH`, `DELETE /claims/:id` | Claims, each with its report. Set `filed_on` once one is filed |
+| `GET /healthz` | Only tells that the server is up, and not its database |
 
 **A save of a year** lists all of its `days`. If it leaves out a recorded holiday, it gets 409 with a
 message that names each such day, and changes nothing. To drop a holiday, list it in `removing`. A day
@@ -84,7 +85,7 @@ its `deadlines` that are `days_short` of the time it needs. Deadlines are compar
 on each of the 366 days from today, and for each earlier one whose deadline below hasn't passed. The
 worst is shown. Gaps have `years_without_holidays` too.
 
-NOTES.md has the rules for counting days, the limits, and the open questions.
+NOTES.md has the rules for counting days, and the limits.
 
 ## What's proved, and what's only tested
 
@@ -132,6 +133,8 @@ and has no token stored. Tests send it writes that break each of those.
 **These are only tested:** saving and loading the right rows; today's date in Singapore; the JSON;
 refusing bad input; the order of the exposed companies, and that each is listed once; that a token
 signs in the right account, that every route refuses one that ended during the request, and that an
-outsider can't tell whether there's a claim; and simultaneous edits and retries. The safe date and
-the amounts are also compared with a plain day-by-day model, and test/largest.py sends the largest
-chain through the built server.
+outsider can't tell whether there's a claim; that a holiday only goes when it's named for removal,
+and which years are complete; that each token that works is a listed account's; and simultaneous
+edits and retries. The safe date and the amounts are also compared with a plain day-by-day model, as
+drawn runs of changes to holidays, names and accounts are with plain lists. test/largest.py sends the
+largest chain through the built server.
