@@ -73,7 +73,7 @@ fn name_to_save(member: Member, edit tx: Tx, typed: TypedName, saved: Party?) ->
     where lower(btrim(name) collate "C") = lower({name} collate "C") and id is distinct from {saved?.id}
     limit 1
     """)
-  if not name.is_empty() and twin is none { return name }
+  if twin is none and Name.of(name) is some(free) { return free }
   if saved is some(party) and party.name == typed { return party.name }
   if name.is_empty() { fail bad_field("name", "can't be blank") }
   fail name_taken()
