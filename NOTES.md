@@ -25,20 +25,25 @@ None.
 12. No party is added under, or renamed to, a name that's the same as another's apart from the case
     of A to Z and outer spaces.
 13. Every token that works belongs to an account that staff can see in the list.
+14. If the holder delivers a claim by `due_on`, it meets every deadline above, given the recorded
+    forwarding times. Any later, and it misses one.
+15. A claim's deliveries run unbroken up its chain from its filing, in order of date, whoever else
+    is editing.
+16. Every claim that has a next step is listed under its status, once.
 
 ## Other rules
 - To file a claim is to deliver it to the company directly above the claimant, on any day of the
   week. So the claimant's forwarding time isn't counted, and nor is the owner's.
 - Every deadline runs from the day of the incident. One that a contract counts from redelivery or
   from a delivery of fuel has to be recorded as days from the incident.
-- The safe date counts every deadline up to the owner, even beyond a contract that would stop the
-  claim anyway.
+- The safe date and `due_on` count every deadline up to the owner, even beyond a contract that would
+  stop the claim anyway.
 - Working days are Singapore's, for every party: Monday to Friday, less the recorded holidays. A
   party abroad needs a longer forwarding time to cover its own holidays.
 - A claim that arrives on the day of a deadline is in time. A deadline isn't moved for a day off.
 - A party that needs N working days passes a claim on N working days after it picks it up. It picks
   it up on the day that it arrives, or on the next working day if that's a day off. So the safe date
-  is a day off only if it's the claimant's own deadline.
+  is a day off only if it's the claimant's own deadline, and `due_on` only if it's the holder's.
 - No holidays are built in. Record the Monday that's given in place of a Sunday holiday too.
 - A save only changes its own year, so another year's day in `removing` is ignored. The 409 for a
   holiday that's left out has the code `holiday_left_out`.
@@ -67,6 +72,16 @@ None.
 - A party that's in a chain can't be deleted. A chain that has claims can't be deleted, or lose one
   of their claimants. Each gets 409.
 - An incident can't be in the future, and `filed_on` is from the day of the incident to today.
+- A contract above one that stopped the claim shows its `delivered_on`, but stays `not_reached`, with
+  no `arrives_on`.
+- A request that's wrong in itself gets its 400 before any `out_of_order` or `has_deliveries`. So
+  does a delivery by a party that doesn't exist. Removing a delivery that isn't recorded gets 404,
+  whoever the party is.
+- A correction may add, drop or change companies below a claim's claimant, or above the last that
+  received it. That last one may become the owner, or stop being the owner, and then holds the claim
+  again.
+- Each page of `GET /due` is worked out afresh. A claim whose `due_on` changes between two pages may
+  be on both or on neither.
 - Limits: 30 contracts in a chain, 100 excluded causes in a contract, a deadline of 3,660 days, 90
   working days to forward, 100 holidays in a year, the years 2000 to 2099, names of 200 characters,
   and amounts up to 1,000,000,000,000.00.
