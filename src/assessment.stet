@@ -1,6 +1,6 @@
 // Follows a claim toward the owner, to see where it stops and who is left with how much of it.
 import ./calendar { Calendar, Day }
-import ./schedule { Link, is_journey }
+import ./schedule { Link }
 import ./terms { Loss, Money, Ruling }
 
 // `steps` has an item for each link. `left` has one for each link's charterer, and then one for the
@@ -9,12 +9,20 @@ pub data Assessment { safe_day: Day?, steps: List<Step>, left: List<Money> }
 
 pub data Step { file_by: Day, arrives: Day, ruling: Ruling }
 
-pub fn assess(calendar: Calendar, links: [Link], loss: Loss, filed: Day) -> Assessment {
-  require not links.is_empty()
+// `known` has the day of filing, and then the day of each delivery that's been made.
+pub fn assess(calendar: Calendar, links: [Link], loss: Loss, known: [Day]) -> Assessment {
+  require 1 <= known.size <= links.size
 
   claim result.steps.size == links.size and result.left.size == links.size + 1
-  claim result.steps[0].arrives == filed
-  claim is_journey(calendar, links, result.steps.map(step => step.arrives))
+  claim every at, day in known { result.steps[at].arrives == day }
+  claim every at in known.size..links.size {
+    calendar.is_forwarded(
+      result.steps[at - 1].arrives,
+      links[at].forwarding_days,
+      result.steps[at].arrives,
+    )
+  }
+
   claim every at, step in result.steps {
     schedule.is_last_filing_day(calendar, links, loss, at, step.file_by)
   }
@@ -26,14 +34,19 @@ pub fn assess(calendar: Calendar, links: [Link], loss: Loss, filed: Day) -> Asse
     none => schedule.safe_day(calendar, links, loss) < loss.incident_on.day_number()
   }
 
-  // Filing by it meets every deadline, and filing any later misses one.
-  claim if result.safe_day is not none or filed >= loss.incident_on.day_number() {
+  // If everyone takes their recorded time, filing by it meets every deadline, and filing any later
+  // misses one.
+  spec filed = known[0]
+  claim if known.size == 1
+      and (result.safe_day is not none or filed >= loss.incident_on.day_number()) {
     (result.safe_day is some(safe) and filed <= safe)
       == every at, step in result.steps { step.arrives <= links[at].terms.deadline(loss) }
   }
 
-  claim every at, step in result.steps {
-    (filed <= step.file_by) == (step.arrives <= links[at].terms.deadline(loss))
+  claim if known.size == 1 {
+    every at, step in result.steps {
+      (filed <= step.file_by) == (step.arrives <= links[at].terms.deadline(loss))
+    }
   }
 
   // Each contract rules on what was paid under the one below it.
@@ -61,10 +74,12 @@ pub fn assess(calendar: Calendar, links: [Link], loss: Loss, filed: Day) -> Asse
     }
   }
 
-  arrivals = schedule.arrivals(calendar, links, filed)
+  arrivals = schedule.arrivals(calendar, links, known)
   filing_days = schedule.last_filing_days(calendar, links, loss)
   safe_day = schedule.safe_day(calendar, links, loss)
-  proof schedule.filing_days_are_exact(calendar, calendar, links, loss, arrivals)
+  proof if known.size == 1 {
+    schedule.filing_days_are_exact(calendar, calendar, links, loss, arrivals)
+  }
 
   var steps = List<Step>(), left = List<Money>(), claimed: Money = loss.amount
   for at, link in links {

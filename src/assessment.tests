@@ -7,7 +7,7 @@ fn Assessment.outcomes(self) -> List<Outcome> { @steps.map(step => step.ruling.o
 // A claim for 1,000.01, where each party needs two working days.
 fn follow(contracts: [Terms], filed: Str = "2027-03-01") -> Assessment {
   links = contracts.map(contract => Link { forwarding_days: 2, terms: contract })
-  assess(Calendar {}, links, breakdown(1000.01), day(filed))
+  assess(Calendar {}, links, breakdown(1000.01), [day(filed)])
 }
 
 test "a claim stops at the first contract that excludes it" {
@@ -23,6 +23,14 @@ test "a claim that's a day late stays with whoever couldn't pass it on" {
   expect follow(contracts, "2027-03-25").left == [0, 0, 0, 1000.01]
   expect follow(contracts, "2027-03-26").left == [0, 0, 1000.01, 0]
   expect follow(contracts, "2027-03-26").outcomes() == [:accepted, :accepted, :too_late]
+}
+
+test "a known day decides whether a claim was late, and doesn't move the safe day" {
+  links = List.filled(2, Link { forwarding_days: 2, terms: within(30) })
+  slow = assess(Calendar {}, links, breakdown(100), [day("2027-03-01"), day("2027-04-01")])
+  quick = assess(Calendar {}, links, breakdown(100), [day("2027-03-31"), day("2027-03-31")])
+  expect slow.left == [0, 100, 0] and quick.left == [0, 0, 100]
+  expect slow.safe_day == day("2027-03-29") and quick.safe_day == slow.safe_day
 }
 
 test "a deductible can take a claim under the next contract's minimum" {
@@ -41,6 +49,7 @@ test "no day is safe if forwarding takes longer than a deadline allows" {
 // It carries the paperwork along a day at a time, and finds the safe date by trying every date.
 
 type Days = Int where 0 <= it <= 30
+type Wait = Int where 0 <= it <= 9
 type Cents = Int where 0 <= it <= 12
 type Snag = nothing | no_fuel | no_cranes
 
@@ -70,10 +79,13 @@ fn World.is_day_off(self, n: Int) -> Bool {
   nth_date(n).weekday() > 5 or @holidays.any(holiday => holiday == n)
 }
 
-fn World.lateness(self, filed: Int) -> List<Bool> {
-  var today = filed, lateness = List<Bool>()
+// `known` has the day of filing, and then those of any deliveries.
+fn World.lateness(self, known: [Int]) -> List<Bool> {
+  var today = 0, lateness = List<Bool>()
   for at, contract in @contracts {
-    if at > 0 {
+    if known.get(at) is some(delivered) {
+      today = delivered
+    } else {
       while @is_day_off(today) { today += 1 }
       for _ in 0..contract.forwarding_days {
         today += 1
@@ -88,13 +100,13 @@ fn World.lateness(self, filed: Int) -> List<Bool> {
   lateness
 }
 
-fn World.cents_left(self, filed: Int) -> List<Int> {
+fn World.cents_left(self, known: [Int]) -> List<Int> {
   var left = List.filled(@contracts.size + 1, 0)
   left[0] = @cents
   for at, contract in @contracts {
     if contract.snag == :no_fuel and @kind == :fuel { break }
     if contract.snag == :no_cranes and @is_crane { break }
-    if @lateness(filed)[at] or left[at] < contract.minimum { break }
+    if @lateness(known)[at] or left[at] < contract.minimum { break }
     kept = if contract.is_deductible { contract.minimum } else { 0 }
     left[at + 1] = left[at] - kept
     left[at] = kept
@@ -115,25 +127,37 @@ fn SmallContract.link(self) -> Link {
   Link { forwarding_days: @forwarding_days, terms: contract }
 }
 
-test "an assessment agrees with the plain model" (world: World, delay: Days) {
-  filed = world.incident + delay
-  found = assess(
-    Calendar { holidays: Set.of(world.holidays.map(n => Int(nth_date(n).day_number()))) },
-    world.contracts.map(contract => contract.link()),
-    Loss {
-      kind: world.kind,
-      cause: if world.is_crane { "crane" } else { "other" },
-      amount: Cash.units(world.cents),
-      incident_on: nth_date(world.incident),
-    },
-    nth_date(filed).day_number(),
-  )
+fn World.calendar(self) -> Calendar {
+  Calendar { holidays: Set.of(@holidays.map(n => Int(nth_date(n).day_number()))) }
+}
 
+fn World.loss(self) -> Loss {
+  Loss {
+    kind: @kind,
+    cause: if @is_crane { "crane" } else { "other" },
+    amount: Cash.units(@cents),
+    incident_on: nth_date(@incident),
+  }
+}
+
+test "an assessment agrees with the plain model" (world: World, delay: Days, waits: List<Wait>) {
   var safe: Day? = none
   for n in world.incident..world.incident + 40 {
-    if not world.lateness(n).has(true) { safe = nth_date(n).day_number() }
+    if not world.lateness([n]).has(true) { safe = nth_date(n).day_number() }
   }
 
-  expect found.safe_day == safe
-  expect found.left.map(amount => amount.units) == world.cents_left(filed)
+  // The claim is assessed when it's filed, and again after each delivery.
+  var known = List<Int>()
+  for wait in ([Int(delay)] + waits.map(wait => Int(wait))).first_items(world.contracts.size) {
+    known.push((known.last() else world.incident) + wait)
+    found = assess(
+      world.calendar(),
+      world.contracts.map(contract => contract.link()),
+      world.loss(),
+      known.map(n => Int(nth_date(n).day_number())),
+    )
+
+    expect found.safe_day == safe
+    expect found.left.map(amount => amount.units) == world.cents_left(known)
+  }
 }

@@ -175,7 +175,7 @@ pub fn of(
   }
 
   links = chain.links_from(position)
-  found = assessment.assess(recorded.calendar, links, loss, filed_on.day_number())
+  found = assessment.assess(recorded.calendar, links, loss, [filed_on.day_number()])
 
   var contracts = List<Stage>(), left_with = List<Share>(), last_day: Day = filed_on.day_number()
   for at, step in found.steps {

@@ -16,13 +16,17 @@ pub spec fn is_journey(calendar: Calendar, links: [Link], days: [Int]) -> Bool {
   }
 }
 
-// Returns the day on which the claim arrives under each contract, if nothing stops it.
-pub fn arrivals(calendar: Calendar, links: [Link], filed: Day) -> List<Day> {
-  require not links.is_empty()
-  claim is_journey(calendar, links, result) and result[0] == filed
+// Returns the day on which the claim arrives under each contract, if nothing stops it. The first
+// days are `known`, starting with that of its filing, and the rest are estimated from there.
+pub fn arrivals(calendar: Calendar, links: [Link], known: [Day]) -> List<Day> {
+  require 1 <= known.size <= links.size
+  claim result.size == links.size and every at, day in known { result[at] == day }
+  claim every at in known.size..links.size {
+    calendar.is_forwarded(result[at - 1], links[at].forwarding_days, result[at])
+  }
 
-  var days: List<Day> = [filed]
-  for at in 1..links.size {
+  var days = copy known
+  for at in known.size..links.size {
     days.push(calendar.forward(days[at - 1], links[at].forwarding_days))
   }
 

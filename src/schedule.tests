@@ -13,8 +13,14 @@ test "the safe day leaves each party its working days" {
     == [day("2027-04-30"), day("2027-04-12"), day("2027-03-23")]
   expect safe_day(easter, links, breakdown(100)) == day("2027-03-23")
   expect safe_day(Calendar {}, links, breakdown(100)) == day("2027-03-24")
-  expect arrivals(easter, links, day("2027-03-23"))
+  expect arrivals(easter, links, [day("2027-03-23")])
     == [day("2027-03-23"), day("2027-03-29"), day("2027-03-31")]
+}
+
+test "estimates go on from the last known day, even if that's a day off" {
+  links = [link(9, 60), link(3, 45), link(2, 30)]
+  expect arrivals(Calendar {}, links, [day("2027-03-05"), day("2027-03-06")])
+    == [day("2027-03-05"), day("2027-03-06"), day("2027-03-10")]
 }
 
 test "the claimant's own deadline may be the tightest, and may be a Sunday" {
