@@ -1,7 +1,10 @@
 # Notes
 
 ## Open questions about the spec
-None.
+- Is December 28 a slip in case 2 of the ticket on deliveries? It has README.md's claim reach Pacific
+  on 2026-12-28 with `?if_filed_on=2026-12-23`. Straits's three working days are December 24, 28 and
+  29, so we show 2026-12-29, as we did before. The 28th is for a filing on the 22nd. If it were right
+  for the 23rd, the 24th would be in time too, and the safe date wouldn't be the last day (rule 2).
 
 ## Rules that must always hold
 1. If I file by the safe date, the claim meets every deadline above me, given the recorded

@@ -137,3 +137,7 @@ pub Claims is row_ids.Table {
   Key = Int
   fn column() -> row_ids.Column { Claims.whole().ids_in("id") }
 }
+
+pub type Deliveries {}
+Deliveries is tables.Shared { name = "delivery" }
+pub fn deliveries(_: Member) -> sql.Writable<Deliveries, sql.Everyone> { Deliveries.rows() }

@@ -13,6 +13,7 @@ import server/verbs { Verbs }
 import ./access { Chains, Claims, Member, Parties }
 import ./calendar { today }
 import ./chains { Chain }
+import ./deliveries
 import ./holidays { Year }
 import ./refusals { bad_field }
 import ./report { Report }
@@ -24,9 +25,10 @@ pub fn add_routes(edit router: http.Router<access.Bearer>) {
   router.change("POST /claims", add_claim)
   router.change("PATCH /claims/:id", change_claim)
   router.change("DELETE /claims/:id", remove_claim)
+  router.change("PUT /claims/:id/deliveries/:party_id", record_delivery)
 }
 
-data Details is Row {
+pub data Details is Row {
   chain_id: Id<Chains>,
   claimant_id: Id<Parties>,
   kind: Kind,
@@ -36,19 +38,28 @@ data Details is Row {
   filed_on: Date? = none,
 }
 
-Details is Json { writes_null = true }
+pub Details is Json { writes_null = true }
 
-data Claim is Row { id: Id<Claims>, details: Details }
+pub data Claim is Row { id: Id<Claims>, details: Details }
+
+// The position of the claimant's own contract.
+pub fn Claim.position_in(self, chain: Chain) -> Int {
+  claim chain.position_of(@details.claimant_id) == result
+
+  chain.position_of(@details.claimant_id) else panic("a foreign key keeps it in its chain")
+}
 
 data ClaimView is Json { id: Id<Claims>, details: Flat<Details>, report: Flat<Report> }
 ClaimView is row_ids.Searchable { skip details }
 
 // A report is worked out each time, so it follows any correction to a chain, a party or a holiday.
-// A claim that hasn't been filed is assessed as if it were filed today.
+// A claim that hasn't been filed is assessed as if it were filed today. `delivered` has its
+// recorded days, starting with its filing.
 fn Claim.view(
   self,
   chain: Chain,
   recorded: holidays.Recorded,
+  delivered: [Date],
   viewed_on: Date,
   if_filed_on: Date? = none,
 ) -> ClaimView {
@@ -66,19 +77,26 @@ fn Claim.view(
         amount: @details.amount,
         incident_on: @details.incident_on,
       },
-      if_filed_on else @details.filed_on else viewed_on,
+      days_to_assess(delivered, viewed_on, if_filed_on),
+      delivered,
     )
 
-  Details { claimant_id, kind, cause, amount, incident_on, filed_on, .. } = @details
-  position = chain.position_of(claimant_id) else panic("a foreign key keeps it in its chain")
+  Details { kind, cause, amount, incident_on, .. } = @details
   loss = Loss { kind, cause, amount, incident_on }
-  found = report.of(chain, position, recorded, loss, if_filed_on else filed_on else viewed_on)
+  known = days_to_assess(delivered, viewed_on, if_filed_on)
+  found = report.of(chain, @position_in(chain), recorded, loss, known, delivered)
   ClaimView { id: @id, details: Flat(@details), report: Flat(found) }
+}
+
+fn days_to_assess(delivered: [Date], viewed_on: Date, if_filed_on: Date?) -> List<Date> {
+  if if_filed_on is some(supposed) { return [supposed] }
+  if delivered.is_empty() { [viewed_on] } else { copy delivered }
 }
 
 fn load_view(member: Member, edit tx: Tx, saved: Claim, if_filed_on: Date? = none) -> ClaimView {
   chain = chains.load(member, edit tx, saved.details.chain_id)
-  saved.view(chain, holidays.load(member, edit tx), today(), if_filed_on)
+  delivered = deliveries.load(member, edit tx, saved)
+  saved.view(chain, holidays.load(member, edit tx), delivered, today(), if_filed_on)
 }
 
 data Filter is http.Query { chain_id: Id<Chains>? = none, is_filed: Bool? = none }
@@ -97,9 +115,13 @@ fn list_claims(
 
   page = tx.page<Claim>(rows, "id", paging.page())
   recorded = holidays.load(member, edit tx)
-  items = page.items.map(
-    saved => saved.view(chains.load(member, edit tx, saved.details.chain_id), recorded, today())
-  )
+  delivered = deliveries.load_all(member, edit tx, page.items)
+  var items = List<ClaimView>()
+  for at, saved in page.items {
+    chain = chains.load(member, edit tx, saved.details.chain_id)
+    items.push(saved.view(chain, recorded, delivered[at], today()))
+  }
+
   Page { items, next: page.next }
 }
 
@@ -142,6 +164,20 @@ fn change_claim(
 
 fn remove_claim(member: Member, edit tx: Tx, id: Id<Claims>) {
   tx.must_change("delete from {access.claims(member)} where id = {id}")
+}
+
+data NewDelivery is Json { delivered_on: Date }
+
+fn record_delivery(
+  member: Member,
+  edit tx: Tx,
+  id: Id<Claims>,
+  party_id: Id<Parties>,
+  new: NewDelivery,
+) -> ClaimView {
+  saved = error.found(tx.find<Claim>(access.claims(member), id))
+  deliveries.record(member, edit tx, saved, party_id, new.delivered_on)
+  load_view(member, edit tx, saved)
 }
 
 fn check_details(member: Member, edit tx: Tx, details: Details) {

@@ -134,5 +134,31 @@ pub Migrations is db.Schema {
 
     // ADMIN_TOKEN signs in without this row, so the list of accounts would be missing a token.
     db_rules.on_delete("admin_is_never_closed", "account", "old.id <> 1"),
+
+    // `step` counts the contracts up from the claimant's, whose own delivery is `filed_on`.
+    db.step(
+      "create_delivery",
+      """
+        create table delivery (
+          claim_id bigint not null references claim on delete cascade,
+          step integer not null check (step >= 1),
+          sender_id bigint not null,
+          receiver_id bigint not null,
+          delivered_on date not null,
+          primary key (claim_id, step))
+        """,
+    ),
+
+    // If the filing or the delivery below is missing, its day is null, which breaks the rule too.
+    db_rules.always(
+      "delivery_is_in_order",
+      "delivery",
+      """
+        delivered_on >= case when step = 1
+          then (select filed_on from claim where claim.id = delivery.claim_id)
+          else (select below.delivered_on from delivery below
+            where below.claim_id = delivery.claim_id and below.step = delivery.step - 1) end
+        """,
+    ),
   ]
 }

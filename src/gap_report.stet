@@ -185,25 +185,27 @@ fn days_after(date: Date, days: Int) -> Date {
 
 // No claim takes a company in the middle by surprise, however old its incident. If one that reaches
 // it on the day `first` or later leaves it with anything, the chain's gaps list that company, with
-// the exclusion, the deadline or the amount that did it.
+// the exclusion, the deadline or the amount that did it. That's while the company is taken to pass
+// the claim on in its recorded time, and so until its own delivery is known.
 pub proof fn every_loss_is_foreseen(
   chain: Chain,
   recorded: holidays.Recorded,
   first: Date,
   position: Size,
   loss: Loss,
-  filed_on: Date,
+  known: [Date],
+  delivered: [Date],
   at: Size,
 ) {
-  require 0 < at <= position < chain.contracts.size
+  require 0 < known.size <= at <= position < chain.contracts.size
   require loss.incident_on.day_number() <= first.day_number() + 365
 
   // This is about any reports that are returned. `of` makes the last call itself.
-  require report.of(chain, position, recorded, loss, filed_on) returns _
+  require report.of(chain, position, recorded, loss, known, delivered) returns _
   require of(chain, recorded, first) returns _
   require gaps_at(chain, position - at, recorded.calendar, first) returns _
 
-  spec shown = report.of(chain, position, recorded, loss, filed_on)
+  spec shown = report.of(chain, position, recorded, loss, known, delivered)
   claim if shown.left_with[at].amount > 0
       and shown.contracts[at - 1].arrives_on is some(arrival)
       and arrival.day_number() >= first.day_number() {

@@ -7,7 +7,9 @@ import sql
 import tasks
 import server/access_test { Customer }
 import server/db { Schema }
-import server/scenarios { Reply, TestClient, anonymous, as_user, day, kill, start, wait }
+import server/scenarios {
+  Reply, TestClient, anonymous, as_user, day, kill, move_clock, start, wait,
+}
 import server/test_db
 import server/two_worlds
 
@@ -813,8 +815,8 @@ test "a claim that's filed on its safe date reaches the owner, and a day later i
     ]
     expect in_time.json_at("contracts.1")
       == `{"from":{"id":3,"name":"Middle"},"to":{"id":2,"name":"Head"},"deadline":"2027-04-15",`
-        + `"file_by":"2027-04-12","arrives_on":"2027-03-29","outcome":"accepted",`
-        + `"claimed":12000.50,"paid":11000.25}`
+        + `"file_by":"2027-04-12","arrives_on":"2027-03-29","delivered_on":null,`
+        + `"outcome":"accepted","claimed":12000.50,"paid":11000.25}`
     expect in_time.text_at("contracts.2.to.name") == "Owner"
     expect shares(admin().get("/claims/1?if_filed_on=2027-03-25"))[2..]
       == ["Head 11000.25 too_late", "Owner 0.00 null"]
@@ -1055,6 +1057,148 @@ test "two saves at once don't leave one's days with the other's word that they'r
   })
 }
 
+// ## Deliveries
+
+// Pacific rents the Lotus to Straits, who rents it to Merlion, who rents it to Kallang.
+const lotus: Str = """
+  \{"ship": "Lotus", "owner_id": 1, "contracts": [
+    \{"charterer_id": 2, "terms": \{"deadline_days": \{"breakdown": 48, "fuel": 7},
+      "minimum": 5000, "minimum_is_deductible": true, "excluded_causes": ["crane"]}},
+    \{"charterer_id": 3, "terms": \{"deadline_days": \{"breakdown": 50, "fuel": 7}}},
+    \{"charterer_id": 4, "terms": \{"deadline_days": \{"breakdown": 60, "fuel": 7}}}]}
+  """
+
+const pacific = 1
+const straits = 2
+const merlion = 3
+const kallang = 4
+
+fn add_lotus_claim(cause: Str, amount: Int, incident_on: Str) -> Int {
+  body = json.object()
+    .put("chain_id", 2)
+    .put("claimant_id", kallang)
+    .put("kind", "breakdown")
+    .put("cause", cause)
+    .put("amount", amount)
+    .put("incident_on", incident_on)
+  admin().post("/claims", body.finish()).int_at("id")
+}
+
+// Adds the Lotus and Kallang's claim 2 to README.md's example. Today is Saturday 2027-01-09.
+fn with_lotus(scene: fn()) {
+  with_example(() => {
+    move_clock(day * -51)
+    expect set_holidays(2027, ["2027-01-01"]).status() == 200
+    expect admin().post("/parties", party("Kallang", 1)).int_at("id") == kallang
+    expect admin().post("/chains", lotus).int_at("id") == 2
+    expect add_lotus_claim("main_engine", 12_000, "2026-12-01") == 2
+    scene()
+  })
+}
+
+fn file_claim(id: Int, date: Str) -> Reply {
+  admin().patch("/claims/{id}", json.object().put("filed_on", date).finish())
+}
+
+fn deliver(id: Int, party_id: Int, date: Str) -> Reply {
+  admin()
+    .put("/claims/{id}/deliveries/{party_id}", json.object().put("delivered_on", date).finish())
+}
+
+// Claim 2 has been filed, and Merlion has passed it to Straits.
+fn with_delivery(scene: fn()) {
+  with_lotus(() => {
+    expect file_claim(2, "2027-01-04").status() == 200
+    expect deliver(2, merlion, "2027-01-09").status() == 200
+    scene()
+  })
+}
+
+// One field of each contract in a report.
+fn column(reply: Reply, field: Str) -> List<Text> {
+  List.filled_by(reply.int_at("contracts.size"), at => {
+    reply.json_at("contracts.{at}.{field}").replace("\"", "")
+  })
+}
+
+fn expect_conflict(reply: Reply, code: Str) {
+  expect reply.status() == 409 and reply.text_at("code") == code
+}
+
+test "a recorded delivery decides whether a claim was late, unless a filing is supposed" {
+  with_lotus(() => {
+    expect column(admin().get("/claims/1"), "delivered_on") == ["null", "null"]
+    filed = file_claim(1, "2026-12-22")
+    expect column(filed, "arrives_on") == ["2026-12-22", "2026-12-28"]
+    expect column(filed, "delivered_on") == ["2026-12-22", "null"]
+
+    late = deliver(1, straits, "2026-12-30")
+    expect late.body == admin().get("/claims/1").body
+    expect late.body == admin().get("/claims").json_at("items.0")
+    expect column(late, "outcome") == ["accepted", "too_late"]
+    expect shares(late)[1] == "Straits 42000.50 too_late"
+    expect late.text_at("safe_date") == "2026-12-23"
+    expect column(late, "file_by") == column(filed, "file_by")
+
+    // Straits's three working days are December 24, 28 and 29. See the question in NOTES.md.
+    supposed = example_report()
+    expect column(supposed, "arrives_on") == ["2026-12-23", "2026-12-29"]
+    expect column(supposed, "delivered_on") == ["2026-12-22", "2026-12-30"]
+    expect shares(supposed)[2] == "Pacific 37000.50 owner"
+
+    expect shares(deliver(1, straits, "2026-12-29"))[1..]
+      == ["Straits 5000.00 deductible", "Pacific 37000.50 owner"]
+  })
+}
+
+test "a delivery is by a charterer above the claimant, in order and not in the future" {
+  with_lotus(() => {
+    expect_conflict(deliver(2, merlion, "2027-01-09"), "out_of_order")
+    _ = file_claim(2, "2027-01-04")
+    expect_conflict(deliver(2, straits, "2027-01-09"), "out_of_order")
+    expect_conflict(deliver(2, merlion, "2027-01-03"), "out_of_order")
+    expect_refusal(deliver(2, merlion, "2027-01-10"), "delivered_on")
+    for id in [kallang, pacific, 9] { expect_refusal(deliver(2, id, "2027-01-09"), "party_id") }
+    expect deliver(9, merlion, "2027-01-09").status() == 404
+
+    passed_on = deliver(2, merlion, "2027-01-09")
+    expect column(passed_on, "arrives_on") == ["2027-01-04", "2027-01-09", "2027-01-14"]
+    expect column(passed_on, "delivered_on") == ["2027-01-04", "2027-01-09", "null"]
+
+    expect deliver(2, merlion, "2027-01-04").status() == 200
+    expect deliver(2, straits, "2027-01-06").status() == 200
+    expect_conflict(deliver(2, merlion, "2027-01-07"), "out_of_order")
+    expect column(deliver(2, merlion, "2027-01-06"), "arrives_on")
+      == ["2027-01-04", "2027-01-06", "2027-01-06"]
+  })
+}
+
+test "a delivery above a contract that stopped the claim is kept, and changes no outcome" {
+  with_lotus(() => {
+    _ = file_claim(add_lotus_claim("main_engine", 9_000, "2026-11-01"), "2026-12-20")
+    stopped = deliver(3, merlion, "2026-12-22")
+    kept = deliver(3, straits, "2026-12-22")
+    expect column(kept, "outcome") == ["accepted", "too_late", "not_reached"]
+    expect column(kept, "arrives_on") == ["2026-12-20", "2026-12-22", "null"]
+    expect column(kept, "delivered_on") == ["2026-12-20", "2026-12-22", "2026-12-22"]
+    expect shares(kept) == shares(stopped)
+  })
+}
+
+test "the database keeps a claim's deliveries unbroken and in order of date" {
+  with_delivery(() => {
+    expect not is_saved("insert into delivery values (1, 1, 2, 1, '2027-01-09')")
+    expect not is_saved("insert into delivery values (2, 2, 2, 1, '2027-01-08')")
+    expect not is_saved("update delivery set delivered_on = '2027-01-03'")
+    expect not is_saved("update claim set filed_on = null")
+    expect not is_saved("update claim set filed_on = '2027-01-10' where id = 2")
+    expect is_saved("insert into delivery values (2, 2, 2, 1, '2027-01-09')")
+    expect not is_saved("update delivery set delivered_on = '2027-01-10' where step = 1")
+    expect not is_saved("delete from delivery where step = 1")
+    expect is_saved("delete from delivery where step = 2")
+  })
+}
+
 // ## Gaps
 
 test "a chain shows each company that mismatched terms leave exposed" {
@@ -1148,6 +1292,17 @@ fn set_up_member(name: Str) -> Customer {
     .replace(`"chain_id": 1`, "\"chain_id\": {chain_id}")
     .replace(`"claimant_id": 4`, "\"claimant_id\": {ids[1]}")
   _ = member.patch("/claims/{member.post("/claims", details).int_at("id")}", `{"amount": 5}`)
+
+  // Only a chain with a company in the middle has deliveries.
+  middle_id = member.post("/parties", party("{name} 4", 2)).int_at("id")
+  longer = plain_chain(ids[0], [middle_id, ids[1]]).replace("Lotus", name)
+  longer_id = member.post("/chains", longer).int_at("id")
+  claim_id = member.post("/claims", details).int_at("id")
+  _ = member.patch(
+    "/claims/{claim_id}",
+    "\{\"chain_id\": {longer_id}, \"filed_on\": \"2027-03-01\"}",
+  )
+  _ = member.put("/claims/{claim_id}/deliveries/{middle_id}", `{"delivered_on": "2027-03-01"}`)
   Customer { people: [member], staff: [admin()], staff_only: ["/accounts/*"] }
 }
 
@@ -1168,7 +1323,7 @@ test "a stranger can't read or change anything" {
     routes = [
       ("GET", "/parties /holidays/2027 /chains /chains/1 /chains/1/gaps /claims /claims/1"),
       ("POST", "/parties /chains /claims"),
-      ("PUT", "/parties/1 /holidays/2027 /chains/1"),
+      ("PUT", "/parties/1 /holidays/2027 /chains/1 /claims/1/deliveries/3"),
       ("PATCH", "/claims/1"),
       ("DELETE", "/parties/1 /chains/1 /claims/1"),
     ]
@@ -1179,12 +1334,17 @@ test "a stranger can't read or change anything" {
 }
 
 test "nobody without a current token can tell that there's a claim" {
+  set_time_limit(5m)
   two_worlds.run(with_orchid, worlds => {
     former = add_member("ann")
     expect admin().post("/accounts/2/token", "").status() == 201
     outsiders = [anonymous(), former, with_token("guesser", "{admin_token}?")]
     _ = worlds.secretly(admin(), outsiders, () => admin().post("/claims", engine_claim))
-    for outsider in outsiders { expect outsider.delete("/parties/4").status() == 401 }
+    for outsider in outsiders {
+      expect outsider.delete("/parties/4").status() == 401
+      expect outsider.put("/claims/1/deliveries/3", `{"delivered_on": "2027-03-01"}`).status()
+        == 401
+    }
   })
 }
 
@@ -1193,7 +1353,7 @@ test "no route serves a request whose token ended while it was being sent" {
   with_claim(() => {
     _ = add_member("ann", :staff)
     open_routes = scenarios.served_routes().filter(((method, pattern)) => {
-      path = pattern.replace(":id", "1").replace(":year", "2027")
+      path = pattern.replace(":id", "1").replace(":party_id", "3").replace(":year", "2027")
       status_if_ended_midway(method, path) != 401
     })
 

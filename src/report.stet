@@ -26,6 +26,7 @@ pub data Stage {
   deadline: Date,
   file_by: Date?,
   arrives_on: Date?,
+  delivered_on: Date?,
   outcome: Outcome,
   claimed: Money,
   paid: Money,
@@ -103,17 +104,21 @@ spec fn Share.is_owners(self, last: Stage) -> Bool {
     and if @amount > 0 { @reason is some(:owner) } else { @reason is none }
 }
 
-// `position` is that of the claimant's contract in the chain.
+// `position` is that of the claimant's contract in the chain. The claim is assessed as arriving on
+// the `known` days, which start with its filing. `delivered` has the recorded days, which are only
+// shown. The two are the same, unless the report supposes a day of filing.
 pub fn of(
   chain: Chain,
   position: Size,
   recorded: holidays.Recorded,
   loss: Loss,
-  filed_on: Date,
+  known: [Date],
+  delivered: [Date],
 ) -> Report {
-  require position < chain.contracts.size
+  require position < chain.contracts.size, 1 <= known.size <= position + 1
   claim result.contracts.size == position + 1 and result.left_with.size == position + 2
-  claim result.assessed_as_filed_on == filed_on
+  claim result.assessed_as_filed_on == known[0]
+  claim every at, stage in result.contracts { stage.delivered_on == delivered.get(at) }
 
   // The dates are the schedule's. `safe_date_is_exact` says what that means to a claimant.
   spec route = chain.links_from(position)
@@ -125,9 +130,13 @@ pub fn of(
     }
   }
 
-  // The claim first arrives when it's filed, and each party passes it on in its recorded time.
-  claim result.contracts[0].arrives_on is some(date) and date.day_number() == filed_on.day_number()
-  claim every at in 1..result.contracts.size {
+  // The claim arrives on the known days, and then each party passes it on in its recorded time.
+  claim result.contracts[0].arrives_on is not none
+  claim every at, day in known {
+    if result.contracts[at].arrives_on is some(date) { date.day_number() == day.day_number() }
+  }
+
+  claim every at in known.size..result.contracts.size {
     if result.contracts[at].arrives_on is some(sent) {
       result.contracts[at - 1].arrives_on is some(received)
         and recorded.calendar.is_forwarded(
@@ -163,7 +172,9 @@ pub fn of(
     }
   }
 
-  claim if result.safe_date is some(safe) and filed_on.day_number() <= safe.day_number() {
+  claim if known.size == 1
+      and result.safe_date is some(safe)
+      and known[0].day_number() <= safe.day_number() {
     every stage in result.contracts { stage.outcome is not :too_late }
   }
 
@@ -175,7 +186,9 @@ pub fn of(
   }
 
   links = chain.links_from(position)
-  found = assessment.assess(recorded.calendar, links, loss, [filed_on.day_number()])
+  filed_on = known[0]
+  found =
+    assessment.assess(recorded.calendar, links, loss, known.map(date => Int(date.day_number())))
 
   var contracts = List<Stage>(), left_with = List<Share>(), last_day: Day = filed_on.day_number()
   for at, step in found.steps {
@@ -204,6 +217,7 @@ pub fn of(
         date_of(step.file_by)
       },
       arrives_on: if outcome is :not_reached { none } else { date_of(step.arrives) },
+      delivered_on: delivered.get(at),
       outcome,
       claimed: step.ruling.claimed,
       paid: step.ruling.paid,
@@ -236,25 +250,26 @@ pub proof fn safe_date_is_exact(
   recorded: holidays.Recorded,
   actual: Calendar,
   loss: Loss,
-  assessed_on: Date,
+  known: [Date],
+  delivered: [Date],
   days: [Int],
 ) {
-  require position < chain.contracts.size
+  require position < chain.contracts.size, 1 <= known.size <= position + 1
   require schedule.is_journey(actual, chain.links_from(position), days)
   require days[0] >= loss.incident_on.day_number()
 
   // This is about any report that's returned. `of` makes the second call itself.
-  require of(chain, position, recorded, loss, assessed_on) returns _
+  require of(chain, position, recorded, loss, known, delivered) returns _
   require schedule.safe_day(recorded.calendar, chain.links_from(position), loss) returns _
   require recorded.only_differs_elsewhere(
-    of(chain, position, recorded, loss, assessed_on).years_without_holidays,
+    of(chain, position, recorded, loss, known, delivered).years_without_holidays,
     actual,
   )
-  claim (of(chain, position, recorded, loss, assessed_on).safe_date is some(safe)
+  claim (of(chain, position, recorded, loss, known, delivered).safe_date is some(safe)
       and days[0] <= safe.day_number())
     == every at, day in days { day <= chain.contracts[position - at].terms.deadline(loss) }
 
-  shown = of(chain, position, recorded, loss, assessed_on)
+  shown = of(chain, position, recorded, loss, known, delivered)
   links = chain.links_from(position)
   prove every at, link in links {
     recorded.calendar.agrees_with(actual, days[0], link.terms.deadline(loss) + 1)

@@ -1,0 +1,78 @@
+// The days on which the charterers above a claimant passed its claim on. They're kept in order,
+// from the lowest company up, and none is missing.
+import error
+import sql { Row }
+import time { Date }
+import server/db { Tx }
+import server/row_ids { Id }
+import ./access { Claims, Member, Parties }
+import ./calendar { today }
+import ./chains { Chain }
+import ./claims { Claim }
+import ./refusals { bad_field }
+
+data Delivery is Row { claim_id: Id<Claims>, delivered_on: Date }
+
+// Returns the recorded days of each of these claims: its filing, and then each delivery.
+pub fn load_all(member: Member, edit tx: Tx, saved: [Claim]) -> List<List<Date>> {
+  ids = saved.map(each => each.id)
+  found = tx.all<Delivery>("""
+    select claim_id, delivered_on from {access.deliveries(member)}
+    where claim_id = any({ids}) order by claim_id, step
+    """)
+
+  var later = Map<Id<Claims>, List<Date>>()
+  for row in found { later.get_or_insert(row.claim_id, []).push(row.delivered_on) }
+  saved.map(each => {
+    var days = List<Date>()
+    if each.details.filed_on is some(filed_on) { days.push(filed_on) }
+    if later.get(each.id) is some(delivered) { days.extend(delivered) }
+    days
+  })
+}
+
+pub fn load(member: Member, edit tx: Tx, saved: Claim) -> List<Date> {
+  load_all(member, edit tx, [saved])[0]
+}
+
+// Transactions are serializable, so the days and the chain can't change between check and write.
+pub fn record(member: Member, edit tx: Tx, saved: Claim, sender_id: Id<Parties>, day: Date) {
+  chain = chains.load(member, edit tx, saved.details.chain_id)
+  start = saved.position_in(chain)
+  own = chain.position_of(sender_id) else fail not_above()
+  if own >= start { fail not_above() }
+  if day > today() { fail bad_field("delivered_on", "can't be after today") }
+
+  step = start - own
+  check_order(load(member, edit tx, saved), step, day)
+  tx.execute("""
+    insert into {access.deliveries(member)} (claim_id, step, sender_id, receiver_id, delivered_on)
+    values ({saved.id}, {step}, {sender_id}, {chain.party_above(own).id}, {day})
+    on conflict (claim_id, step) do update set delivered_on = excluded.delivered_on
+    """)
+}
+
+fn not_above() -> error.Error {
+  bad_field("party_id", "isn't a charterer above the claimant")
+}
+
+// `days` starts with the filing, and `day` is to go at the index `step`.
+fn check_order(days: [Date], step: Size, day: Date) {
+  require step >= 1
+
+  if step > days.size {
+    fail out_of_order("record the filing and each delivery below first")
+  }
+
+  if day < days[step - 1] {
+    fail out_of_order("that's before the company received the claim")
+  }
+
+  if days.get(step + 1) is some(next) and next < day {
+    fail out_of_order("that's after the company above passed the claim on")
+  }
+}
+
+fn out_of_order(take reason: error.Sentence) -> error.Error {
+  error.conflict(reason, code: "out_of_order")
+}
