@@ -26,6 +26,7 @@ pub fn add_routes(edit router: http.Router<access.Bearer>) {
   router.change("PATCH /claims/:id", change_claim)
   router.change("DELETE /claims/:id", remove_claim)
   router.change("PUT /claims/:id/deliveries/:party_id", record_delivery)
+  router.change("DELETE /claims/:id/deliveries/:party_id", remove_delivery)
 }
 
 pub data Details is Row {
@@ -178,6 +179,10 @@ fn record_delivery(
   saved = error.found(tx.find<Claim>(access.claims(member), id))
   deliveries.record(member, edit tx, saved, party_id, new.delivered_on)
   load_view(member, edit tx, saved)
+}
+
+fn remove_delivery(member: Member, edit tx: Tx, id: Id<Claims>, party_id: Id<Parties>) {
+  deliveries.remove(member, edit tx, id, party_id)
 }
 
 fn check_details(member: Member, edit tx: Tx, details: Details) {

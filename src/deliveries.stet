@@ -73,6 +73,17 @@ fn check_order(days: [Date], step: Size, day: Date) {
   }
 }
 
+pub fn remove(member: Member, edit tx: Tx, claim_id: Id<Claims>, sender_id: Id<Parties>) {
+  senders = tx.all<Id<Parties>>(
+    "select sender_id from {access.deliveries(member)} where claim_id = {claim_id} order by step"
+  )
+  if not senders.has(sender_id) { fail error.not_found() }
+  if senders.last() != sender_id { fail out_of_order("remove each delivery above it first") }
+  tx.must_change("""
+    delete from {access.deliveries(member)} where claim_id = {claim_id} and sender_id = {sender_id}
+    """)
+}
+
 fn out_of_order(take reason: error.Sentence) -> error.Error {
   error.conflict(reason, code: "out_of_order")
 }

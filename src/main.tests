@@ -1105,6 +1105,10 @@ fn deliver(id: Int, party_id: Int, date: Str) -> Reply {
     .put("/claims/{id}/deliveries/{party_id}", json.object().put("delivered_on", date).finish())
 }
 
+fn undeliver(id: Int, party_id: Int) -> Reply {
+  admin().delete("/claims/{id}/deliveries/{party_id}")
+}
+
 // Claim 2 has been filed, and Merlion has passed it to Straits.
 fn with_delivery(scene: fn()) {
   with_lotus(() => {
@@ -1182,6 +1186,69 @@ test "a delivery above a contract that stopped the claim is kept, and changes no
     expect column(kept, "arrives_on") == ["2026-12-20", "2026-12-22", "null"]
     expect column(kept, "delivered_on") == ["2026-12-20", "2026-12-22", "2026-12-22"]
     expect shares(kept) == shares(stopped)
+  })
+}
+
+test "only the highest delivery can be removed, and they all go with their claim" {
+  with_delivery(() => {
+    before = admin().get("/claims/2").body
+    expect shares(deliver(2, straits, "2027-01-09"))[2..]
+      == ["Straits 5000.00 deductible", "Pacific 7000.00 owner"]
+    expect_conflict(undeliver(2, merlion), "out_of_order")
+    expect undeliver(2, straits).status() == 204
+    for id in [straits, kallang, pacific, 9] { expect undeliver(2, id).status() == 404 }
+    for id in [1, 9] { expect undeliver(id, merlion).status() == 404 }
+    expect admin().get("/claims/2").body == before
+
+    expect deliver(2, straits, "2027-01-09").status() == 200
+    expect admin().delete("/claims/2").status() == 204
+    expect test_db.rows("select * from delivery").is_empty()
+  })
+}
+
+test "if a delivery is removed just as the next is recorded, only one of those happens" {
+  with_delivery(() => {
+    replies = in_any_order(2, i => {
+      if i == 0 { undeliver(2, merlion) } else { deliver(2, straits, "2027-01-09") }
+    })
+
+    statuses = replies.map(reply => reply.status())
+    expect statuses == [204, 409] or statuses == [409, 200]
+    expect_conflict(replies[Int(statuses[0] == 204)], "out_of_order")
+    left: Text = if statuses[0] == 204 { "null" } else { "2027-01-09" }
+    expect column(admin().get("/claims/2"), "delivered_on") == ["2027-01-04", left, left]
+  })
+}
+
+test "two days that are corrected at once don't cross" {
+  with_delivery(() => {
+    expect deliver(2, merlion, "2027-01-05").status() == 200
+    expect deliver(2, straits, "2027-01-08").status() == 200
+    replies = in_any_order(2, i => {
+      if i == 0 { deliver(2, merlion, "2027-01-07") } else { deliver(2, straits, "2027-01-06") }
+    })
+
+    first = if replies[0].status() == 200 { 0 } else { 1 }
+    expect_conflict(replies[1 - first], "out_of_order")
+    expect admin().get("/claims/2").body == replies[first].body
+  })
+}
+
+test "two people may record the same delivery at once" {
+  with_delivery(() => {
+    replies = in_any_order(2, _ => deliver(2, straits, "2027-01-09"))
+    expect replies.all(reply => reply.body == admin().get("/claims/2").body)
+  })
+}
+
+test "a delivery that's recorded just as its claim is deleted goes with it" {
+  with_delivery(() => {
+    replies = in_any_order(2, i => {
+      if i == 0 { admin().delete("/claims/2") } else { deliver(2, straits, "2027-01-09") }
+    })
+
+    expect replies[0].status() == 204 and replies[1].status() is 200 | 404
+    expect test_db.rows("select * from delivery").is_empty()
   })
 }
 
@@ -1325,7 +1392,7 @@ test "a stranger can't read or change anything" {
       ("POST", "/parties /chains /claims"),
       ("PUT", "/parties/1 /holidays/2027 /chains/1 /claims/1/deliveries/3"),
       ("PATCH", "/claims/1"),
-      ("DELETE", "/parties/1 /chains/1 /claims/1"),
+      ("DELETE", "/parties/1 /chains/1 /claims/1 /claims/1/deliveries/3"),
     ]
     for (method, paths) in routes {
       for path in paths.words() { expect anonymous().call(method, path, "").status() == 401 }
@@ -1342,6 +1409,7 @@ test "nobody without a current token can tell that there's a claim" {
     _ = worlds.secretly(admin(), outsiders, () => admin().post("/claims", engine_claim))
     for outsider in outsiders {
       expect outsider.delete("/parties/4").status() == 401
+      expect outsider.delete("/claims/1/deliveries/3").status() == 401
       expect outsider.put("/claims/1/deliveries/3", `{"delivered_on": "2027-03-01"}`).status()
         == 401
     }
