@@ -9,6 +9,7 @@ import server/row
 import server/row_ids { Id }
 import server/verbs { Verbs }
 import ./access { Chains, Member, Parties }
+import ./deliveries
 import ./parties { Name, Party }
 import ./refusals { bad_field }
 import ./schedule { Link }
@@ -64,6 +65,10 @@ data NewChain is Json {
   contracts: List<NewContract> where 1 <= it.size <= 30,
 }
 
+fn NewChain.party_ids(self) -> List<Id<Parties>> {
+  [@owner_id] + @contracts.map(contract => contract.charterer_id)
+}
+
 data NewContract is Json, Row { charterer_id: Id<Parties>, terms: Terms }
 
 data ChainRow is Json, Row { id: Id<Chains>, ship: Name, owner_id: Id<Parties> }
@@ -110,6 +115,7 @@ fn add_chain(member: Member, edit tx: Tx, new: NewChain) -> Created<Chain> {
 // If this or `remove_chain` would take a claimant out of its chain, a foreign key makes it a 409.
 fn replace_chain(member: Member, edit tx: Tx, id: Id<Chains>, new: NewChain) -> Chain {
   check_parties(member, edit tx, new)
+  deliveries.check_chain(member, edit tx, id, new.party_ids())
   tx.must_change("""
     update {access.chains(member)} set ship = {new.ship}, owner_id = {new.owner_id} where id = {id}
     """)
@@ -130,7 +136,7 @@ fn add_contracts(member: Member, edit tx: Tx, chain_id: Id<Chains>, contracts: [
 
 // A party may only be in a chain once, so that it's clear where its claims start.
 fn check_parties(member: Member, edit tx: Tx, new: NewChain) {
-  ids = [new.owner_id] + new.contracts.map(contract => contract.charterer_id)
+  ids = new.party_ids()
   known = tx.all<Id<Parties>>("select id from {access.parties(member)} where id = any({ids})")
   for at, id in ids {
     field: Text = if at == 0 { "owner_id" } else { "contracts[{at - 1}].charterer_id" }

@@ -159,6 +159,7 @@ fn change_claim(
   saved = error.found(tx.find<Claim>(access.claims(member), id))
   changed = Claim { id, details: patch.applied_to(saved.details) }
   check_details(member, edit tx, changed.details)
+  deliveries.check_claim(member, edit tx, saved, changed.details)
   tx.save(access.claims(member), saved, changed)
   load_view(member, edit tx, changed)
 }

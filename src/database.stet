@@ -160,5 +160,20 @@ pub Migrations is db.Schema {
             where below.claim_id = delivery.claim_id and below.step = delivery.step - 1) end
         """,
     ),
+
+    // A delivery was made under the contract that's `step` places above its claimant's.
+    db_rules.always(
+      "delivery_follows_chain",
+      "delivery",
+      """
+        exists (select 1 from claim
+          join chain on chain.id = claim.chain_id
+          join contract lowest on lowest.chain_id = claim.chain_id and lowest.charterer_id = claim.claimant_id
+          join contract own on own.chain_id = claim.chain_id and own.position = lowest.position - delivery.step
+          left join contract above on above.chain_id = claim.chain_id and above.position = own.position - 1
+          where claim.id = delivery.claim_id and own.charterer_id = delivery.sender_id
+            and coalesce(above.charterer_id, chain.owner_id) = delivery.receiver_id)
+        """,
+    ),
   ]
 }

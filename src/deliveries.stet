@@ -5,10 +5,10 @@ import sql { Row }
 import time { Date }
 import server/db { Tx }
 import server/row_ids { Id }
-import ./access { Claims, Member, Parties }
+import ./access { Chains, Claims, Member, Parties }
 import ./calendar { today }
-import ./chains { Chain }
-import ./claims { Claim }
+import ./chains
+import ./claims { Claim, Details }
 import ./refusals { bad_field }
 
 data Delivery is Row { claim_id: Id<Claims>, delivered_on: Date }
@@ -86,4 +86,46 @@ pub fn remove(member: Member, edit tx: Tx, claim_id: Id<Claims>, sender_id: Id<P
 
 fn out_of_order(take reason: error.Sentence) -> error.Error {
   error.conflict(reason, code: "out_of_order")
+}
+
+// Refuses a correction to a claim that would cut it off from its deliveries.
+pub fn check_claim(member: Member, edit tx: Tx, saved: Claim, new: Details) {
+  first = load(member, edit tx, saved).get(1) else return
+  if new.chain_id != saved.details.chain_id or new.claimant_id != saved.details.claimant_id {
+    fail has_deliveries("a claim that has deliveries can't change its chain or claimant")
+  }
+
+  if not (new.filed_on is some(filed_on) and filed_on <= first) {
+    fail has_deliveries("filed_on can't be cleared, or be after the first delivery")
+  }
+}
+
+data Handover is Row {
+  claimant_id: Id<Parties>,
+  step: Int,
+  sender_id: Id<Parties>,
+  receiver_id: Id<Parties>,
+}
+
+// Refuses a correction to a chain unless each delivery's two companies stay just as far above its
+// claimant. `party_ids` are the corrected chain's, from the owner down.
+pub fn check_chain(member: Member, edit tx: Tx, id: Id<Chains>, party_ids: [Id<Parties>]) {
+  handovers = tx.all<Handover>("""
+    select distinct claimant_id, step, sender_id, receiver_id
+    from {access.claims(member)} join {access.deliveries(member)} on claim_id = claim.id
+    where chain_id = {id}
+    """)
+  if not handovers.all(handover => handover.fits(party_ids)) {
+    fail has_deliveries("that changes the companies that a claim has been delivered through")
+  }
+}
+
+fn Handover.fits(self, party_ids: [Id<Parties>]) -> Bool {
+  party_ids.find(@claimant_id) is some(start)
+    and party_ids.get(start - @step) == @sender_id
+    and party_ids.get(start - @step - 1) == @receiver_id
+}
+
+fn has_deliveries(take reason: error.Sentence) -> error.Error {
+  error.conflict(reason, code: "has_deliveries")
 }

@@ -1266,6 +1266,108 @@ test "the database keeps a claim's deliveries unbroken and in order of date" {
   })
 }
 
+test "a claim that has deliveries keeps its chain, its claimant and a filing before them" {
+  with_delivery(() => {
+    expect admin().post("/chains", lotus).int_at("id") == 3
+    before = deliver(2, merlion, "2027-01-06").body
+    for change in [
+      `{"filed_on": null}`,
+      `{"filed_on": "2027-01-07"}`,
+      `{"claimant_id": 3}`,
+      `{"chain_id": 3}`,
+    ] {
+      expect_conflict(admin().patch("/claims/2", change), "has_deliveries")
+    }
+
+    expect_refusal(file_claim(2, "2027-01-10"), "filed_on")
+    expect admin().get("/claims/2").body == before
+
+    corrected = admin().patch("/claims/2", `{"chain_id": 2, "amount": 7, "filed_on": "2027-01-06"}`)
+    expect column(corrected, "delivered_on") == ["2027-01-06", "2027-01-06", "null"]
+    expect undeliver(2, merlion).status() == 204
+    expect admin().patch("/claims/2", `{"chain_id": 3, "filed_on": null}`).status() == 200
+  })
+}
+
+fn correct_lotus(party_ids: [Int]) -> Reply {
+  admin().put("/chains/2", plain_chain(party_ids[0], party_ids[1..]))
+}
+
+test "a chain keeps the companies from a claimant up to the last that received its claim" {
+  with_delivery(() => {
+    expect admin().post("/parties", party("Keppel", 1)).int_at("id") == 5
+    before = admin().get("/claims/2").body
+    refused: List<List<Int>> = [
+      [1, 3, 4],
+      [1, 3, 2, 4],
+      [1, 2, 3],
+      [1, 2, 5, 3, 4],
+      [1, 2, 3, 5, 4],
+      [1, 2, 5, 4],
+      [3, 4],
+      [4, 2, 3],
+    ]
+    for ids in refused { expect_conflict(correct_lotus(ids), "has_deliveries") }
+    expect admin().get("/claims/2").body == before
+
+    // The rest of the chain may change, and so may any other chain.
+    expect admin().put("/chains/1", plain_chain(2, [1, 3])).status() == 200
+    allowed: List<List<Int>> = [[5, 1, 2, 3, 4], [2, 3, 4], [1, 2, 3, 4, 5]]
+    for ids in allowed {
+      expect correct_lotus(ids).status() == 200
+      expect column(admin().get("/claims/2"), "delivered_on")[..2] == ["2027-01-04", "2027-01-09"]
+    }
+
+    expect deliver(2, straits, "2027-01-09").status() == 200
+    expect_conflict(correct_lotus([5, 2, 3, 4]), "has_deliveries")
+    expect correct_lotus([5, 1, 2, 3, 4]).status() == 200
+  })
+}
+
+test "if a delivery is recorded just as its claim or chain is corrected, it isn't left stranded" {
+  with_lotus(() => {
+    _ = file_claim(2, "2027-01-04")
+    (method, path, body, refusal) = each(
+      ("PATCH", "/claims/2", Text(`{"filed_on": null}`), 409),
+      ("PATCH", "/claims/2", Text(`{"filed_on": "2027-01-07"}`), 409),
+      ("PATCH", "/claims/2", Text(`{"claimant_id": 3}`), 400),
+      ("PUT", "/chains/2", plain_chain(1, [3, 2, 4]), 409),
+    )
+    replies = in_any_order(2, i => {
+      if i == 0 { deliver(2, merlion, "2027-01-06") } else { admin().call(method, path, body) }
+    })
+
+    if replies[0].status() == 200 {
+      expect_conflict(replies[1], "has_deliveries")
+      expect admin().get("/claims/2").body == replies[0].body
+    } else {
+      expect replies.map(reply => reply.status()) == [refusal, 200]
+      expect test_db.rows("select * from delivery").is_empty()
+    }
+  })
+}
+
+test "the database keeps each delivery between the companies that it was made by and to" {
+  with_delivery(() => {
+    expect admin().post("/parties", party("Keppel", 1)).int_at("id") == 5
+    expect admin().post("/chains", plain_chain(1, [3, 2, 4])).int_at("id") == 3
+    expect not is_saved("update claim set claimant_id = 3 where id = 2")
+    expect not is_saved("update claim set chain_id = 3 where id = 2")
+    for position in [0, 1] {
+      expect not is_saved(
+        "update contract set charterer_id = 5 where chain_id = 2 and position = {position}"
+      )
+    }
+
+    expect is_saved("update chain set owner_id = 5 where id = 2")
+    expect not is_saved("insert into delivery values (2, 2, 2, 1, '2027-01-09')")
+    expect not is_saved("insert into delivery values (2, 2, 3, 5, '2027-01-09')")
+    expect is_saved("insert into delivery values (2, 2, 2, 5, '2027-01-09')")
+    expect not is_saved("insert into delivery values (2, 3, 5, 1, '2027-01-09')")
+    expect not is_saved("update chain set owner_id = 1 where id = 2")
+  })
+}
+
 // ## Gaps
 
 test "a chain shows each company that mismatched terms leave exposed" {
