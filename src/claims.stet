@@ -15,6 +15,7 @@ import ./calendar { today }
 import ./chains { Chain }
 import ./deliveries
 import ./holidays { Year }
+import ./next_step { NextStep }
 import ./refusals { bad_field }
 import ./report { Report }
 import ./terms { Cause, ClaimAmount, Kind, Loss }
@@ -41,6 +42,10 @@ pub data Details is Row {
 
 pub Details is Json { writes_null = true }
 
+pub fn Details.loss(self) -> Loss {
+  Loss { kind: @kind, cause: @cause, amount: @amount, incident_on: @incident_on }
+}
+
 pub data Claim is Row { id: Id<Claims>, details: Details }
 
 // The position of the claimant's own contract.
@@ -50,7 +55,14 @@ pub fn Claim.position_in(self, chain: Chain) -> Int {
   chain.position_of(@details.claimant_id) else panic("a foreign key keeps it in its chain")
 }
 
-data ClaimView is Json { id: Id<Claims>, details: Flat<Details>, report: Flat<Report> }
+data ClaimView {
+  id: Id<Claims>,
+  details: Flat<Details>,
+  report: Flat<Report>,
+  next_step: NextStep?,
+}
+
+ClaimView is Json { writes_null = true }
 ClaimView is row_ids.Searchable { skip details }
 
 // A report is worked out each time, so it follows any correction to a chain, a party or a holiday.
@@ -82,11 +94,14 @@ fn Claim.view(
       delivered,
     )
 
-  Details { kind, cause, amount, incident_on, .. } = @details
-  loss = Loss { kind, cause, amount, incident_on }
+  (position, loss) = (@position_in(chain), @details.loss())
   known = days_to_assess(delivered, viewed_on, if_filed_on)
-  found = report.of(chain, @position_in(chain), recorded, loss, known, delivered)
-  ClaimView { id: @id, details: Flat(@details), report: Flat(found) }
+  ClaimView {
+    id: @id,
+    details: Flat(@details),
+    report: Flat(report.of(chain, position, recorded, loss, known, delivered)),
+    next_step: next_step.of(chain, position, recorded.calendar, loss, delivered, viewed_on),
+  }
 }
 
 fn days_to_assess(delivered: [Date], viewed_on: Date, if_filed_on: Date?) -> List<Date> {
