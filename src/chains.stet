@@ -88,14 +88,36 @@ fn list_chains(
 }
 
 pub fn find(member: Member, edit tx: Tx, id: Id<Chains>) -> Chain? {
-  chain = try tx.find<ChainRow>(access.chains(member), id)
-  owner = row.required(tx.find<Party>(access.parties(member), chain.owner_id))
-  contracts = tx.all<Contract>("""
+  var found = find_all(member, edit tx, [id])
+  found.swap_remove(id)
+}
+
+data OwnedShip is Row { chain_id: Id<Chains>, ship: Name, owner: Party }
+data ChainContract is Row { chain_id: Id<Chains>, contract: Contract }
+
+pub fn find_all(member: Member, edit tx: Tx, ids: [Id<Chains>]) -> Map<Id<Chains>, Chain> {
+  ships = tx.all<OwnedShip>("""
+    select chain.id as chain_id, ship, party.*
+    from {access.chains(member)} join {access.parties(member)} on party.id = owner_id
+    where chain.id = any({ids})
+    """)
+  contracts = tx.all<ChainContract>("""
     select party.*, contract.*
     from {access.contracts(member)} join {access.parties(member)} on party.id = charterer_id
-    where chain_id = {id} order by position
+    where chain_id = any({ids}) order by chain_id, position
     """)
-  Chain { id, ship: chain.ship, owner, contracts }
+
+  var found = Map<Id<Chains>, Chain>()
+  for OwnedShip { chain_id, ship, owner } in take ships {
+    found[chain_id] = Chain { id: chain_id, ship, owner, contracts: [] }
+  }
+
+  for ChainContract { chain_id, contract } in take contracts {
+    edit chain = found.get(chain_id) else panic("a foreign key keeps a contract's chain")
+    chain.contracts.push(contract)
+  }
+
+  found
 }
 
 pub fn load(member: Member, edit tx: Tx, id: Id<Chains>) -> Chain {

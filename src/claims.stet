@@ -11,7 +11,7 @@ import server/row
 import server/row_ids { Id }
 import server/verbs { Verbs }
 import ./access { Chains, Claims, Member, Parties }
-import ./calendar { today }
+import ./calendar { Calendar, today }
 import ./chains { Chain }
 import ./deliveries
 import ./holidays { Year }
@@ -42,7 +42,7 @@ pub data Details is Row {
 
 pub Details is Json { writes_null = true }
 
-pub fn Details.loss(self) -> Loss {
+fn Details.loss(self) -> Loss {
   Loss { kind: @kind, cause: @cause, amount: @amount, incident_on: @incident_on }
 }
 
@@ -55,15 +55,15 @@ pub fn Claim.position_in(self, chain: Chain) -> Int {
   chain.position_of(@details.claimant_id) else panic("a foreign key keeps it in its chain")
 }
 
-data ClaimView {
+pub data ClaimView {
   id: Id<Claims>,
   details: Flat<Details>,
   report: Flat<Report>,
   next_step: NextStep?,
 }
 
-ClaimView is Json { writes_null = true }
-ClaimView is row_ids.Searchable { skip details }
+pub ClaimView is Json { writes_null = true }
+pub ClaimView is row_ids.Searchable { skip details }
 
 // A report is worked out each time, so it follows any correction to a chain, a party or a holiday.
 // A claim that hasn't been filed is assessed as if it were filed today. `delivered` has its
@@ -100,8 +100,18 @@ fn Claim.view(
     id: @id,
     details: Flat(@details),
     report: Flat(report.of(chain, position, recorded, loss, known, delivered)),
-    next_step: next_step.of(chain, position, recorded.calendar, loss, delivered, viewed_on),
+    next_step: @next_step(chain, recorded.calendar, delivered, viewed_on),
   }
+}
+
+pub fn Claim.next_step(
+  self,
+  chain: Chain,
+  calendar: Calendar,
+  delivered: [Date],
+  viewed_on: Date,
+) -> NextStep? {
+  next_step.of(chain, @position_in(chain), calendar, @details.loss(), delivered, viewed_on)
 }
 
 fn days_to_assess(delivered: [Date], viewed_on: Date, if_filed_on: Date?) -> List<Date> {
@@ -113,6 +123,23 @@ fn load_view(member: Member, edit tx: Tx, saved: Claim, if_filed_on: Date? = non
   chain = chains.load(member, edit tx, saved.details.chain_id)
   delivered = deliveries.load(member, edit tx, saved)
   saved.view(chain, holidays.load(member, edit tx), delivered, today(), if_filed_on)
+}
+
+pub fn load_views(
+  member: Member,
+  edit tx: Tx,
+  listed: [Claim],
+  recorded: holidays.Recorded,
+  viewed_on: Date,
+) -> List<ClaimView> {
+  delivered = deliveries.load_all(member, edit tx, listed)
+  var views = List<ClaimView>()
+  for at, saved in listed {
+    chain = chains.load(member, edit tx, saved.details.chain_id)
+    views.push(saved.view(chain, recorded, delivered[at], viewed_on))
+  }
+
+  views
 }
 
 data Filter is http.Query { chain_id: Id<Chains>? = none, is_filed: Bool? = none }
@@ -131,14 +158,7 @@ fn list_claims(
 
   page = tx.page<Claim>(rows, "id", paging.page())
   recorded = holidays.load(member, edit tx)
-  delivered = deliveries.load_all(member, edit tx, page.items)
-  var items = List<ClaimView>()
-  for at, saved in page.items {
-    chain = chains.load(member, edit tx, saved.details.chain_id)
-    items.push(saved.view(chain, recorded, delivered[at], today()))
-  }
-
-  Page { items, next: page.next }
+  Page { items: load_views(member, edit tx, page.items, recorded, today()), next: page.next }
 }
 
 data WhatIf is http.Query { if_filed_on: Date? = none }

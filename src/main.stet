@@ -13,6 +13,7 @@ import ./accounts
 import ./chains
 import ./claims
 import ./database
+import ./due
 import ./gap_report
 import ./holidays
 import ./parties
@@ -28,6 +29,7 @@ fn add_routes(edit router: http.Router<access.Bearer>) {
   holidays.add_routes(edit router)
   chains.add_routes(edit router)
   claims.add_routes(edit router)
+  due.add_routes(edit router)
   gap_report.add_routes(edit router)
   router.health("/healthz", () => true)
 }
