@@ -1,7 +1,7 @@
 #!/usr/bin/env python3
 # Sends the built server the largest chain, calendar and page of claims that it allows, from several
-# clients at once, and checks the answers against dates that are worked out here. It also sends the
-# largest save of a year, and reads a full page of accounts.
+# clients at once, and checks the answers against dates that are worked out here. It delivers one
+# claim all the way up. It also sends the largest save of a year, and reads a full page of accounts.
 import json
 import os
 import subprocess
@@ -83,7 +83,21 @@ def record_chain():
         for id in ids[1:]
     ]
     chain = call("POST", "/chains", {"ship": "船" * 200, "owner_id": ids[0], "contracts": contracts})
-    return chain["id"], ids[-1]
+    return chain["id"], ids
+
+
+def check_deliveries(claim_id, chain_id, ids):
+    for holder_id in reversed(ids[1:-1]):
+        assert call("GET", f"/claims/{claim_id}")["next_step"]["from"]["id"] == holder_id
+        path = f"/claims/{claim_id}/deliveries/{holder_id}"
+        claim = call("PUT", path, {"delivered_on": str(INCIDENT)})
+    assert claim["next_step"] is None
+    assert claim["left_with"][-1]["amount"] == AMOUNT - CONTRACTS * Decimal("0.01")
+
+    terms = {"deadline_days": {"breakdown": 0, "fuel": 0}}
+    contracts = [{"charterer_id": id, "terms": terms} for id in ids[1:]]
+    call("PUT", f"/chains/{chain_id}", {"ship": "船", "owner_id": ids[0], "contracts": contracts})
+    assert call("GET", f"/claims/{claim_id}")["left_with"][-1]["amount"] == AMOUNT
 
 
 def timed(path):
@@ -96,10 +110,10 @@ def timed(path):
 def check():
     wait_for_server()
     holidays = record_holidays()
-    chain_id, claimant_id = record_chain()
+    chain_id, ids = record_chain()
     details = {
         "chain_id": chain_id,
-        "claimant_id": claimant_id,
+        "claimant_id": ids[-1],
         "kind": "fuel",
         "cause": "off_spec",
         "amount": AMOUNT,
@@ -124,10 +138,14 @@ def check():
             assert claim["contracts"][n]["arrives_on"] == str(working[n * FORWARDING_DAYS])
             assert claim["contracts"][n]["file_by"] == str(working[-1 - n * FORWARDING_DAYS])
 
+    status = claims[0]["next_step"]["status"]
+    assert timed(f"/due?status={status}")["items"] == claims
     assert len(timed(f"/chains/{chain_id}/gaps")["exposed"]) == CONTRACTS - 1
     with ThreadPoolExecutor(8) as clients:
-        list(clients.map(timed, ["/claims", f"/chains/{chain_id}/gaps"] * 4))
+        paths = ["/claims", f"/due?status={status}", f"/chains/{chain_id}/gaps"]
+        list(clients.map(timed, paths * 4))
 
+    check_deliveries(claims[0]["id"], chain_id, ids)
     check_largest_save()
     check_accounts()
 
