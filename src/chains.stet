@@ -99,12 +99,12 @@ pub fn find_all(member: Member, edit tx: Tx, ids: [Id<Chains>]) -> Map<Id<Chains
   ships = tx.all<OwnedShip>("""
     select chain.id as chain_id, ship, party.*
     from {access.chains(member)} join {access.parties(member)} on party.id = owner_id
-    where chain.id = any({ids})
+    where chain.id in ({ids})
     """)
   contracts = tx.all<ChainContract>("""
     select party.*, contract.*
     from {access.contracts(member)} join {access.parties(member)} on party.id = charterer_id
-    where chain_id = any({ids}) order by chain_id, position
+    where chain_id in ({ids}) order by chain_id, position
     """)
 
   var found = Map<Id<Chains>, Chain>()

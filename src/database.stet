@@ -135,29 +135,34 @@ pub Migrations is db.Schema {
     // ADMIN_TOKEN signs in without this row, so the list of accounts would be missing a token.
     db_rules.on_delete("admin_is_never_closed", "account", "old.id <> 1"),
 
-    // `step` counts the contracts up from the claimant's, whose own delivery is `filed_on`.
+    // `step` counts the contracts up from the claimant's, whose own delivery is `filed_on`. The
+    // foreign key keeps three of the claim's columns here, so that the rules below needn't read
+    // claims, which would slow every write to one.
     db.step(
       "create_delivery",
       """
+        alter table claim add unique (id, chain_id, claimant_id, filed_on);
         create table delivery (
-          claim_id bigint not null references claim on delete cascade,
+          claim_id bigint not null,
+          chain_id bigint not null,
+          claimant_id bigint not null,
+          filed_on date not null,
           step integer not null check (step >= 1),
           sender_id bigint not null,
           receiver_id bigint not null,
-          delivered_on date not null,
-          primary key (claim_id, step))
+          delivered_on date not null check (delivered_on >= filed_on),
+          primary key (claim_id, step),
+          foreign key (claim_id, chain_id, claimant_id, filed_on)
+            references claim (id, chain_id, claimant_id, filed_on) on update cascade on delete cascade);
+        create index delivery_by_chain on delivery (chain_id)
         """,
     ),
-
-    // If the filing or the delivery below is missing, its day is null, which breaks the rule too.
     db_rules.always(
       "delivery_is_in_order",
       "delivery",
       """
-        delivered_on >= case when step = 1
-          then (select filed_on from claim where claim.id = delivery.claim_id)
-          else (select below.delivered_on from delivery below
-            where below.claim_id = delivery.claim_id and below.step = delivery.step - 1) end
+        step = 1 or exists (select 1 from delivery below where below.claim_id = delivery.claim_id
+          and below.step = delivery.step - 1 and below.delivered_on <= delivery.delivered_on)
         """,
     ),
 
@@ -166,13 +171,12 @@ pub Migrations is db.Schema {
       "delivery_follows_chain",
       "delivery",
       """
-        exists (select 1 from claim
-          join chain on chain.id = claim.chain_id
-          join contract lowest on lowest.chain_id = claim.chain_id and lowest.charterer_id = claim.claimant_id
-          join contract own on own.chain_id = claim.chain_id and own.position = lowest.position - delivery.step
-          left join contract above on above.chain_id = claim.chain_id and above.position = own.position - 1
-          where claim.id = delivery.claim_id and own.charterer_id = delivery.sender_id
-            and coalesce(above.charterer_id, chain.owner_id) = delivery.receiver_id)
+        exists (select 1 from chain
+          join contract lowest on lowest.chain_id = delivery.chain_id and lowest.charterer_id = delivery.claimant_id
+          join contract own on own.chain_id = delivery.chain_id and own.charterer_id = delivery.sender_id
+          left join contract above on above.chain_id = delivery.chain_id and above.charterer_id = delivery.receiver_id
+          where chain.id = delivery.chain_id and own.position = lowest.position - delivery.step
+            and (above.position = own.position - 1 or own.position = 0 and chain.owner_id = delivery.receiver_id))
         """,
     ),
   ]

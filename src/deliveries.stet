@@ -18,7 +18,7 @@ pub fn load_all(member: Member, edit tx: Tx, saved: [Claim]) -> List<List<Date>>
   ids = saved.map(each => each.id)
   found = tx.all<Delivery>("""
     select claim_id, delivered_on from {access.deliveries(member)}
-    where claim_id = any({ids}) order by claim_id, step
+    where claim_id in ({ids}) order by claim_id, step
     """)
 
   var later = Map<Id<Claims>, List<Date>>()
@@ -46,8 +46,10 @@ pub fn record(member: Member, edit tx: Tx, saved: Claim, sender_id: Id<Parties>,
   step = start - own
   check_order(load(member, edit tx, saved), step, day)
   tx.execute("""
-    insert into {access.deliveries(member)} (claim_id, step, sender_id, receiver_id, delivered_on)
-    values ({saved.id}, {step}, {sender_id}, {chain.party_above(own).id}, {day})
+    insert into {access.deliveries(member)}
+      (claim_id, chain_id, claimant_id, filed_on, step, sender_id, receiver_id, delivered_on)
+    values ({saved.id}, {chain.id}, {saved.details.claimant_id}, {saved.details.filed_on},
+      {step}, {sender_id}, {chain.party_above(own).id}, {day})
     on conflict (claim_id, step) do update set delivered_on = excluded.delivered_on
     """)
 }
@@ -112,8 +114,7 @@ data Handover is Row {
 pub fn check_chain(member: Member, edit tx: Tx, id: Id<Chains>, party_ids: [Id<Parties>]) {
   handovers = tx.all<Handover>("""
     select distinct claimant_id, step, sender_id, receiver_id
-    from {access.claims(member)} join {access.deliveries(member)} on claim_id = claim.id
-    where chain_id = {id}
+    from {access.deliveries(member)} where chain_id = {id}
     """)
   if not handovers.all(handover => handover.fits(party_ids)) {
     fail has_deliveries("that changes the companies that a claim has been delivered through")

@@ -1254,12 +1254,16 @@ test "a delivery that's recorded just as its claim is deleted goes with it" {
 
 test "the database keeps a claim's deliveries unbroken and in order of date" {
   with_delivery(() => {
-    expect not is_saved("insert into delivery values (1, 1, 2, 1, '2027-01-09')")
-    expect not is_saved("insert into delivery values (2, 2, 2, 1, '2027-01-08')")
+    expect not is_saved(
+      "insert into delivery values (1, 1, 3, '2027-01-04', 1, 2, 1, '2027-01-09')"
+    )
+    expect not is_saved(
+      "insert into delivery values (2, 2, 4, '2027-01-04', 2, 2, 1, '2027-01-08')"
+    )
     expect not is_saved("update delivery set delivered_on = '2027-01-03'")
     expect not is_saved("update claim set filed_on = null")
     expect not is_saved("update claim set filed_on = '2027-01-10' where id = 2")
-    expect is_saved("insert into delivery values (2, 2, 2, 1, '2027-01-09')")
+    expect is_saved("insert into delivery values (2, 2, 4, '2027-01-04', 2, 2, 1, '2027-01-09')")
     expect not is_saved("update delivery set delivered_on = '2027-01-10' where step = 1")
     expect not is_saved("delete from delivery where step = 1")
     expect is_saved("delete from delivery where step = 2")
@@ -1360,10 +1364,16 @@ test "the database keeps each delivery between the companies that it was made by
     }
 
     expect is_saved("update chain set owner_id = 5 where id = 2")
-    expect not is_saved("insert into delivery values (2, 2, 2, 1, '2027-01-09')")
-    expect not is_saved("insert into delivery values (2, 2, 3, 5, '2027-01-09')")
-    expect is_saved("insert into delivery values (2, 2, 2, 5, '2027-01-09')")
-    expect not is_saved("insert into delivery values (2, 3, 5, 1, '2027-01-09')")
+    expect not is_saved(
+      "insert into delivery values (2, 2, 4, '2027-01-04', 2, 2, 1, '2027-01-09')"
+    )
+    expect not is_saved(
+      "insert into delivery values (2, 2, 4, '2027-01-04', 2, 3, 5, '2027-01-09')"
+    )
+    expect is_saved("insert into delivery values (2, 2, 4, '2027-01-04', 2, 2, 5, '2027-01-09')")
+    expect not is_saved(
+      "insert into delivery values (2, 2, 4, '2027-01-04', 3, 5, 1, '2027-01-09')"
+    )
     expect not is_saved("update chain set owner_id = 1 where id = 2")
   })
 }
