@@ -94,6 +94,11 @@ fn Claim.view(
       delivered,
     )
 
+  // The next step is for the recorded days, whatever filing is supposed.
+  claim chain.position_of(@details.claimant_id) is some(start)
+    and result.next_step
+      == next_step.of(chain, start, recorded.calendar, @details.loss(), delivered, viewed_on)
+
   (position, loss) = (@position_in(chain), @details.loss())
   known = days_to_assess(delivered, viewed_on, if_filed_on)
   ClaimView {
@@ -115,6 +120,11 @@ pub fn Claim.next_step(
 }
 
 fn days_to_assess(delivered: [Date], viewed_on: Date, if_filed_on: Date?) -> List<Date> {
+  claim match if_filed_on {
+    some(supposed) => result == [supposed]
+    none => if delivered.size == 0 { result == [viewed_on] } else { result == delivered }
+  }
+
   if if_filed_on is some(supposed) { return [supposed] }
   if delivered.is_empty() { [viewed_on] } else { copy delivered }
 }

@@ -3,7 +3,9 @@ import json { Json }
 import time { Date }
 import ./calendar { Calendar, date_of }
 import ./chains { Chain }
+import ./holidays
 import ./parties { Mention }
+import ./report
 import ./schedule
 import ./terms { Loss, Money }
 
@@ -26,6 +28,28 @@ fn status_on(today: Date, due_on: Date?, deadline: Date) -> Status {
   if today <= deadline { :late } else { :missed }
 }
 
+// The first day on which the holder could pass the claim on.
+spec fn first_day(loss: Loss, delivered: [Date]) -> Int {
+  if delivered.size == 0 {
+    loss.incident_on.day_number()
+  } else {
+    delivered[delivered.size - 1].day_number()
+  }
+}
+
+// How much of the loss gets past its first `count` contracts, which it reached on these days.
+spec fn passed_up(chain: Chain, position: Int, loss: Loss, delivered: [Date], count: Int) -> Money {
+  decreases count
+
+  if not (0 < count <= delivered.size and count - 1 <= position < chain.contracts.size) {
+    return loss.amount
+  }
+
+  below = chain.contracts[position - count + 1].terms
+  if below.excludes(loss) or delivered[count - 1].day_number() > below.deadline(loss) { return 0 }
+  below.payable(passed_up(chain, position, loss, delivered, count - 1))
+}
+
 // `position` is that of the claimant's contract in the chain, and `delivered` has the claim's
 // recorded days, starting with its filing. Each of them moves the claim up by one company.
 pub fn of(
@@ -38,9 +62,43 @@ pub fn of(
 ) -> NextStep? {
   require delivered.size - 1 <= position < chain.contracts.size
 
+  // There's a step if and only if the holder's own contract would pay something on what it holds.
+  spec held_at = position - delivered.size
+  spec held = passed_up(chain, position, loss, delivered, delivered.size)
+  claim (result is not none)
+    == (held_at >= 0
+      and not chain.contracts[held_at].terms.excludes(loss)
+      and chain.contracts[held_at].terms.payable(held) > 0)
+
+  claim if result is some(step) {
+    step.from.names(chain.contracts[held_at].charterer)
+      and step.to.names(
+        if held_at == 0 { chain.owner } else { chain.contracts[held_at - 1].charterer }
+      )
+      and step.amount == held
+      and step.deadline.day_number() == chain.contracts[held_at].terms.deadline(loss)
+  }
+
+  // `due_on_is_exact` says what this means to the holder.
+  claim if result is some(step) {
+    last = schedule.safe_day(calendar, chain.links_from(held_at), loss)
+    match step.due_on {
+      some(due) => due.day_number() == last and last >= first_day(loss, delivered)
+      none => last < first_day(loss, delivered)
+    }
+  }
+
+  claim if result is some(step) {
+    is_in_time = step.due_on is some(due) and today.day_number() <= due.day_number()
+    (step.status is :in_time) == is_in_time
+      and (step.status is :missed) == (today.day_number() > step.deadline.day_number())
+  }
+
   own = try Size.of(position - delivered.size)  // If there's none, the owner has the claim.
   var amount: Money = loss.amount
   for at, date in delivered {
+    invariant amount == passed_up(chain, position, loss, delivered, at)
+
     amount = chain.contracts[position - at].terms.rule_on(loss, amount, date.day_number()).paid
   }
 
@@ -59,5 +117,116 @@ pub fn of(
     deadline: date_of(deadline),
     due_on,
     status: status_on(today, due_on, date_of(deadline)),
+  }
+}
+
+// Take a holder that delivers a claim on any day since it got it, after which the claim reaches the
+// contracts on `days`. It meets every deadline if and only if it was delivered by `due_on`. So that
+// date is neither late nor early, and is only none if no day would do. And a claim is `in_time` if
+// and only if delivering it today would do.
+//
+// As in `report.safe_date_is_exact`, the claim moves by the `actual` calendar, so the report's
+// warning leaves out no year that `due_on` depends on, whichever days the report is for.
+pub proof fn due_on_is_exact(
+  chain: Chain,
+  position: Size,
+  recorded: holidays.Recorded,
+  actual: Calendar,
+  loss: Loss,
+  known: [Date],
+  delivered: [Date],
+  today: Date,
+  step: NextStep,
+  days: [Int],
+) {
+  require delivered.size <= position < chain.contracts.size, 1 <= known.size <= position + 1
+  require schedule.is_journey(actual, chain.links_from(position - delivered.size), days)
+  require days[0] >= first_day(loss, delivered) >= loss.incident_on.day_number()
+
+  // This is about any step and report that are returned. `of` makes the last call itself.
+  require of(chain, position, recorded.calendar, loss, delivered, today) returns _,
+    of(chain, position, recorded.calendar, loss, delivered, today) == step
+  require report.of(chain, position, recorded, loss, known, delivered) returns _
+  require schedule.safe_day(
+    recorded.calendar,
+    chain.links_from(position - delivered.size),
+    loss,
+  ) returns _
+  require recorded.only_differs_elsewhere(
+    report.of(chain, position, recorded, loss, known, delivered).years_without_holidays,
+    actual,
+  )
+
+  spec meets_all = every at, day in days {
+    day <= chain.contracts[position - delivered.size - at].terms.deadline(loss)
+  }
+
+  claim (step.due_on is some(due) and days[0] <= due.day_number()) == meets_all
+  claim if days[0] == today.day_number() { (step.status is :in_time) == meets_all }
+
+  shown = report.of(chain, position, recorded, loss, known, delivered)
+  links = chain.links_from(position - delivered.size)
+  prove every at, link in links {
+    recorded.calendar.agrees_with(actual, days[0], link.terms.deadline(loss) + 1)
+  } by {
+    holidays.accounted_days_agree(
+      recorded,
+      shown.years_without_holidays,
+      actual,
+      loss.incident_on,
+      shown.contracts[delivered.size + at].deadline,
+    )
+  }
+
+  schedule.safe_day_is_exact(recorded.calendar, actual, links, loss, days)
+}
+
+// A claim's next step never disagrees with its report. The holder is told to claim just what the
+// report has it claim, and if the report shows it recovering anything, it has a next step.
+pub proof fn agrees_with_report(
+  chain: Chain,
+  position: Size,
+  recorded: holidays.Recorded,
+  loss: Loss,
+  known: [Date],
+  delivered: [Date],
+  today: Date,
+) {
+  require delivered.size <= position < chain.contracts.size
+  require if delivered.is_empty() { known.size == 1 } else { known == delivered }
+  require report.of(chain, position, recorded, loss, known, delivered) returns _
+  require of(chain, position, recorded.calendar, loss, delivered, today) returns _
+
+  spec stage =
+    report.of(chain, position, recorded, loss, known, delivered).contracts[delivered.size]
+  claim match of(chain, position, recorded.calendar, loss, delivered, today) {
+    some(step) => step.amount == stage.claimed
+      and step.from == stage.from
+      and step.to == stage.to
+      and stage.outcome is :accepted | :too_late
+    none => stage.paid == 0
+  }
+
+  report_passes_up(chain, position, recorded, loss, known, delivered, delivered.size)
+}
+
+proof fn report_passes_up(
+  chain: Chain,
+  position: Size,
+  recorded: holidays.Recorded,
+  loss: Loss,
+  known: [Date],
+  delivered: [Date],
+  count: Size,
+) {
+  require count <= delivered.size <= position < chain.contracts.size
+  require if delivered.is_empty() { known.size == 1 } else { known == delivered }
+  require report.of(chain, position, recorded, loss, known, delivered) returns _
+  decreases count
+  claim report.of(chain, position, recorded, loss, known, delivered).contracts[count].claimed
+    == passed_up(chain, position, loss, delivered, count)
+
+  if count > 0 {
+    report_passes_up(chain, position, recorded, loss, known, delivered, count - 1)
   }
 }
