@@ -81,8 +81,8 @@
   does a delivery by a party that doesn't exist. Removing a delivery that isn't recorded gets 404,
   whoever the party is.
 - A correction may add, drop or change companies below a claim's claimant, or above the last that
-  received it. That last one may become the owner, or stop being the owner, and then holds the claim
-  again.
+  received it. That last one may become the owner. If it was the owner and is put under a new one,
+  it may have a next step.
 - Each page of `GET /due` is worked out afresh. A claim whose `due_on` changes between two pages may
   be on both or on neither.
 - Limits: 30 contracts in a chain, 100 excluded causes in a contract, a deadline of 3,660 days, 90

@@ -2,7 +2,8 @@
 
 An HTTP service on Postgres for a Singapore finance team. It follows a breakdown or fuel claim up a
 ship's chain of charters, and gives the last safe day to file it, the contract at which it stops, and
-how much each company is left holding. It also shows mismatched terms before there's any claim.
+how much each company is left holding. It records each company's delivery of the claim, and lists
+what's due next. It also shows mismatched terms before there's any claim.
 
 ## Running it
 
@@ -41,6 +42,12 @@ needs three working days and has to reach Pacific by the 29th. Filed then, the c
 with Straits and 37,000.50 with Pacific. Filed a day later, it leaves all 42,000.50 with Straits.
 The report warns of 2026 and 2027, since nobody has said that their holidays are complete.
 
+Merlion files on the 22nd, and Straits has until the 29th, but only passes the claim on a day later.
+
+    api /claims/1 -X PATCH --json '{"filed_on": "2026-12-22"}'
+    api '/due?status=missed'
+    api /claims/1/deliveries/2 -X PUT --json '{"delivered_on": "2026-12-30"}'
+
 ## The API
 
 Every route but /healthz takes a bearer token. Bodies are JSON, and a list gives `items` and a `next`
@@ -55,6 +62,8 @@ to pass as `?after=`. A POST that's repeated with the same `idempotency-key` hea
 | `GET /chains?ship=`, `POST /chains`; `GET`, `PUT`, `DELETE /chains/:id` | Chains, with the owner's contract first |
 | `GET /chains/:id/gaps` | The companies that mismatched terms leave exposed |
 | `GET /claims?chain_id=&is_filed=`, `POST /claims`; `GET /claims/:id?if_filed_on=`, `PATCH`, `DELETE /claims/:id` | Claims, each with its report. Set `filed_on` once one is filed |
+| `PUT`, `DELETE /claims/:id/deliveries/:party_id` | The day, `delivered_on`, on which that company delivered the claim to the one above it. A save returns the claim |
+| `GET /due?status=&party_id=` | The claims whose next step is `in_time` or `late`, or has the given status, or is that company's. They're in order of `due_on`, with nulls first, and then of id |
 | `GET /healthz` | Only tells that the server is up, and not its database |
 
 **A save of a year** lists all of its `days`. If it leaves out a recorded holiday, it gets 409 with a
@@ -70,14 +79,29 @@ another party's only in those spaces or in the case of A to Z gets 409, with the
 `minimum`, `minimum_is_deductible`, `excluded_kinds` (`breakdown` or `fuel`) and `excluded_causes`,
 which are your own codes, such as `main_engine`.
 
-**A claim's report** is for its `filed_on`, or for today in Singapore if it hasn't been filed.
+**A delivery** is by a charterer above the claimant, on any day up to today, or else it gets 400. The
+filing and each delivery below it come first, days never go backward up the chain, and only the
+highest can be removed. Otherwise it's 409, with the code `out_of_order`. A claim that has deliveries
+can't change its chain or claimant, or have `filed_on` cleared or moved past the first. Nor can its
+chain change the companies from the claimant up to the last that received it. Those get 409, with the
+code `has_deliveries`. Deleting a claim deletes its deliveries.
+
+**A claim's report** is for its `filed_on`, or for today in Singapore if it hasn't been filed. It
+follows the recorded deliveries, and estimates the rest from the last of them. With `if_filed_on`,
+arrivals and outcomes ignore deliveries, but `delivered_on` and `next_step` don't change.
 
 | Field | Meaning |
 |-|-|
 | `safe_date` | The last day of filing that meets every deadline up to the owner, or null if no day does |
-| `contracts` | For each contract on the way up: its `deadline`, the day to `file_by` to meet that one deadline, the day that the claim `arrives_on`, what's `claimed` and `paid`, and an `outcome` of `accepted`, `excluded`, `too_late`, `below_minimum` or `not_reached` |
+| `contracts` | For each contract on the way up: its `deadline`, the day to `file_by` to meet that one deadline, the day that the claim `arrives_on`, the day that it was recorded as `delivered_on` or null, what's `claimed` and `paid`, and an `outcome` of `accepted`, `excluded`, `too_late`, `below_minimum` or `not_reached` |
 | `left_with` | Each party's `amount`, and the `reason` for it |
 | `years_without_holidays` | Years in the report that aren't complete. **Until they are, its dates may be too late** |
+| `next_step` | What the holder has to do. That's the claimant until it files, and then the last company recorded as receiving the claim. It's null if the owner has the claim, a contract below stopped it, or the holder's would stop it even in time |
+
+**A next step** is `from` the holder `to` the company above it, with the `amount` that it can claim
+and their contract's `deadline`. `due_on` is the last day to deliver it and meet every deadline up to
+the owner, or null if no day since the holder got it would do. Its `status` is `in_time` through
+`due_on`, else `late` through `deadline`, else `missed`.
 
 **A chain's gaps** list, for each `exposed` company, the `excluded_kinds` and `excluded_causes` that
 it has to accept but can't pass on, the `most_held` on one claim because of the minimum above it, and
@@ -96,7 +120,8 @@ These are proved of the reports that the routes return, for every chain, calenda
   Filing any later misses one, and it's only null if no day from the incident on would do. The same
   goes for each contract's `file_by` and its own deadline.
 - The claim starts at its claimant's contract, on the day that it's assessed for. Each contract shows
-  its own parties and deadline, and the day on which the claim gets there.
+  its own parties, deadline and recorded day, and the day on which the claim gets there. That's the
+  recorded day, unless a filing is supposed, or else the estimate from the contract below.
 - It stops at the first contract that excludes it, that it reaches too late or whose minimum it
   doesn't meet, and nobody above pays anything. Otherwise it's passed on, less any deductible.
 - Each charterer is left with just what it can't recover, for the reason shown, and the owner with
@@ -104,12 +129,22 @@ These are proved of the reports that the routes return, for every chain, calenda
 - `years_without_holidays` has every incomplete year from the incident to the last deadline or
   arrival, and no complete one. No holiday in any other incomplete year could make the safe date wrong.
 
+**A claim's next step**
+- Delivering by `due_on` meets every deadline above, given the recorded forwarding times and holidays.
+  Delivering any later misses one, and it's only null if no day would do from the one on which the
+  holder got the claim. No holiday in a year that's neither complete nor warned of could make it wrong.
+- It's `in_time` just when delivering today would meet them all, and `missed` just when the holder's
+  own deadline has passed.
+- There's one just when the holder's contract would pay something, in time, on what has reached the
+  holder. Its companies and amount are those that the report shows for that contract, unless a filing
+  is supposed, and `if_filed_on` doesn't change it.
+
 **A chain's gaps**
 - Each company in the middle is compared on its own two contracts and forwarding time, and is listed
   if any gap is found. Nobody else is. Its gaps show each kind, cause and deadline only once.
 - If a claim from below reaches such a company today or later and leaves it with anything, its gaps
   show that exclusion, that kind's deadline, or a `most_held` of at least that amount. That's for
-  any incident up to `incidents_to`, however old.
+  any incident up to `incidents_to`, however old, until the company's own delivery is recorded.
 - Each exclusion and deadline that's shown stops claims that the company has to pay. Some amount
   leaves it with exactly `most_held`, and `days_short` is exact for the incident shown, which is a
   worst one and can still be claimed for. This looks at its two contracts alone, so the claim may
@@ -120,21 +155,24 @@ These are proved of the reports that the routes return, for every chain, calenda
 **Access:** every route but /healthz requires a caller who is signed in, and the accounts' routes
 require staff.
 
-**Where the proofs stop.** They start from the chain, claim, holidays, complete years and date that a
-handler passes in, and end before the report is written as JSON. They cover each report that's
-returned, and don't show that one always is. Nothing can tell whether a year that's called complete
-really is.
+**Where the proofs stop.** They start from the chain, claim, recorded days, holidays, complete years
+and date that a handler passes in, and end before the report is written as JSON. They cover each
+report that's returned, and don't show that one always is. Nothing can tell whether a year that's
+called complete really is.
 
 **The database checks at each commit,** whoever wrote it, that a chain has no contract missing from
 its numbering, that a party is in it only once, even as its owner, that a claim's claimant is in its
-chain, that no party is given a blank name or a twin of another's, and that the admin's account stays
-and has no token stored. Tests send it writes that break each of those.
+chain, that its deliveries run unbroken up that chain from its filing and in order of date, that no
+party is given a blank name or a twin of another's, and that the admin's account stays and has no
+token stored. Tests send it writes that break each of those.
 
 **These are only tested:** saving and loading the right rows; today's date in Singapore; the JSON;
 refusing bad input; the order of the exposed companies, and that each is listed once; that a token
 signs in the right account, that every route refuses one that ended during the request, and that an
 outsider can't tell whether there's a claim; that a holiday only goes when it's named for removal,
-and which years are complete; that each token that works is a listed account's; and simultaneous
-edits and retries. The safe date and the amounts are also compared with a plain day-by-day model, as
-drawn runs of changes to holidays, names and accounts are with plain lists. test/largest.py sends the
-largest chain through the built server.
+and which years are complete; that each token that works is a listed account's; which deliveries
+and corrections are refused; that each claim with a next step is listed under its status, once and in
+order; and simultaneous edits and retries. The safe date, the amounts and next steps are also compared
+with plain day-by-day models, as drawn runs of changes to holidays, names, accounts and deliveries are
+with plain lists. test/largest.py sends the largest chain through the built server, and test/due.py
+pages through 5,000 due claims, each page within two seconds.
