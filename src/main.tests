@@ -1483,6 +1483,25 @@ test "what's due has the claims that can still be passed on, by status or by hol
   })
 }
 
+test "nothing is due before there are any claims" {
+  with_server(() => expect admin().get("/due").json_at("items") == "[]")
+}
+
+test "a claim that an older build filed is due, and can be delivered" {
+  older: Sql = """
+    insert into party (name, forwarding_days) values ('Pacific', 0), ('Straits', 3), ('Merlion', 2);
+    with added as (insert into chain (ship, owner_id) values ('Orchid', 1))
+    insert into contract select 1, n, n + 2, 30, 30, 0, false, '\{}', '\{}' from generate_series(0, 1) n;
+    insert into claim (chain_id, claimant_id, kind, cause, amount, incident_on, filed_on)
+    values (1, 3, 'fuel', 'off_spec', 100, '2027-02-22', '2027-02-23')
+    """
+  test_db.run(main, database.Migrations.steps[..15], inserts: [older], () => {
+    expect due_ids("party_id=2") == [1]
+    expect column(deliver(1, straits, "2027-02-24"), "delivered_on") == ["2027-02-23", "2027-02-24"]
+    expect due_ids() == []
+  })
+}
+
 test "what's due refuses a bad status, holder or page" {
   with_lotus(() => {
     by_id = admin().get("/claims?limit=1").text_at("next")
