@@ -1,10 +1,10 @@
 # Notes
 
 ## Open questions about the spec
-- Is December 28 a slip in case 2 of the ticket on deliveries? It has README.md's claim reach Pacific
-  on 2026-12-28 with `?if_filed_on=2026-12-23`. Straits's three working days are December 24, 28 and
-  29, so we show 2026-12-29, as we did before. The 28th is for a filing on the 22nd. If it were right
-  for the 23rd, the 24th would be in time too, and the safe date wouldn't be the last day (rule 2).
+- Should a chain's gaps count a maximum? The ticket on maximums doesn't mention gaps, but rule 5 says
+  that a cost left by the terms above is shown. So `most_held` counts the minimum and the maximum
+  together, and has no new field to say which it's from. With a maximum of 30,000 above and none
+  below, it's 999,999,970,000.00, which is the largest claim that's allowed, less the 30,000.
 
 ## Rules that must always hold
 1. If I file by the safe date, the claim meets every deadline above me, given the recorded
@@ -33,6 +33,9 @@
 15. A claim's deliveries run unbroken up its chain from its filing, in order of date, whoever else
     is editing.
 16. Every claim that has a next step is listed under its status, once.
+17. No contract pays more than its maximum on one claim.
+18. A chain that has no maximum keeps every amount, date and outcome that it had before there were
+    maximums.
 
 ## Other rules
 - To file a claim is to deliver it to the company directly above the claimant, on any day of the
@@ -53,7 +56,13 @@
 - Years that were saved before there was `is_complete` aren't complete. A build from before then
   won't start on this database, since it could drop a holiday from a complete year.
 - A minimum is a threshold unless it's marked as a deductible. A claim that equals a threshold passes
-  in full. One that equals a deductible stops there.
+  in full, up to any maximum. One that equals a deductible stops there.
+- A maximum applies to each claim by itself, of either kind, and may be less than the minimum.
+  Exclusions, the deadline and the minimum go by all that's claimed under that contract. Then any
+  deductible comes off, and the contract pays what remains or its maximum, whichever is less.
+- A maximum never stops a claim, but what it lets through may be under a minimum further up.
+- A build from before there were maximums won't start on this database, since it would ignore them
+  in reports and drop them in a correction.
 - Gaps look a year ahead, so they say nothing of a later incident.
 - If a contract has several reasons to stop a claim, the one shown is the first of: excluded, too
   late, below the minimum.

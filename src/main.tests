@@ -1144,7 +1144,7 @@ test "a recorded delivery decides whether a claim was late, unless a filing is s
     expect late.text_at("safe_date") == "2026-12-23"
     expect column(late, "file_by") == column(filed, "file_by")
 
-    // Straits's three working days are December 24, 28 and 29. See the question in NOTES.md.
+    // Straits's three working days are December 24, 28 and 29.
     supposed = example_report()
     expect column(supposed, "arrives_on") == ["2026-12-23", "2026-12-29"]
     expect column(supposed, "delivered_on") == ["2026-12-22", "2026-12-30"]
