@@ -179,5 +179,15 @@ pub Migrations is db.Schema {
             and (above.position = own.position - 1 or own.position = 0 and chain.owner_id = delivery.receiver_id))
         """,
     ),
+
+    // An older build would report more than a maximum as paid, and drop it when it corrects the
+    // chain, so it must not start.
+    db.step(
+      "add_contract_maximum",
+      """
+        alter table contract add column maximum numeric(15, 2)
+          check (maximum between 0.01 and 1000000000000)
+        """,
+    ).block_rollback(),
   ]
 }

@@ -557,7 +557,8 @@ test "a chain reads back as it was recorded" {
     expect chain.json_at("contracts.1")
       == `{"charterer":{"id":3,"name":"Middle","forwarding_days":3},`
         + `"terms":{"deadline_days":{"breakdown":45,"fuel":7},"minimum":1000.25,`
-        + `"minimum_is_deductible":true,"excluded_kinds":["fuel"],"excluded_causes":[]}}`
+        + `"minimum_is_deductible":true,"maximum":null,`
+        + `"excluded_kinds":["fuel"],"excluded_causes":[]}}`
     _ = admin().post("/chains", plain_chain(4, [1]))
     expect admin().get("/chains").int_at("items.size") == 2
     expect admin().get("/chains?ship=Lotus").json_at("items")
@@ -1547,6 +1548,98 @@ test "a claim that's delivered while the list is read is listed once, for one ho
 
     after = admin().get("/due?party_id=3").body
     expect after != before and (replies[1].body == before or replies[1].body == after)
+  })
+}
+
+// ## Maximums
+
+// README.md's example, on 2027-01-09.
+fn with_example_in_january(scene: fn()) {
+  with_example(() => {
+    move_clock(day * -51)
+    scene()
+  })
+}
+
+// The example's chain, with these maximums in Straits's contract with Pacific and in Merlion's with
+// Straits. A none is left out.
+fn capped_example(upper: Str? = none, lower: Str? = none) -> Text {
+  var chain: Text = example_chain
+  if upper is some(amount) {
+    chain = chain.replace(`["crane"]`, "[\"crane\"], \"maximum\": {amount}")
+  }
+
+  if lower is some(amount) {
+    chain = chain.replace(`"fuel": 7}`, "\"fuel\": 7}, \"maximum\": {amount}")
+  }
+
+  chain
+}
+
+fn set_maximums(upper: Str? = none, lower: Str? = none) {
+  expect admin().put("/chains/1", capped_example(upper, lower)).status() == 200
+}
+
+fn maximums(chain_id: Int) -> List<Text> {
+  column(admin().get("/chains/{chain_id}"), "terms.maximum")
+}
+
+test "a chain shows each maximum, and a correction that has null or leaves one out removes it" {
+  with_example_in_january(() => {
+    expect maximums(1) == ["null", "null"]
+    set_maximums(upper: "30000")
+    expect maximums(1) == ["30000.00", "null"]
+    set_maximums(lower: "20000")
+    expect maximums(1) == ["null", "20000.00"]
+    set_maximums("null", "null")
+    expect maximums(1) == ["null", "null"]
+    expect shares(example_report())[1..] == ["Straits 5000.00 deductible", "Pacific 37000.50 owner"]
+  })
+}
+
+test "a maximum is from a cent to the largest amount, in whole cents" {
+  with_example_in_january(() => {
+    set_maximums("0.01", "1000000000000")
+    for amount in ["0", "-1", "100.005", "1000000000000.01", "true", `"none"`] {
+      refused = capped_example("30000", amount)
+      expect_refusal(admin().post("/chains", refused), "contracts[1].terms.maximum")
+      expect_refusal(admin().put("/chains/1", refused), "contracts[1].terms.maximum")
+    }
+
+    expect maximums(1) == ["0.01", "1000000000000.00"]
+    expect admin().get("/chains").int_at("items.size") == 1
+    expect admin().post("/chains", capped_example("1000000000000", "0.01")).int_at("id") == 2
+    expect maximums(2) == ["1000000000000.00", "0.01"]
+  })
+}
+
+test "the database keeps a maximum in range" {
+  with_example(() => {
+    expect not is_saved("update contract set maximum = 0")
+    expect not is_saved("update contract set maximum = 1000000000000.01")
+    expect is_saved("update contract set maximum = 0.01")
+  })
+}
+
+test "a contract that an older build saved has no maximum, and its claims are as they were" {
+  older: Sql = """
+    insert into holiday values ('2026-12-25');
+    insert into party (name, forwarding_days) values ('Pacific', 0), ('Straits', 3), ('Merlion', 2);
+    with added as (insert into chain (ship, owner_id) values ('Orchid', 1))
+    insert into contract values
+      (1, 0, 2, 28, 14, 5000, true, '\{}', '\{crane}'), (1, 1, 3, 60, 7, 0, false, '\{}', '\{}');
+    insert into claim (chain_id, claimant_id, kind, cause, amount, incident_on, filed_on)
+    values (1, 3, 'breakdown', 'main_engine', 42000.50, '2026-12-01', '2026-12-22')
+    """
+  test_db.run(main, database.Migrations.steps[..18], inserts: [older], () => {
+    expect maximums(1) == ["null", "null"]
+    shown = admin().get("/claims/1")
+    expect shown.text_at("safe_date") == "2026-12-23"
+    expect column(shown, "arrives_on") == ["2026-12-22", "2026-12-28"]
+    expect column(shown, "outcome") == ["accepted", "accepted"]
+    expect shares(shown)
+      == ["Merlion 0.00 null", "Straits 5000.00 deductible", "Pacific 37000.50 owner"]
+    expect step_of(shown) == "Straits 42000.50 2026-12-29 2026-12-29 missed"
   })
 }
 

@@ -33,13 +33,16 @@ pub Deadlines is Row {
   fuel as "fuel_days"
 }
 
-pub data Terms is Json, Row {
+pub data Terms is Row {
   deadline_days: Deadlines,
   minimum: Money = 0,
   minimum_is_deductible: Bool = false,
+  maximum: ClaimAmount? = none,
   excluded_kinds: List<Kind> where it.size <= 2 = [],
   excluded_causes: List<Cause> where it.size <= 100 = [],
 }
+
+pub Terms is Json { writes_null = true }
 
 pub fn Terms.days_to_claim(self, kind: Kind) -> DeadlineDays {
   match kind {
