@@ -1,6 +1,6 @@
 import time { Date }
 import ./samples { breakdown, day, within }
-import ./terms { Cash, Deadlines, Kind, Outcome, Terms }
+import ./terms { Cash, ClaimAmount, Deadlines, Kind, Outcome, Terms }
 
 fn Assessment.outcomes(self) -> List<Outcome> { @steps.map(step => step.ruling.outcome) }
 
@@ -51,6 +51,7 @@ test "no day is safe if forwarding takes longer than a deadline allows" {
 type Days = Int where 0 <= it <= 30
 type Wait = Int where 0 <= it <= 9
 type Cents = Int where 0 <= it <= 12
+type SomeCents = Cents where it > 0
 type Snag = nothing | no_fuel | no_cranes
 
 data SmallContract {
@@ -59,6 +60,7 @@ data SmallContract {
   forwarding_days: Int where 0 <= it <= 6,
   minimum: Cents,
   is_deductible: Bool,
+  maximum: SomeCents?,
   snag: Snag,
 }
 
@@ -67,7 +69,7 @@ data World {
   holidays: List<Days>,
   kind: Kind,
   is_crane: Bool,
-  cents: Cents where it > 0,
+  cents: SomeCents,
   incident: Days,
 }
 
@@ -110,6 +112,10 @@ fn World.cents_left(self, known: [Int]) -> List<Int> {
     kept = if contract.is_deductible { contract.minimum } else { 0 }
     left[at + 1] = left[at] - kept
     left[at] = kept
+    while contract.maximum is some(most) and left[at + 1] > most {
+      left[at + 1] -= 1
+      left[at] += 1
+    }
   }
 
   left
@@ -120,6 +126,7 @@ fn SmallContract.link(self) -> Link {
     deadline_days: Deadlines { breakdown: @breakdown_days, fuel: @fuel_days },
     minimum: Cash.units(@minimum),
     minimum_is_deductible: @is_deductible,
+    maximum: @maximum.map(cents => ClaimAmount(Cash.units(cents))),
     excluded_kinds: if @snag == :no_fuel { [:fuel] } else { [] },
     excluded_causes: if @snag == :no_cranes { ["crane"] } else { [] },
   }

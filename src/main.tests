@@ -1613,6 +1613,94 @@ test "a maximum is from a cent to the largest amount, in whole cents" {
   })
 }
 
+test "a contract that pays its maximum is accepted, and the company that claimed keeps the rest" {
+  with_example_in_january(() => {
+    set_maximums(upper: "30000")
+    capped = example_report()
+    expect capped.json_at("contracts.1")
+      == `{"from":{"id":2,"name":"Straits"},"to":{"id":1,"name":"Pacific"},"deadline":"2026-12-29",`
+        + `"file_by":"2026-12-23","arrives_on":"2026-12-29","delivered_on":null,`
+        + `"outcome":"accepted","claimed":42000.50,"paid":30000.00}`
+    expect shares(capped)
+      == ["Merlion 0.00 null", "Straits 12000.50 over_maximum", "Pacific 30000.00 owner"]
+    expect capped.text_at("safe_date") == "2026-12-23"
+    expect shares(admin().get("/claims/1?if_filed_on=2026-12-24"))[1] == "Straits 42000.50 too_late"
+  })
+}
+
+test "the reason is only over_maximum if the maximum cut the payment" {
+  with_example_in_january(() => {
+    set_maximums(upper: "37000.50")
+    expect shares(example_report())[1..] == ["Straits 5000.00 deductible", "Pacific 37000.50 owner"]
+    set_maximums(upper: "37000.49")
+    expect shares(example_report())[1..]
+      == ["Straits 5000.01 over_maximum", "Pacific 37000.49 owner"]
+    set_maximums(lower: "42000.50")
+    expect shares(example_report())[0] == "Merlion 0.00 null"
+
+    set_maximums(upper: "30000")
+    _ = admin().patch("/claims/1", `{"cause": "crane"}`)
+    expect shares(example_report())[1] == "Straits 42000.50 excluded"
+  })
+}
+
+test "only what a contract pays goes on up, and a holder's own maximum doesn't cut its next step" {
+  with_example_in_january(() => {
+    set_maximums(lower: "20000")
+    left: List<Text> = [
+      "Merlion 22000.50 over_maximum",
+      "Straits 5000.00 deductible",
+      "Pacific 15000.00 owner",
+    ]
+    expect shares(example_report()) == left
+    expect step_of(example_report()) == "Merlion 42000.50 2026-12-23 2027-01-30 late"
+
+    filed = file_claim(1, "2026-12-22")
+    expect shares(filed) == left
+    expect step_of(filed) == "Straits 20000.00 2026-12-29 2026-12-29 missed"
+    expect due_ids("status=missed") == [1]
+
+    set_maximums(lower: "5000")
+    stopped = admin().get("/claims/1")
+    expect shares(stopped)
+      == ["Merlion 37000.50 over_maximum", "Straits 5000.00 below_minimum", "Pacific 0.00 null"]
+    expect step_of(stopped) == "null" and due_ids("status=missed") == []
+  })
+}
+
+test "a maximum may be less than the minimum, which goes by the full amount" {
+  with_example_in_january(() => {
+    _ = file_claim(1, "2026-12-22")
+    chain = capped_example(lower: "10000").replace(`"maximum"`, `"minimum": 40000, "maximum"`)
+    expect admin().put("/chains/1", chain).status() == 200
+    left: List<Text> = [
+      "Merlion 32000.50 over_maximum",
+      "Straits 5000.00 deductible",
+      "Pacific 5000.00 owner",
+    ]
+    expect shares(admin().get("/claims/1")) == left
+    expect shares(admin().patch("/claims/1", `{"amount": 39999.99}`))
+      == ["Merlion 39999.99 below_minimum", "Straits 0.00 null", "Pacific 0.00 null"]
+    expect shares(admin().patch("/claims/1", `{"amount": 42000.50}`)) == left
+  })
+}
+
+test "a maximum applies to each claim by itself, of either kind" {
+  with_example_in_january(() => {
+    set_maximums(upper: "30000")
+    _ = file_claim(1, "2026-12-22")
+    fuel = admin().post(
+      "/claims",
+      """
+        \{"chain_id": 1, "claimant_id": 3, "kind": "fuel", "cause": "off_spec", "amount": 50000,
+          "incident_on": "2026-12-01", "filed_on": "2026-12-02"}
+        """,
+    )
+    expect shares(fuel)[1..] == ["Straits 20000.00 over_maximum", "Pacific 30000.00 owner"]
+    expect shares(admin().get("/claims/1"))[2] == "Pacific 30000.00 owner"
+  })
+}
+
 test "the database keeps a maximum in range" {
   with_example(() => {
     expect not is_saved("update contract set maximum = 0")
@@ -1652,7 +1740,13 @@ const model_forwarding_days = [0, 9, 2, 3, 7]  // by id, as in `add_parties`
 
 type DrawnDate = Int where 1 <= it <= 13
 type DrawnClaim = Int where 0 <= it <= 1
-data DrawnTerms { days: Int where 6 <= it <= 24, deductible: Int where 0 <= it <= 2 }
+type DrawnMaximum = Int where 1 <= it <= 4
+
+data DrawnTerms {
+  days: Int where 6 <= it <= 24,
+  deductible: Int where 0 <= it <= 2,
+  maximum: DrawnMaximum?,
+}
 
 // A chain's parties, from the owner down. Each has both of the claimants, which are 3 and 4.
 type DrawnOrder = Int where 0 <= it <= 4
@@ -1678,10 +1772,10 @@ fn in_march(n: Int) -> Text { "2027-03-{n.zero_pad(2)}" }
 
 fn Trails.chain(self, order: [Int]) -> Text {
   contracts = order[1..].map(id => {
-    DrawnTerms { days, deductible } = @terms[id - 1]
+    DrawnTerms { days, deductible, maximum } = @terms[id - 1]
     """
       \{"charterer_id": {id}, "terms": \{"deadline_days": \{"breakdown": {days}, "fuel": 0},
-        "minimum": {deductible}, "minimum_is_deductible": true}}
+        "minimum": {deductible}, "minimum_is_deductible": true, "maximum": {json.encode(maximum)}}}
       """
   })
 
@@ -1718,6 +1812,7 @@ fn Trails.next_step(self, at: Int) -> ModelStep? {
   for step, n in days {
     if n > 1 + @terms[way[step] - 1].days { return none }
     amount -= @terms[way[step] - 1].deductible
+    if @terms[way[step] - 1].maximum is some(most) { amount = min(amount, most) }
   }
 
   holder = way[days.size]

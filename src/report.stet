@@ -37,16 +37,17 @@ pub Stage is Json { writes_null = true }
 pub data Share { party: Mention, amount: Money, reason: Reason? }
 pub Share is Json { writes_null = true }
 
-pub type Reason = owner | deductible | excluded | too_late | below_minimum
+pub type Reason = owner | deductible | over_maximum | excluded | too_late | below_minimum
 pub Reason is Json
 
 // Why a charterer is left with some of a claim, if it is.
-table reason_for(outcome: Outcome) -> Reason? {
-  :accepted      => :deductible
-  :excluded      => :excluded
-  :too_late      => :too_late
-  :below_minimum => :below_minimum
-  :not_reached   => none
+table reason_for(outcome: Outcome, is_over_maximum: Bool) -> Reason? {
+  :accepted      | true  => :over_maximum
+  :accepted      | false => :deductible
+  :excluded      | _     => :excluded
+  :too_late      | _     => :too_late
+  :below_minimum | _     => :below_minimum
+  :not_reached   | _     => none
 }
 
 fn share(party: Mention, amount: Money, reason: Reason?) -> Share {
@@ -84,14 +85,19 @@ spec fn Stage.shows(self, step: assessment.Step, loss: Loss) -> Bool {
   }
 }
 
-spec fn Share.is_left_by(self, stage: Stage) -> Bool {
+spec fn Share.is_left_by(self, stage: Stage, contract: Terms) -> Bool {
+  deducted = if contract.minimum_is_deductible { contract.minimum.units } else { 0 }
   @party == stage.from
     and @amount.units == stage.claimed.units - stage.paid.units
     and (@reason is none) == (@amount == 0)
     and match @reason {
       none => true
       some(:owner) => false
-      some(:deductible) => stage.outcome is :accepted
+      some(:deductible) => stage.outcome is :accepted and @amount.units == deducted
+      some(:over_maximum) => stage.outcome is :accepted
+        and @amount.units > deducted
+        and contract.maximum is some(most)
+        and stage.paid == most
       some(:excluded) => stage.outcome is :excluded
       some(:too_late) => stage.outcome is :too_late
       some(:below_minimum) => stage.outcome is :below_minimum
@@ -161,7 +167,10 @@ pub fn of(
   }
 
   // A charterer is left with what it can't recover, and the owner with what it pays.
-  claim every at, stage in result.contracts { result.left_with[at].is_left_by(stage) }
+  claim every at, stage in result.contracts {
+    result.left_with[at].is_left_by(stage, chain.contracts[position - at].terms)
+  }
+
   claim result.left_with[position + 1].is_owners(result.contracts[position])
   claim result.left_with.sum(each => each.amount.units) == loss.amount.units
 
@@ -223,7 +232,8 @@ pub fn of(
       paid: step.ruling.paid,
     })
 
-    left_with.push(share(charterer, found.left[at], reason_for(outcome)))
+    is_over_maximum = step.ruling.paid < links[at].terms.after_minimum(step.ruling.claimed)
+    left_with.push(share(charterer, found.left[at], reason_for(outcome, is_over_maximum)))
     last_day = max(last_day, deadline.day_number())
     if outcome is not :not_reached { last_day = max(last_day, step.arrives) }
   }

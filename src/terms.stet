@@ -72,8 +72,8 @@ pub fn Terms.excludes(self, loss: Loss) -> Bool {
   @excluded_kinds.has(loss.kind) or @excluded_causes.has(loss.cause)
 }
 
-// What's paid on a claim that's in time and isn't excluded.
-pub fn Terms.payable(self, claimed: Money) -> Money {
+// What the minimum lets through of a claim that's in time and isn't excluded.
+pub fn Terms.after_minimum(self, claimed: Money) -> Money {
   claim result <= claimed
   claim if @minimum_is_deductible { result.units == max(claimed.units - @minimum.units, 0) }
   claim if not @minimum_is_deductible {
@@ -82,6 +82,20 @@ pub fn Terms.payable(self, claimed: Money) -> Money {
 
   if claimed < @minimum { return 0 }
   if @minimum_is_deductible { claimed - @minimum } else { claimed }
+}
+
+// What's paid on such a claim.
+pub fn Terms.payable(self, claimed: Money) -> Money {
+  claim match @maximum {
+    some(most) => result.units == min(@after_minimum(claimed).units, most.units)
+    none => result == @after_minimum(claimed)
+  }
+
+  // A maximum never stops a claim.
+  claim (result == 0) == (@after_minimum(claimed) == 0)
+
+  remaining = @after_minimum(claimed)
+  if @maximum is some(most) and most < remaining { most } else { remaining }
 }
 
 // What's paid on the largest claim that there can be.

@@ -24,6 +24,18 @@ test "only what's over a deductible is paid" {
   expect contract.answer(500.01) == (:accepted, 0.01)
 }
 
+test "a maximum cuts what remains after any deductible" {
+  contract = Terms { ..within(30), minimum: 500, minimum_is_deductible: true, maximum: 1000 }
+  expect contract.answer(1499.99) == (:accepted, 999.99)
+  expect contract.answer(each(1500, 1500.01, largest_amount)) == (:accepted, 1000)
+}
+
+test "the minimum goes by all that's claimed, even if the maximum is less" {
+  contract = Terms { ..within(30), minimum: 500, maximum: 0.01 }
+  expect contract.answer(499.99) == (:below_minimum, 0)
+  expect contract.answer(500) == (:accepted, 0.01)
+}
+
 test "a contract excludes by kind or by cause, and says so even of a late claim" {
   expect Terms { ..within(0), excluded_kinds: [:breakdown] }.answer(100) == (:excluded, 0)
   expect Terms { ..within(0), excluded_causes: ["main_engine"] }.answer(100) == (:excluded, 0)
