@@ -11,7 +11,8 @@ import ./terms { Cash, Cause, Kind, Loss, Money, Ruling, Terms, largest_amount }
 // still be claimed for.
 pub const days_compared = 366
 
-// `most_held` is the most that the minimum above can leave the company with on one claim.
+// `most_held` is the most that the minimum and the maximum above can leave the company with on one
+// claim.
 pub data Gaps is Json {
   excluded_kinds: List<Kind>,
   excluded_causes: List<Cause>,
@@ -121,15 +122,18 @@ fn most_held(below: Terms, above: Terms) -> Money {
   claim every claimed: Money { cents_held(below, above, claimed) <= result.units }
   claim any claimed: Money { cents_held(below, above, claimed) == result.units }
 
-  paid = below.payable(costliest_claim(below, above))
-  paid - above.payable(paid)
+  // A deductible or a maximum above costs most on the largest claim, and a threshold on one that
+  // just misses it.
+  on_largest = held_on(below, above, largest_amount)
+  if above.minimum_is_deductible or above.minimum == 0 { return on_largest }
+  deducted: Cash = if below.minimum_is_deductible { below.minimum } else { 0 }
+  just_missing = min(above.minimum - 0.01 + deducted, largest_amount)
+  max(on_largest, held_on(below, above, just_missing))
 }
 
-// A deductible above costs most on the largest claim, and a threshold on one that just misses it.
-fn costliest_claim(below: Terms, above: Terms) -> Money {
-  if above.minimum_is_deductible or above.minimum == 0 { return largest_amount }
-  deducted: Cash = if below.minimum_is_deductible { below.minimum } else { 0 }
-  min(above.minimum - 0.01 + deducted, largest_amount)
+fn held_on(below: Terms, above: Terms, claimed: Money) -> Money {
+  paid = below.payable(claimed)
+  paid - above.payable(paid)
 }
 
 // Says that there are enough working days between the two deadlines, if the one below is made

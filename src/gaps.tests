@@ -1,6 +1,6 @@
 import ./samples { breakdown, date, day, within }
 import ./schedule { ForwardingDays }
-import ./terms { Deadlines }
+import ./terms { ClaimAmount, Deadlines }
 
 fn compare(
   below: Terms,
@@ -34,22 +34,26 @@ test "an exclusion is only a gap if the contract below lacks it" {
   expect compare(Terms { ..below, excluded_kinds: [:breakdown, :fuel] }, above).is_empty()
 }
 
-test "the most that a minimum leaves is what trying every amount finds" {
+test "the most that a minimum and a maximum leave is what trying every amount finds" {
   cents = [0, 1, 2, 5]
+  maximums: List<ClaimAmount?> = [none, 0.01, 0.03, 0.06]
   below = Terms {
     ..within(30),
     minimum: Cash.units(each(cents)),
     minimum_is_deductible: each(false, true),
+    maximum: each(maximums),
   }
 
   above = Terms {
     ..within(60),
     minimum: Cash.units(each(cents)),
     minimum_is_deductible: each(false, true),
+    maximum: each(maximums),
   }
 
+  // From 20 cents on, a larger claim never leaves the company with less.
   var most: Cash = 0
-  for amount in 1..20 {
+  for amount in List.filled_by(20, n => n + 1) + [largest_amount.units] {
     paid = below.payable(Cash.units(amount))
     most = max(most, paid - above.payable(paid))
   }
@@ -72,4 +76,17 @@ test "a gap is no larger than what the contract below could ever pay" {
   above = Terms { ..within(7), minimum: 500, minimum_is_deductible: each(false, true) }
   expect compare(below, above).most_held == 10
   expect compare(Terms { ..below, minimum: largest_amount }, above).is_empty()
+}
+
+test "a maximum above is only a gap if the contract below can pay more" {
+  above = Terms { ..within(60), maximum: 30_000 }
+  expect compare(within(30), above).most_held == 999_999_970_000
+  expect compare(Terms { ..within(30), maximum: 30_000.01 }, above).most_held == 0.01
+  expect compare(Terms { ..within(30), maximum: 30_000 }, above).is_empty()
+}
+
+test "a maximum below can put every claim under the threshold above" {
+  below = Terms { ..within(30), minimum: 40_000, maximum: 10_000 }
+  expect compare(below, Terms { ..within(60), minimum: 20_000 }).most_held == 10_000
+  expect compare(below, Terms { ..within(60), minimum: 10_000 }).is_empty()
 }

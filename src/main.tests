@@ -1979,6 +1979,22 @@ test "a cause that a contract excludes twice is one gap" {
   })
 }
 
+test "a chain's gaps show what a maximum can leave a company with" {
+  with_example_in_january(() => {
+    most_held_by_maximums = [
+      ("null", "null", "5000.00"),
+      ("30000", "null", "999999970000.00"),
+      ("30000", "50000", "20000.00"),
+      ("30000", "35000", "5000.00"),
+      ("null", "3000", "3000.00"),
+    ]
+    for (upper, lower, most_held) in most_held_by_maximums {
+      set_maximums(upper, lower)
+      expect admin().get("/chains/1/gaps").json_at("exposed.0.most_held") == most_held
+    }
+  })
+}
+
 test "a chain whose terms fit together has no gaps" {
   with_orchid(() => {
     fitting = """
