@@ -79,6 +79,13 @@ pub fn of(
       and step.deadline.day_number() == chain.contracts[held_at].terms.deadline(loss)
   }
 
+  // Nobody is told to claim more than the contract below them could have made them pay.
+  claim if result is some(step)
+      and delivered.size > 0
+      and chain.contracts[held_at + 1].terms.maximum is some(most) {
+    step.amount <= most
+  }
+
   // `due_on_is_exact` says what this means to the holder.
   claim if result is some(step) {
     last = schedule.safe_day(calendar, chain.links_from(held_at), loss)

@@ -86,16 +86,15 @@ spec fn Stage.shows(self, step: assessment.Step, loss: Loss) -> Bool {
 }
 
 spec fn Share.is_left_by(self, stage: Stage, contract: Terms) -> Bool {
-  deducted = if contract.minimum_is_deductible { contract.minimum.units } else { 0 }
   @party == stage.from
     and @amount.units == stage.claimed.units - stage.paid.units
     and (@reason is none) == (@amount == 0)
     and match @reason {
       none => true
       some(:owner) => false
-      some(:deductible) => stage.outcome is :accepted and @amount.units == deducted
+      some(:deductible) => stage.outcome is :accepted and @amount.units == contract.cents_deducted()
       some(:over_maximum) => stage.outcome is :accepted
-        and @amount.units > deducted
+        and @amount.units > contract.cents_deducted()
         and contract.maximum is some(most)
         and stage.paid == most
       some(:excluded) => stage.outcome is :excluded
@@ -173,6 +172,17 @@ pub fn of(
 
   claim result.left_with[position + 1].is_owners(result.contracts[position])
   claim result.left_with.sum(each => each.amount.units) == loss.amount.units
+
+  // No contract pays more than its maximum. One that has none only takes off its deductible.
+  claim every at, stage in result.contracts {
+    contract = chain.contracts[position - at].terms
+    match contract.maximum {
+      some(most) => stage.paid <= most
+      none => if stage.outcome is :accepted {
+        stage.claimed.units - stage.paid.units == contract.cents_deducted()
+      }
+    }
+  }
 
   // Nobody above a contract that stopped the claim pays anything.
   claim every at, stage in result.contracts {

@@ -72,6 +72,10 @@ pub fn Terms.excludes(self, loss: Loss) -> Bool {
   @excluded_kinds.has(loss.kind) or @excluded_causes.has(loss.cause)
 }
 
+pub spec fn Terms.cents_deducted(self) -> Int {
+  if @minimum_is_deductible { @minimum.units } else { 0 }
+}
+
 // What the minimum lets through of a claim that's in time and isn't excluded.
 pub fn Terms.after_minimum(self, claimed: Money) -> Money {
   claim result <= claimed
