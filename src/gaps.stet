@@ -268,6 +268,9 @@ pub proof fn every_gap_is_real(
 
   spec paid = below.rule_on(loss, largest_amount, below.deadline(loss)).paid
   claim paid > 0 and above.terms.rule_on(loss, paid, sent).paid == 0
+
+  // So the amounts above don't matter, whatever the minimum and the maximum.
+  prove above.terms.excludes(loss) or sent > above.terms.deadline(loss)
 }
 
 // A company with no gaps recovers every cent that it has to pay.
