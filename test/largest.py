@@ -1,7 +1,8 @@
 #!/usr/bin/env python3
 # Sends the built server the largest chain, calendar and page of claims that it allows, from several
 # clients at once, and checks the answers against dates that are worked out here. It delivers one
-# claim all the way up. It also sends the largest save of a year, and reads a full page of accounts.
+# claim all the way up, and has every contract's maximum cut it. It also sends the largest save of a
+# year, and reads a full page of accounts.
 import json
 import os
 import subprocess
@@ -77,6 +78,7 @@ def record_chain():
                 "deadline_days": {"breakdown": DEADLINE_DAYS, "fuel": DEADLINE_DAYS},
                 "minimum": 0.01,
                 "minimum_is_deductible": True,
+                "maximum": AMOUNT,
                 "excluded_causes": [f"{id * 100 + n:060}" for n in range(100)],
             },
         }
@@ -98,6 +100,20 @@ def check_deliveries(claim_id, chain_id, ids):
     contracts = [{"charterer_id": id, "terms": terms} for id in ids[1:]]
     call("PUT", f"/chains/{chain_id}", {"ship": "船", "owner_id": ids[0], "contracts": contracts})
     assert call("GET", f"/claims/{claim_id}")["left_with"][-1]["amount"] == AMOUNT
+
+
+def check_maximums(claim_id, chain_id, ids):
+    # Each contract pays a dollar less than the one below it.
+    deadlines = {"breakdown": DEADLINE_DAYS, "fuel": DEADLINE_DAYS}
+    contracts = [
+        {"charterer_id": id, "terms": {"deadline_days": deadlines, "maximum": AMOUNT - CONTRACTS + n}}
+        for n, id in enumerate(ids[1:])
+    ]
+    call("PUT", f"/chains/{chain_id}", {"ship": "船", "owner_id": ids[0], "contracts": contracts})
+    left = [(share["amount"], share["reason"]) for share in timed(f"/claims/{claim_id}")["left_with"]]
+    assert left == [(1, "over_maximum")] * CONTRACTS + [(AMOUNT - CONTRACTS, "owner")]
+    exposed = timed(f"/chains/{chain_id}/gaps")["exposed"]
+    assert [gaps["most_held"] for gaps in exposed] == [1] * (CONTRACTS - 1)
 
 
 def timed(path):
@@ -146,6 +162,7 @@ def check():
         list(clients.map(timed, paths * 4))
 
     check_deliveries(claims[0]["id"], chain_id, ids)
+    check_maximums(claims[0]["id"], chain_id, ids)
     check_largest_save()
     check_accounts()
 
