@@ -60,7 +60,8 @@
 - A maximum applies to each claim by itself, of either kind, and may be less than the minimum.
   Exclusions, the deadline and the minimum go by all that's claimed under that contract. Then any
   deductible comes off, and the contract pays what remains or its maximum, whichever is less.
-- A maximum never stops a claim, but what it lets through may be under a minimum further up.
+- A maximum never stops a claim at its own contract, but what it lets through may be under a
+  minimum further up.
 - A build from before there were maximums won't start on this database, since it would ignore them
   in reports and drop them in a correction.
 - Gaps look a year ahead, so they say nothing of a later incident.

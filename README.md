@@ -76,8 +76,13 @@ Its holidays count as days off either way.
 another party's only in those spaces or in the case of A to Z gets 409, with the code `name_taken`.
 
 **A contract's terms** need `deadline_days`, in calendar days after the incident. They may have a
-`minimum`, `minimum_is_deductible`, `excluded_kinds` (`breakdown` or `fuel`) and `excluded_causes`,
-which are your own codes, such as `main_engine`.
+`minimum`, `minimum_is_deductible`, `maximum`, `excluded_kinds` (`breakdown` or `fuel`) and
+`excluded_causes`, which are your own codes, such as `main_engine`.
+
+**A `maximum`** is the most that a contract pays on one claim, after any deductible. It's from 0.01 to
+1,000,000,000,000.00. Null, or leaving it out, means no limit, even in a correction. A contract that
+pays its maximum is still `accepted`, and only what it pays goes on up. If Straits's contract in the
+example had one of 30,000, Pacific would be left with that, and Straits with 12,000.50.
 
 **A delivery** is by a charterer above the claimant, on any day up to today, or else it gets 400. The
 filing and each delivery below it come first, days never go backward up the chain, and only the
@@ -94,20 +99,20 @@ arrivals and outcomes ignore deliveries, but `delivered_on` and `next_step` don'
 |-|-|
 | `safe_date` | The last day of filing that meets every deadline up to the owner, or null if no day does |
 | `contracts` | For each contract on the way up: its `deadline`, the day to `file_by` to meet that one deadline, the day that the claim `arrives_on`, the day that it was recorded as `delivered_on` or null, what's `claimed` and `paid`, and an `outcome` of `accepted`, `excluded`, `too_late`, `below_minimum` or `not_reached` |
-| `left_with` | Each party's `amount`, and the `reason` for it |
+| `left_with` | Each party's `amount`, and the `reason` for it. That's `over_maximum` if a maximum cut what it recovers, even where a deductible took part too |
 | `years_without_holidays` | Years in the report that aren't complete. **Until they are, its dates may be too late** |
 | `next_step` | What the holder has to do. That's the claimant until it files, and then the last company recorded as receiving the claim. It's null if the owner has the claim, a contract below stopped it, or the holder's would stop it even in time |
 
 **A next step** is `from` the holder `to` the company above it, with the `amount` that it can claim
-and their contract's `deadline`. `due_on` is the last day to deliver it and meet every deadline up to
-the owner, or null if no day since the holder got it would do. Its `status` is `in_time` through
-`due_on`, else `late` through `deadline`, else `missed`.
+and their contract's `deadline`. That contract's maximum doesn't cut the amount. `due_on` is the last
+day to deliver it and meet every deadline up to the owner, or null if no day since the holder got it
+would do. Its `status` is `in_time` through `due_on`, else `late` through `deadline`, else `missed`.
 
 **A chain's gaps** list, for each `exposed` company, the `excluded_kinds` and `excluded_causes` that
-it has to accept but can't pass on, the `most_held` on one claim because of the minimum above it, and
-its `deadlines` that are `days_short` of the time it needs. Deadlines are compared for an incident
-on each of the 366 days from today, and for each earlier one whose deadline below hasn't passed. The
-worst is shown. Gaps have `years_without_holidays` too.
+it has to accept but can't pass on, the `most_held` on one claim because of the minimum and the
+maximum above it, and its `deadlines` that are `days_short` of the time it needs. Deadlines are
+compared for an incident on each of the 366 days from today, and for each earlier one whose deadline
+below hasn't passed. The worst is shown. Gaps have `years_without_holidays` too.
 
 NOTES.md has the rules for counting days, and the limits.
 
@@ -123,7 +128,10 @@ These are proved of the reports that the routes return, for every chain, calenda
   its own parties, deadline and recorded day, and the day on which the claim gets there. That's the
   recorded day, unless a filing is supposed, or else the estimate from the contract below.
 - It stops at the first contract that excludes it, that it reaches too late or whose minimum it
-  doesn't meet, and nobody above pays anything. Otherwise it's passed on, less any deductible.
+  doesn't meet, and nobody above pays anything. Otherwise the contract pays it, less any deductible,
+  or its maximum if that's less. Only what it pays is passed on.
+- No contract pays more than its maximum, and a maximum never stops a claim at its own contract. One
+  that has none takes nothing but its deductible off a claim that it accepts.
 - Each charterer is left with just what it can't recover, for the reason shown, and the owner with
   what it pays. Those amounts add up to the claim to the cent, and none is negative.
 - `years_without_holidays` has every incomplete year from the incident to the last deadline or
@@ -137,7 +145,8 @@ These are proved of the reports that the routes return, for every chain, calenda
   own deadline has passed.
 - There's one just when the holder's contract would pay something, in time, on what has reached the
   holder. Its companies and amount are those that the report shows for that contract, unless a filing
-  is supposed, and `if_filed_on` doesn't change it.
+  is supposed, and `if_filed_on` doesn't change it. The amount is never over the maximum of the
+  contract under which the holder received the claim.
 
 **A chain's gaps**
 - Each company in the middle is compared on its own two contracts and forwarding time, and is listed
@@ -161,12 +170,13 @@ report that's returned, and don't show that one always is. Nothing can tell whet
 called complete really is.
 
 **The database checks at each commit,** whoever wrote it, that a chain has no contract missing from
-its numbering, that a party is in it only once, even as its owner, that a claim's claimant is in its
-chain, that its deliveries run unbroken up that chain from its filing and in order of date, that no
-party is given a blank name or a twin of another's, and that the admin's account stays and has no
-token stored. Tests send it writes that break each of those.
+its numbering, that a party is in it only once, even as its owner, that a maximum is in range, that a
+claim's claimant is in its chain, that its deliveries run unbroken up that chain from its filing and
+in order of date, that no party is given a blank name or a twin of another's, and that the admin's
+account stays and has no token stored. Tests send it writes that break each of those.
 
-**These are only tested:** saving and loading the right rows; today's date in Singapore; the JSON;
+**These are only tested:** saving and loading the right rows; that a contract from before there were
+maximums has none, and that its claims are as they were; today's date in Singapore; the JSON;
 refusing bad input; the order of the exposed companies, and that each is listed once; that a token
 signs in the right account, that every route refuses one that ended during the request, and that an
 outsider can't tell whether there's a claim; that a holiday only goes when it's named for removal,
