@@ -99,7 +99,6 @@ pub fn Calendar.next_last_receipt(self, last: Day, days: Size, deadline: Day) ->
 
   if not @is_working(deadline) { return last }
   next = @forward(last + 1, 0)
-  proof if next > deadline { working_days_add_up(self, last + 1, deadline + 1, next) }
   proof working_days_add_up(self, last + 1, next + 1, deadline + 1)
   next
 }
