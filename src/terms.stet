@@ -90,6 +90,7 @@ pub fn Terms.after_minimum(self, claimed: Money) -> Money {
 
 // What's paid on such a claim.
 pub fn Terms.payable(self, claimed: Money) -> Money {
+  claim result <= claimed
   claim match @maximum {
     some(most) => result.units == min(@after_minimum(claimed).units, most.units)
     none => result == @after_minimum(claimed)
