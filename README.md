@@ -120,54 +120,60 @@ NOTES.md has the rules for counting days, and the limits.
 
 These are proved of the reports that the routes return, for every chain, calendar and claim.
 
+They go by the recorded holidays. Until a company's delivery is recorded, they take it to pass the
+claim on in its recorded forwarding time, even if that day has gone by. **So a report can show a
+contract paying on a claim whose next step is `missed`,** and a company that has no gaps can still
+lose a claim by being slow.
+
 **A claim's report**
-- Filing by `safe_date` meets every deadline above, given the recorded forwarding times and holidays.
-  Filing any later misses one, and it's only null if no day from the incident on would do. The same
-  goes for each contract's `file_by` and its own deadline.
-- The claim starts at its claimant's contract, on the day that it's assessed for. Each contract shows
-  its own parties, deadline and recorded day, and the day on which the claim gets there. That's the
-  recorded day, unless a filing is supposed, or else the estimate from the contract below.
+- Filing by `safe_date` meets every deadline above, and filing any later misses one. It's only null
+  if no day from the incident on would do. The same goes for each contract's `file_by` and its own
+  deadline.
+- The claim starts at its claimant's contract. Each contract shows its own parties, deadline and
+  `delivered_on`. The claim arrives there on that day, or if there's none, on the day estimated from
+  the contract below. An unfiled claim starts today. With `if_filed_on`, it starts on that day, and
+  every later arrival is estimated.
 - It stops at the first contract that excludes it, that it reaches too late or whose minimum it
-  doesn't meet, and nobody above pays anything. Otherwise the contract pays it, less any deductible,
-  or its maximum if that's less. Only what it pays is passed on.
-- No contract pays more than its maximum, and a maximum never stops a claim at its own contract. One
-  that has none takes nothing but its deductible off a claim that it accepts.
+  doesn't meet, and nobody above pays anything.
+- Otherwise a contract takes off any deductible, and pays the rest or its maximum, whichever is less.
+  Only what it pays is passed on. So no contract pays more than its maximum, and one that has no
+  maximum takes off nothing but its deductible.
 - Each charterer is left with just what it can't recover, for the reason shown, and the owner with
   what it pays. Those amounts add up to the claim to the cent, and none is negative.
 - `years_without_holidays` has every incomplete year from the incident to the last deadline or
-  arrival, and no complete one. No holiday in any other incomplete year could make the safe date wrong.
+  arrival, and no complete one. No other incomplete year's holidays could change the safe date or
+  the next step's `due_on`.
 
 **A claim's next step**
-- Delivering by `due_on` meets every deadline above, given the recorded forwarding times and holidays.
-  Delivering any later misses one, and it's only null if no day would do from the one on which the
-  holder got the claim. No holiday in a year that's neither complete nor warned of could make it wrong.
+- Delivering by `due_on` meets every deadline above, and delivering any later misses one. It's only
+  null if no day since the holder got the claim would do.
 - It's `in_time` just when delivering today would meet them all, and `missed` just when the holder's
   own deadline has passed.
-- There's one just when the holder's contract would pay something, in time, on what has reached the
-  holder. Its companies and amount are those that the report shows for that contract, unless a filing
-  is supposed, and `if_filed_on` doesn't change it. The amount is never over the maximum of the
-  contract under which the holder received the claim.
+- A claim has a next step just when the holder's contract would pay something if it were delivered
+  in time. `if_filed_on` doesn't change the step.
+- Its companies and amount are those that the report shows for that contract, without `if_filed_on`.
+  The amount is never over the maximum of the contract below the holder.
 
 **A chain's gaps**
-- Each company in the middle is compared on its own two contracts and forwarding time, and is listed
-  if any gap is found. Nobody else is. Its gaps show each kind, cause and deadline only once.
-- If a claim from below reaches such a company today or later and leaves it with anything, its gaps
-  show that exclusion, that kind's deadline, or a `most_held` of at least that amount. That's for
-  any incident up to `incidents_to`, however old, until the company's own delivery is recorded.
-- Each exclusion and deadline that's shown stops claims that the company has to pay. Some amount
-  leaves it with exactly `most_held`, and `days_short` is exact for the incident shown, which is a
-  worst one and can still be claimed for. This looks at its two contracts alone, so the claim may
-  have to be its own charterer's.
+- Each company in the middle is compared on just its own two contracts and forwarding time, and is
+  listed if it has any gap. Nobody else is. Its gaps show each kind, cause and deadline only once.
+- If a claim from below reaches such a company today or later and leaves it with a cost, its gaps show
+  why: the exclusion, the deadline, or a `most_held` of at least that cost. That's for any incident up
+  to `incidents_to`, however old. A claim that reached it before today isn't covered.
+- Each exclusion and deadline that's shown could cost the company a claim from the one just below it.
+  `days_short` is exact, for the worst of those incidents that can still be claimed for.
+- `most_held` is exactly the most that it can be left with on a claim that's in time and isn't
+  excluded. Claims go up to 1,000,000,000,000.00, so a maximum above with none below puts it near
+  that figure, which hides any deductible.
 - `years_without_holidays` has every incomplete year in which working days were counted, and no
   complete one.
 
 **Access:** every route but /healthz requires a caller who is signed in, and the accounts' routes
-require staff.
+require staff. Working out who is signed in, and whether they're staff, is only tested.
 
-**Where the proofs stop.** They start from the chain, claim, recorded days, holidays, complete years
-and date that a handler passes in, and end before the report is written as JSON. They cover each
-report that's returned, and don't show that one always is. Nothing can tell whether a year that's
-called complete really is.
+**Where the proofs stop.** They start once the records and today's date have been read, and end
+before the report is written as JSON. They don't show that a request always gets a report. Nothing
+can tell whether a year that's called complete really is.
 
 **The database checks at each commit,** whoever wrote it, that a chain has no contract missing from
 its numbering, that a party is in it only once, even as its owner, that a maximum is in range, that a
@@ -175,14 +181,17 @@ claim's claimant is in its chain, that its deliveries run unbroken up that chain
 in order of date, that no party is given a blank name or a twin of another's, and that the admin's
 account stays and has no token stored. Tests send it writes that break each of those.
 
-**These are only tested:** saving and loading the right rows; that a contract from before there were
-maximums has none, and that its claims are as they were; today's date in Singapore; the JSON;
-refusing bad input; the order of the exposed companies, and that each is listed once; that a token
-signs in the right account, that every route refuses one that ended during the request, and that an
-outsider can't tell whether there's a claim; that a holiday only goes when it's named for removal,
-and which years are complete; that each token that works is a listed account's; which deliveries
-and corrections are refused; that each claim with a next step is listed under its status, once and in
-order; and simultaneous edits and retries. The safe date, the amounts and next steps are also compared
-with plain day-by-day models, as drawn runs of changes to holidays, names, accounts and deliveries are
-with plain lists. test/largest.py sends the largest chain through the built server, and test/due.py
-pages through 5,000 due claims, each page within two seconds.
+**These are only tested:**
+- Saving and loading the right rows, today's date in Singapore, the JSON, and refusing bad input.
+- A contract from before there were maximums has none, and its claims are as they were.
+- `GET /due` lists each claim that has a next step under its status, once and in order. Gaps list
+  each exposed company once and in order.
+- Each token that works is a listed account's, and signs in as that account. Every route refuses one
+  that ended during the request, and an outsider can't tell whether there's a claim.
+- A holiday only goes when it's named for removal, and a year is complete only if its last save said so.
+- Which deliveries and corrections are refused, and what simultaneous edits and retries do.
+
+Tests also compare the safe date, the amounts and next steps with plain day-by-day models, and random
+runs of changes to holidays, names, accounts and deliveries with plain lists. test/largest.py sends
+the largest chain through the built server, and test/due.py pages through 5,000 due claims, each page
+within two seconds.
