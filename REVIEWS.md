@@ -63,3 +63,55 @@ worst is first. The companies are those of README.md's example, and today is 202
    leaves Straits with all of it as `too_late`, while the chain shows no gaps.
 9. **An idempotency key is one account's, and is kept for a day.** README.md says neither. The same
    key and claim from a second account made a second claim.
+
+## 2027-01-09, second review, of commit 8f5a62e
+
+One more small bug. No wrong date or amount, lost data or panic was found. The code hasn't changed
+since the review above, so its bug and its nine points still stand.
+
+### What was tried
+All of it was on the built server and Postgres, in places that the first review didn't look.
+- 40,000 random steps that add, correct or delete chains, claims and deliveries. Each status was
+  compared with the one that README.md and NOTES.md call for. Only the bug below differed.
+- Odd PATCH bodies, filters and page sizes. Idempotency keys on PUT and DELETE, with another body, and
+  after the row was deleted.
+- Two servers on one database, with races between them: deleting a party or a chain as it's first used,
+  twin names, PATCHes of different fields, ten people adding holidays, tokens, and one key. No write
+  was lost or done twice.
+- Real upgrades, from the builds of 634da3f, 412b86a, 75179d1 and 738ccd9, with 200 claims each. Every
+  date, amount, token and key carried over, and each old build then refused to start.
+- Cutting the database's connections again and again during 3,000 POSTs of chains. With retries, each
+  was saved once, and whole. A server and a database in other time zones, with day-first dates, gave
+  the example's safe date.
+- The largest chain with 14,500 deliveries. A correction took 0.4 s, or 1.9 s while others delivered.
+
+### Bugs
+1. **Deleting a chain gets 500 once one of its claims has a delivery** (minor).
+   - Input: run all of README.md's example, which ends by recording Straits's delivery. Then send
+     `DELETE /chains/1`.
+   - Right answer: 409. NOTES.md says, "A chain that has claims can't be deleted, or lose one of their
+     claimants. Each gets 409." It does get 409 until the delivery is recorded.
+   - What it did: 500, with `{"error": "it failed"}`, on every try. Nothing was deleted. But the user
+     isn't told why, and a client that retries a 500 will never get through.
+
+### For the owner to decide
+These aren't bugs, but each could hurt a user. The worst is first, and the numbers go on from above.
+
+10. **Closing a staff account may not shut its holder out.** Staff member A issues a token for staff
+    member B's account, and keeps it. The admin closes A's account, and A still has staff access, as B.
+    `GET /accounts` is the same before and after the token is issued, so it only shows when B finds
+    that their own has ended. Should closing an account end the tokens that it issued?
+11. **A pasted name can make a twin that looks the same.** `Straits` with a no-break space after it is
+    accepted beside `Straits`, even in the same chain. Give the twin 1 forwarding day and use it in the
+    example: the safe date is December 28, where the real Straits needs the 23rd. A trailing tab or
+    newline gets through too, as does a name that's only a tab. Should all white space be trimmed?
+12. **An old build that's still running ignores maximums.** It can't start on the new database, but one
+    that was up during the upgrade goes on serving. With a maximum of 30,000, it showed the owner paying
+    42,000.50, and a correction sent to it erased the maximum. Should README.md say to stop it first?
+13. **Paging through /due can miss the most urgent claim.** Read page 1, and then correct the incident
+    of a claim from page 2 so that it's due first. It's on neither page, as NOTES.md warns.
+14. **`GET /chains?ship=` needs the exact name.** `orchid` finds nothing, and `Orchid` misses chains
+    saved as `ORCHID` or with a trailing space. A user may then record the chain a second time.
+15. **/due can get 500 under extreme load.** With 5,000 open claims on the largest chain, a page took
+    3.7 s, and 8 of 16 callers at once got 500 from the server's CPU limit. With 15,000 it took 11 s.
+    There was no failure with 50,000 claims on chains of five, and 20 callers at once.
