@@ -1379,6 +1379,52 @@ test "the database keeps each delivery between the companies that it was made by
   })
 }
 
+// ## Filings
+
+// Adds Kallang and a copy of the chain to README.md's example, and Merlion files with Straits.
+fn with_filing(scene: fn()) {
+  with_example_in_january(() => {
+    expect admin().post("/parties", party("Kallang", 1)).int_at("id") == kallang
+    expect admin().post("/chains", example_chain).int_at("id") == 2
+    expect file_claim(1, "2026-12-22").status() == 200
+    scene()
+  })
+}
+
+fn correct_orchid(party_ids: [Int]) -> Reply {
+  admin().put("/chains/1", plain_chain(party_ids[0], party_ids[1..]))
+}
+
+test "a correction can't change who filed a claim, or who received it" {
+  with_filing(() => {
+    (chain, filed) = (admin().get("/chains/1").body, admin().get("/claims/1").body)
+    expect_conflict(correct_orchid([pacific, straits, kallang, merlion]), "is_filed")
+    expect_conflict(correct_orchid([pacific, kallang, merlion]), "is_filed")
+    expect_conflict(admin().patch("/claims/1", `{"claimant_id": 2}`), "is_filed")
+    expect_conflict(admin().patch("/claims/1", `{"chain_id": 2}`), "is_filed")
+    expect admin().get("/chains/1").body == chain and admin().get("/claims/1").body == filed
+
+    same = admin().patch("/claims/1", `{"chain_id": 1, "claimant_id": 3}`)
+    expect same.status() == 200 and same.text_at("next_step.to.name") == "Pacific"
+    expect step_of(same) == "Straits 42000.50 2026-12-29 2026-12-29 missed"
+  })
+}
+
+test "a chain may change above a filing, and a claim may move as it's unfiled or filed" {
+  with_filing(() => {
+    filed = admin().get("/claims/1").body
+    expect correct_orchid([pacific, kallang, straits, merlion]).status() == 200
+    expect admin().put("/chains/1", example_chain).status() == 200
+
+    unfiled = admin().patch("/claims/1", `{"claimant_id": 2, "filed_on": null}`)
+    expect column(unfiled, "delivered_on") == ["null"]
+    expect admin().patch("/claims/1", `{"claimant_id": 3, "filed_on": "2026-12-22"}`).body == filed
+
+    expect deliver(1, straits, "2026-12-30").status() == 200
+    expect_conflict(admin().patch("/claims/1", `{"claimant_id": 2}`), "has_deliveries")
+  })
+}
+
 // ## Next steps
 
 // The holder, the amount, `due_on`, the deadline and the status.
