@@ -36,6 +36,8 @@
 17. No contract pays more than its maximum on one claim.
 18. A chain that has no maximum keeps every amount, date and outcome that it had before there were
     maximums.
+19. While a claim stays filed, nothing changes who filed it or who received it, whoever else is
+    editing.
 
 ## Other rules
 - To file a claim is to deliver it to the company directly above the claimant, on any day of the

@@ -1335,8 +1335,8 @@ test "if a delivery is recorded just as its claim or chain is corrected, it isn'
     (method, path, body, refusal) = each(
       ("PATCH", "/claims/2", Text(`{"filed_on": null}`), 409),
       ("PATCH", "/claims/2", Text(`{"filed_on": "2027-01-07"}`), 409),
-      ("PATCH", "/claims/2", Text(`{"claimant_id": 3}`), 400),
-      ("PUT", "/chains/2", plain_chain(1, [3, 2, 4]), 409),
+      ("PATCH", "/claims/2", Text(`{"claimant_id": 3, "filed_on": null}`), 400),
+      ("PUT", "/chains/2", plain_chain(3, [4]), 400),
     )
     replies = in_any_order(2, i => {
       if i == 0 { deliver(2, merlion, "2027-01-06") } else { admin().call(method, path, body) }
@@ -1422,6 +1422,138 @@ test "a chain may change above a filing, and a claim may move as it's unfiled or
 
     expect deliver(1, straits, "2026-12-30").status() == 200
     expect_conflict(admin().patch("/claims/1", `{"claimant_id": 2}`), "has_deliveries")
+  })
+}
+
+// A chain's parties, from the owner down. Some leave out a claimant, or make it the owner.
+const lineups: List<List<Int>> = [
+  [1, 2, 3, 4],
+  [2, 3, 4],
+  [1, 3, 4],
+  [1, 3, 2, 4],
+  [1, 2, 4, 3],
+  [1, 2, 3],
+  [2, 4],
+  [4, 1, 3],
+]
+
+type DrawnLineup = Int where 0 <= it <= 7
+type OneOrTwo = Int where 1 <= it <= 2
+type DrawnClaimant = Int where 3 <= it <= 4
+
+// A none is left out of the PATCH. `filed_on` is a date in February, or null.
+data DrawnPatch { chain_id: OneOrTwo?, claimant_id: DrawnClaimant?, filed_on: OneOrTwo?? }
+type Correction = of_chain(OneOrTwo, DrawnLineup) | of_claim(OneOrTwo, DrawnPatch)
+type Corrections = List<Correction> where it.size <= 12
+
+data Placed { chain_id: Int, claimant_id: Int, is_filed: Bool }
+data Filings { chains: List<List<Int>>, claims: List<Placed> }
+
+// A claim's chain, its claimant and the company above. It's none if the claimant isn't a charterer.
+fn Filings.route(self, at: Int) -> (Int, Int, Int)? {
+  Placed { chain_id, claimant_id, .. } = @claims[at]
+  lineup = @chains[chain_id - 1]
+  (chain_id, claimant_id, try lineup.get(try lineup.find(claimant_id) - 1))
+}
+
+// Sends the correction to the server, and makes it here whatever the reply is.
+fn Filings.send(edit self, correction: Correction) -> Reply {
+  match correction {
+    :of_chain(id, n) => {
+      @chains[id - 1] = lineups[n]
+      admin().put("/chains/{id}", plain_chain(lineups[n][0], lineups[n][1..]))
+    }
+    :of_claim(id, patch) => {
+      edit own = @claims[id - 1]
+      var body = json.object()
+      if patch.chain_id is some(chain_id) {
+        own.chain_id = chain_id
+        body = body.put("chain_id", chain_id)
+      }
+
+      if patch.claimant_id is some(claimant_id) {
+        own.claimant_id = claimant_id
+        body = body.put("claimant_id", claimant_id)
+      }
+
+      if patch.filed_on is some(date) {
+        own.is_filed = date is not none
+        body = body.raw("filed_on", json.encode(date.map(n => "2027-02-0{n}")))
+      }
+
+      admin().patch("/claims/{id}", body.finish())
+    }
+  }
+}
+
+test "whatever is corrected, a claim that stays filed keeps who filed it and who received it" (
+  corrections: Corrections,
+) {
+  set_time_limit(5m)
+  with_orchid(() => {
+    expect admin().post("/chains", orchid).int_at("id") == 2
+    for id in [1, 2] {
+      _ = admin().post("/claims", engine_claim.replace("2027-03-01", "2027-02-01"))
+      expect file_claim(id, "2027-02-01").status() == 200
+    }
+
+    var model = Filings {
+      chains: List.filled(2, lineups[0]),
+      claims: List.filled(2, Placed { chain_id: 1, claimant_id: 4, is_filed: true }),
+    }
+
+    for correction in corrections {
+      var wanted = copy model
+      reply = wanted.send(correction)
+      stay_filed = [0, 1].filter(at => model.claims[at].is_filed and wanted.claims[at].is_filed)
+      if [0, 1].any(at => wanted.route(at) is none) {
+        match correction {
+          :of_chain(_, _) => expect reply.status() == 409 and not reply.body.contains("code")
+          :of_claim(_, _) => expect_refusal(reply, "claimant_id")
+        }
+      } else if stay_filed.any(at => wanted.route(at) != model.route(at)) {
+        expect_conflict(reply, "is_filed")
+      } else {
+        expect reply.status() == 200
+        model = wanted
+      }
+
+      for at, own in model.claims {
+        shown = admin().get("/claims/{at + 1}")
+        (from_id, to_id) = (shown.int_at("contracts.0.from.id"), shown.int_at("contracts.0.to.id"))
+        expect model.route(at) == (shown.int_at("chain_id"), from_id, to_id)
+        expect own.is_filed == (shown.json_at("contracts.0.delivered_on") != "null")
+      }
+    }
+  })
+}
+
+test "if a claim is filed just as it or its chain is corrected, it stays as its reply showed it" {
+  with_claim(() => {
+    expect admin().post("/chains", orchid).int_at("id") == 2
+    (method, path, body) = each(
+      ("PATCH", "/claims/1", Text(`{"claimant_id": 3}`)),
+      ("PATCH", "/claims/1", Text(`{"chain_id": 2}`)),
+      ("PUT", "/chains/1", plain_chain(1, [3, 2, 4])),
+    )
+    is_new = method == "PUT" and each(false, true)
+    replies = in_any_order(2, i => {
+      if i == 0 { return admin().call(method, path, body) }
+      if not is_new { return file_claim(1, "2027-03-01") }
+      admin().post("/claims", engine_claim.replace("}", `, "filed_on": "2027-03-01"}`))
+    })
+
+    if replies[0].status() != 200 { expect_conflict(replies[0], "is_filed") }
+    expect admin().get("/claims/{replies[1].int_at("id")}").body == replies[1].body
+  })
+}
+
+test "the database keeps a filed claim's chain and claimant" {
+  with_filing(() => {
+    expect not is_saved("update claim set claimant_id = 2")
+    expect not is_saved("update claim set chain_id = 2, filed_on = '2026-12-23'")
+    expect is_saved("update claim set claimant_id = 2, filed_on = null")
+    expect is_saved("update claim set chain_id = 2, filed_on = '2026-12-23'")
   })
 }
 
@@ -1921,6 +2053,7 @@ fn Trails.apply(edit self, action: TrailAction) {
       other = 7 - @claims[at].claimant
       reply = admin().patch("/claims/{at + 1}", "\{\"claimant_id\": {other}}")
       if @claims[at].days.size > 1 { return expect_conflict(reply, "has_deliveries") }
+      if @claims[at].days.size == 1 { return expect_conflict(reply, "is_filed") }
       @claims[at].claimant = other
     }
     :reorder(n) => {
@@ -1930,6 +2063,12 @@ fn Trails.apply(edit self, action: TrailAction) {
         if own.days.size > 1
             and own.way_up(orders[n]).first_items(reached) != own.way_up(@order)[..reached] {
           return expect_conflict(reply, "has_deliveries")
+        }
+      }
+
+      for own in @claims {
+        if own.days.size == 1 and own.way_up(orders[n])[1] != own.way_up(@order)[1] {
+          return expect_conflict(reply, "is_filed")
         }
       }
 
