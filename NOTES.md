@@ -92,6 +92,8 @@
 - A request that's wrong in itself gets its 400 before any `out_of_order` or `has_deliveries`. So
   does a delivery by a party that doesn't exist. Removing a delivery that isn't recorded gets 404,
   whoever the party is.
+- `is_filed` is the last refusal. A correction that also breaks another rule gets that one's 400,
+  `has_deliveries`, or the plain 409 for taking any claimant out of its chain.
 - A correction may add, drop or change companies below a claim's claimant, or above the last that
   received it. That last one may become the owner. If it was the owner and is put under a new one,
   it may have a next step.

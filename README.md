@@ -84,6 +84,10 @@ another party's only in those spaces or in the case of A to Z gets 409, with the
 pays its maximum is still `accepted`, and only what it pays goes on up. If Straits's contract in the
 example had one of 30,000, Pacific would be left with that, and Straits with 12,000.50.
 
+**A filed claim** can't change its chain or claimant, except in the request that clears its
+`filed_on` or sets it on an unfiled claim. Nor can a correction to its chain change the company
+directly above its claimant. Those get 409, with the code `is_filed`.
+
 **A delivery** is by a charterer above the claimant, on any day up to today, or else it gets 400. The
 filing and each delivery below it come first, days never go backward up the chain, and only the
 highest can be removed. Otherwise it's 409, with the code `out_of_order`. A claim that has deliveries
@@ -177,9 +181,10 @@ can tell whether a year that's called complete really is.
 
 **The database checks at each commit,** whoever wrote it, that a chain has no contract missing from
 its numbering, that a party is in it only once, even as its owner, that a maximum is in range, that a
-claim's claimant is in its chain, that its deliveries run unbroken up that chain from its filing and
-in order of date, that no party is given a blank name or a twin of another's, and that the admin's
-account stays and has no token stored. Tests send it writes that break each of those.
+claim's claimant is in its chain, that neither of those changes while it stays filed, that its
+deliveries run unbroken up that chain from its filing and in order of date, that no party is given a
+blank name or a twin of another's, and that the admin's account stays and has no token stored. Tests
+send it writes that break each of those.
 
 **These are only tested:**
 - Saving and loading the right rows, today's date in Singapore, the JSON, and refusing bad input.
@@ -189,9 +194,10 @@ account stays and has no token stored. Tests send it writes that break each of t
 - Each token that works is a listed account's, and signs in as that account. Every route refuses one
   that ended during the request, and an outsider can't tell whether there's a claim.
 - A holiday only goes when it's named for removal, and a year is complete only if its last save said so.
+- No correction to a chain changes the company that a claim was filed with.
 - Which deliveries and corrections are refused, and what simultaneous edits and retries do.
 
 Tests also compare the safe date, the amounts and next steps with plain day-by-day models, and random
-runs of changes to holidays, names, accounts and deliveries with plain lists. test/largest.py sends
-the largest chain through the built server, and test/due.py pages through 5,000 due claims, each page
-within two seconds.
+runs of changes to holidays, names, accounts, filings and deliveries with plain lists.
+test/largest.py sends the largest chain through the built server, and test/due.py pages through 5,000
+due claims, each page within two seconds.

@@ -10,6 +10,7 @@ import server/row_ids { Id }
 import server/verbs { Verbs }
 import ./access { Chains, Member, Parties }
 import ./deliveries
+import ./filings
 import ./parties { Name, Party }
 import ./refusals { bad_field }
 import ./schedule { Link }
@@ -138,6 +139,7 @@ fn add_chain(member: Member, edit tx: Tx, new: NewChain) -> Created<Chain> {
 fn replace_chain(member: Member, edit tx: Tx, id: Id<Chains>, new: NewChain) -> Chain {
   check_parties(member, edit tx, new)
   deliveries.check_chain(member, edit tx, id, new.party_ids())
+  filings.check_chain(member, edit tx, load(member, edit tx, id), new.party_ids())
   tx.must_change("""
     update {access.chains(member)} set ship = {new.ship}, owner_id = {new.owner_id} where id = {id}
     """)

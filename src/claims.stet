@@ -14,6 +14,7 @@ import ./access { Chains, Claims, Member, Parties }
 import ./calendar { Calendar, today }
 import ./chains { Chain }
 import ./deliveries
+import ./filings
 import ./holidays { Year }
 import ./next_step { NextStep }
 import ./refusals { bad_field }
@@ -205,6 +206,7 @@ fn change_claim(
   changed = Claim { id, details: patch.applied_to(saved.details) }
   check_details(member, edit tx, changed.details)
   deliveries.check_claim(member, edit tx, saved, changed.details)
+  filings.check_claim(saved.details, changed.details)
   tx.save(access.claims(member), saved, changed)
   load_view(member, edit tx, changed)
 }

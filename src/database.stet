@@ -189,5 +189,13 @@ pub Migrations is db.Schema {
           check (maximum between 0.01 and 1000000000000)
         """,
     ).block_rollback(),
+    db_rules.on_update(
+      "filed_claim_keeps_its_claimant",
+      "claim",
+      """
+        old.filed_on is null or new.filed_on is null
+          or (new.chain_id = old.chain_id and new.claimant_id = old.claimant_id)
+        """,
+    ),
   ]
 }
