@@ -131,6 +131,44 @@ test "the admin sees an account that staff added, and can close it or theirs" {
   })
 }
 
+fn add_staff(names: [Str]) {
+  for name in names {
+    body = json.object().text("name", name).text("role", "staff").finish()
+    expect admin().post("/accounts", body).status() == 201
+  }
+}
+
+fn holder_of(reply: Reply) -> TestClient { with_token("holder", reply.text_at("token")) }
+fn issue(by: TestClient, id: Int) -> TestClient { holder_of(by.post("/accounts/{id}/token", "")) }
+
+fn sign_in_statuses(clients: [TestClient]) -> List<Int> {
+  clients.map(client => client.get("/parties").status())
+}
+
+test "closing an account ends the tokens that came from it, even through one that's been replaced" {
+  with_server(() => {
+    add_staff(["A", "B", "C", "D"])
+    a = issue(admin(), 2)
+    c = issue(issue(a, 3), 4)
+    d = issue(c, 5)
+    b = issue(admin(), 3)
+    expect sign_in_statuses([a, b, c, d]) == [200, 200, 200, 200]
+
+    expect admin().delete("/accounts/2").status() == 204
+    expect sign_in_statuses([a, b, c, d]) == [401, 200, 401, 401]
+    expect listed_accounts()[1..].map(account => "{account.name} {account.has_token}")
+      == ["B true", "C false", "D false"]
+    expect sign_in_statuses([issue(admin(), 4)]) == [200]
+
+    // D's new token owes nothing to C, who issued its last one.
+    from_b = issue(b, 5)
+    expect admin().delete("/accounts/4").status() == 204
+    expect sign_in_statuses([from_b]) == [200]
+    expect b.delete("/accounts/3").status() == 204
+    expect sign_in_statuses([b, from_b]) == [401, 401]
+  })
+}
+
 data ListedAccount is Json { id: Int, name: Text, role: Role, has_token: Bool }
 
 // Follows the list through pages of two.
