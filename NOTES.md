@@ -38,6 +38,8 @@
     maximums.
 19. While a claim stays filed, nothing changes who filed it or who received it, whoever else is
     editing.
+20. Once an account is closed, no token works that came from it, directly or through other tokens,
+    since issuers were first recorded.
 
 ## Other rules
 - To file a claim is to deliver it to the company directly above the claimant, on any day of the

@@ -125,8 +125,9 @@ test "the admin sees an account that staff added, and can close it or theirs" {
     expect ann.get("/parties").status() == 401
     expect admin().delete("/accounts/2").status() == 404
     expect admin().post("/accounts/2/token", "").status() == 404
+    expect bob.get("/parties").status() == 401
+    expect issue(admin(), 3).get("/parties").text_at("items.0.name") == "Straits"
     expect admin().get("/accounts").json_at("items") == "[{rows[0]},{rows[2]},{rows[3]}]"
-    expect bob.get("/parties").text_at("items.0.name") == "Straits"
     expect admin().delete("/accounts/1").status() == 409
   })
 }
@@ -186,11 +187,23 @@ type AccountAction = add(Role) | issue(DrawnId) | close(DrawnId)
 
 // Each is done with one of the tokens that have been issued so far, even one that has ended.
 type AccountActions = List<(u8, AccountAction)> where it.size <= 12
-data Holder { id: Int, client: TestClient, is_current: Bool = true }
 
-test "whoever adds or closes accounts, each token that works is a listed account's" (
+// `issued_with` is the place, among all tokens so far, of the one that asked for this.
+data Holder { id: Int, client: TestClient, issued_with: Int? = none, is_current: Bool = true }
+
+// Whether the token at this place is that account's, or leads back to one that was.
+fn came_from(holders: [Holder], at: Int, id: Int) -> Bool {
+  holders[at].id == id or (holders[at].issued_with is some(used) and came_from(holders, used, id))
+}
+
+test "each token that works is a listed account's, and came from no account that's been closed" (
   actions: AccountActions,
+  starts_with_handover: Bool,
 ) {
+  set_time_limit(5m)
+
+  // Ann issues account 3's token, which is used to issue account 4's.
+  handover: AccountActions = [(0, :add(:staff)), (0, :add(:staff)), (1, :issue(3)), (2, :issue(4))]
   with_server(() => {
     var holders: List<Holder> = [
       Holder { id: 1, client: admin() },
@@ -200,8 +213,9 @@ test "whoever adds or closes accounts, each token that works is a listed account
       ListedAccount { id: 1, name: "admin", role: :staff, has_token: true },
       ListedAccount { id: 2, name: "ann", role: :staff, has_token: true },
     ]
-    for (pick, action) in actions {
-      by = holders[Int(pick) % holders.size]
+    for (pick, action) in if starts_with_handover { handover + actions } else { actions } {
+      used = Int(pick) % holders.size
+      by = holders[used]
       reply = match action {
         :add(role) => by.client.post(
           "/accounts",
@@ -235,13 +249,18 @@ test "whoever adds or closes accounts, each token that works is a listed account
               if holder.id == id { holder.is_current = false }
             }
 
-            holders.push(Holder { id, client: with_token("new", reply.text_at("token")) })
+            holders.push(Holder { id, client: holder_of(reply), issued_with: used })
           }
           :close(id) => {
             expect reply.status() == 204
             model.retain(account => account.id != id)
-            for edit holder in holders {
-              if holder.id == id { holder.is_current = false }
+            for at in 0..holders.size {
+              if came_from(holders, at, id) { holders[at].is_current = false }
+            }
+
+            for edit account in model {
+              account.has_token =
+                holders.any(holder => holder.id == account.id and holder.is_current)
             }
           }
         }
@@ -269,6 +288,41 @@ test "an account that's closed just as it's issued a token is left with none tha
     if replies[1].status() == 201 {
       expect with_token("new", replies[1].text_at("token")).get("/parties").status() == 401
     }
+  })
+}
+
+test "a token that's issued just as an account is closed only works if it didn't come from there" {
+  with_server(() => {
+    add_staff(["A", "B", "C"])
+    a = issue(admin(), 2)
+    b = issue(a, 3)
+    (issuer, id) = (each(0..3), each(3, 4))
+    replies = in_any_order(2, i => {
+      if i == 0 { return admin().delete("/accounts/2") }
+      [admin(), a, b][issuer].post("/accounts/{id}/token", "")
+    })
+
+    expect replies[0].status() == 204 and sign_in_statuses([a, b]) == [401, 401]
+    if issuer == 0 or replies[1].status() != 401 {
+      expect sign_in_statuses([holder_of(replies[1])]) == [if issuer == 0 { 200 } else { 401 }]
+    }
+
+    expect listed_accounts().count(account => account.has_token) == 1 + Int(issuer == 0)
+  })
+}
+
+test "a token that an older build issued outlasts its issuer, but not its own account" {
+  older: Sql = """
+    insert into account (name, role) values ('A', 'staff'), ('B', 'staff'), ('C', 'staff');
+    update account set token_hash = sha256(convert_to('the token of ' || name, 'utf8')) where id > 1
+    """
+  test_db.run(main, database.Migrations.steps[..19], inserts: [older], () => {
+    (a, b) = (with_token("A", "the token of A"), with_token("B", "the token of B"))
+    c = issue(b, 4)
+    expect admin().delete("/accounts/2").status() == 204
+    expect sign_in_statuses([a, b, c]) == [401, 200, 200]
+    expect admin().delete("/accounts/3").status() == 204
+    expect sign_in_statuses([b, c]) == [401, 401]
   })
 }
 
@@ -772,6 +826,17 @@ test "the database keeps the admin's account, since its token works without one"
     _ = add_member("ann")
     expect not is_saved("delete from account where id = 1")
     expect is_saved("delete from account where id = 2")
+  })
+}
+
+test "the database keeps an account for as long as a token that came from it" {
+  with_server(() => {
+    add_staff(["A", "B", "C"])
+    _ = issue(issue(issue(admin(), 2), 3), 4)
+    _ = issue(admin(), 3)
+    for id in [2, 3] { expect not is_saved("delete from account where id = {id}") }
+    _ = issue(admin(), 4)
+    for id in [2, 3] { expect is_saved("delete from account where id = {id}") }
   })
 }
 
