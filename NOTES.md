@@ -80,6 +80,11 @@
   one, or closing that account, gets 409.
 - Staff may close their own account. No record of a closed account is kept, and its id isn't used
   again. The accounts that it added stay open.
+- A token that an account issues to itself comes from all that its last one came from. So replacing
+  your own token doesn't free it from its issuer, and closing that issuer ends it, even if it's you who
+  closes them.
+- A build from before tokens had issuers won't start on this database, since it would close an
+  account without ending the tokens that came from it.
 - Twins and blank names that are already recorded stay. Each can be saved under exactly the name that
   it has, or be renamed to one that's free, but a twin can't just change its case. Any other old
   name loses its outer spaces when its party is next saved.

@@ -56,7 +56,7 @@ to pass as `?after=`. A POST that's repeated with the same `idempotency-key` hea
 | Route | What it does |
 |-|-|
 | `POST /accounts`, `POST /accounts/:id/token` | Staff add a `name` with a `role` of `member` or `staff`, and issue its token, which ends the last one |
-| `GET /accounts`, `DELETE /accounts/:id` | Staff list each account's `id`, `name`, `role` and `has_token`, and close any but the admin's. That ends its token for good, and keeps all that it recorded |
+| `GET /accounts`, `DELETE /accounts/:id` | Staff list each account's `id`, `name`, `role` and `has_token`, and close any but the admin's. That keeps all that it recorded |
 | `GET`, `PUT /holidays/:year` | A year's public holidays, as `days`, and whether that list `is_complete`. A save may have `removing` too |
 | `GET`, `POST /parties`; `PUT`, `DELETE /parties/:id` | Companies, and the working days that each needs to forward a claim |
 | `GET /chains?ship=`, `POST /chains`; `GET`, `PUT`, `DELETE /chains/:id` | Chains, with the owner's contract first |
@@ -65,6 +65,12 @@ to pass as `?after=`. A POST that's repeated with the same `idempotency-key` hea
 | `PUT`, `DELETE /claims/:id/deliveries/:party_id` | The day, `delivered_on`, on which that company delivered the claim to the one above it. A save returns the claim |
 | `GET /due?status=&party_id=` | The claims whose next step is `in_time` or `late`, or has the given status, or is that company's. They're in order of `due_on`, with nulls first, and then of id |
 | `GET /healthz` | Only tells that the server is up, and not its database |
+
+**Closing an account** ends its token for good. It also ends every token that it issued, and every
+token that was issued by using one of those, at any remove, even if one in between has been replaced.
+The other accounts stay open, with `has_token` false until they're given new tokens. Replacing a token
+ends only that one. **A token from a build that didn't record issuers has no known issuer,** so it
+works until it's replaced or its own account is closed.
 
 **A save of a year** lists all of its `days`. If it leaves out a recorded holiday, it gets 409 with a
 message that names each such day, and changes nothing. To drop a holiday, list it in `removing`. A day
@@ -183,8 +189,8 @@ can tell whether a year that's called complete really is.
 its numbering, that a party is in it only once, even as its owner, that a maximum is in range, that a
 claim's claimant is in its chain, that neither of those changes while it stays filed, that its
 deliveries run unbroken up that chain from its filing and in order of date, that no party is given a
-blank name or a twin of another's, and that the admin's account stays and has no token stored. Tests
-send it writes that break each of those.
+blank name or a twin of another's, that no account goes while a token lists it as an issuer, and that
+the admin's account stays and has no token stored. Tests send it writes that break each of those.
 
 **These are only tested:**
 - Saving and loading the right rows, today's date in Singapore, the JSON, and refusing bad input.
@@ -193,6 +199,7 @@ send it writes that break each of those.
   each exposed company once and in order.
 - Each token that works is a listed account's, and signs in as that account. Every route refuses one
   that ended during the request, and an outsider can't tell whether there's a claim.
+- Each token's issuers are recorded, so closing an account ends just the tokens that came from it.
 - A holiday only goes when it's named for removal, and a year is complete only if its last save said so.
 - No correction to a chain changes the company that a claim was filed with.
 - Which deliveries and corrections are refused, and what simultaneous edits and retries do.

@@ -73,6 +73,8 @@ pub Member is verbs.Caller<Bearer> {
 // One of the staff, with a current token.
 pub check Staff { by: http.Staff<Bearer> }
 
+pub fn Staff.account_id(self) -> Int { http.caller_of_staff(@by).id.account_id }
+
 pub Staff is verbs.Caller<Bearer> {
   checks = ["current token"]
 

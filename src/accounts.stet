@@ -48,19 +48,29 @@ fn replace_token(staff: Staff, edit tx: Tx, id: Int) -> http.Response {
     fail error.conflict("to replace the admin's token, change ADMIN_TOKEN", code: "is_admin")
   }
 
+  // The new token takes over the issuers of the caller's, since that one may be replaced first.
+  accounts = access.accounts_for_staff(staff)
+  issuers = tx.all<Int>("""
+    select distinct unnest(token_issuers || id) from {accounts} where id = {staff.account_id()}
+    """)
+
   token = auth.new_token()
-  tx.must_change(
-    "update {access.accounts_for_staff(staff)} set token_hash = {token.hash} where id = {id}"
-  )
+  tx.must_change("""
+    update {accounts} set token_hash = {token.hash}, token_issuers = {issuers}::int8[] where id = {id}
+    """)
   http.json_with_token(201, "token", token)
 }
 
-// The token's hash is in the same row, so it can't outlast the account. Nothing else refers to that
-// row, and its id is never used again.
+// Every token that came from the account ends too. Its own token's hash is in the same row, so that
+// can't outlast it. Its id is never used again.
 fn close_account(staff: Staff, edit tx: Tx, id: Int) {
   if id == access.admin_id {
     fail error.conflict("the admin's account can't be closed", code: "is_admin")
   }
 
-  tx.must_change("delete from {access.accounts_for_staff(staff)} where id = {id}")
+  accounts = access.accounts_for_staff(staff)
+  tx.execute("""
+    update {accounts} set token_hash = null, token_issuers = '\{}' where {id} = any(token_issuers)
+    """)
+  tx.must_change("delete from {accounts} where id = {id}")
 }

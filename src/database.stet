@@ -197,5 +197,17 @@ pub Migrations is db.Schema {
           or (new.chain_id = old.chain_id and new.claimant_id = old.claimant_id)
         """,
     ),
+
+    // The account that issued this one's token, and all the issuers of the token that it used to do
+    // so. An older build would leave those tokens working when it closes one, so it must not start.
+    db.step(
+      "add_token_issuers",
+      "alter table account add column token_issuers bigint[] not null default '\{}'",
+    ).block_rollback(),
+    db_rules.on_delete(
+      "no_token_outlasts_an_issuer",
+      "account",
+      "not exists (select 1 from account other where old.id = any(other.token_issuers))",
+    ),
   ]
 }
