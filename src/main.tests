@@ -392,6 +392,28 @@ test "a company can't be recorded again in another case or with spaces, nor with
   })
 }
 
+test "a name that's pasted with other white space is a twin, or blank" {
+  with_example(() => {
+    expect admin().post("/parties", party("Kallang", 1)).int_at("id") == 4
+    for name in ["Straits\u{a0}", "straits\t", "Straits\n", "\u{3000}Straits"] {
+      expect_name_taken(admin().post("/parties", party(name, 1)))
+      expect_name_taken(admin().put("/parties/4", party(name, 1)))
+    }
+
+    for name in ["\t", "\u{a0} "] {
+      expect_refusal(admin().post("/parties", party(name, 1)), "name")
+    }
+
+    expect admin().post("/parties", party("\tLion  City\u{a0}", 1)).status() == 201
+    for name in ["Lion City", "lion\u{a0}city"] {
+      expect_name_taken(admin().post("/parties", party(name, 1)))
+    }
+
+    expect admin().post("/parties", party("LionCity", 1)).status() == 201
+    expect party_names()[3..] == ["Kallang", "Lion  City", "LionCity"]
+  })
+}
+
 test "a name's outer spaces don't count toward its limit, and a ship's are kept" {
   with_orchid(() => {
     longest = "船".repeat(200)
