@@ -26,7 +26,7 @@
 11. A recorded holiday is never lost unless someone names it for removal, even when two people save
     at once.
 12. No party is added under, or renamed to, a name that's the same as another's apart from the case
-    of A to Z and outer spaces.
+    of A to Z, white space at its ends, and the kind and length of each run of white space inside it.
 13. Every token that works belongs to an account that staff can see in the list.
 14. If the holder delivers a claim by `due_on`, it meets every deadline above, given the recorded
     forwarding times. Any later, and it misses one.

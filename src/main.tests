@@ -445,33 +445,90 @@ test "twins and blank names that an older build saved stay, and can be given a f
   })
 }
 
-// Names with the same `company` are twins. Only the case of A to Z and outer spaces don't count.
-table Spelling   | typed: Str | saved: Str | company: Int {
-  plain          | "Kai Li"   | "Kai Li"   | 1
-  lower          | "kai li "  | "kai li"   | 1
-  upper          | "  KAI LI" | "KAI LI"   | 1
-  inner_spaces   | "Kai  Li " | "Kai  Li"  | 2
-  accented       | "Éa"       | "Éa"       | 3
-  accented_upper | " ÉA"      | "ÉA"       | 3
-  accented_lower | "éa"       | "éa"       | 4
-  one_space      | " "        | ""         | 0
-  two_spaces     | "  "       | ""         | 0
+test "twins that an older build didn't see as twins stay, and so do their claims" {
+  older: Sql = """
+    insert into party (name, forwarding_days)
+    values ('Pacific', 0), ('Straits', 3), ('Straits' || chr(160), 1), ('Merlion' || chr(9), 2);
+    with added as (insert into chain (ship, owner_id) values ('Orchid', 1))
+    insert into contract select 1, n, n + 2, 30, 30, 0, false, '\{}', '\{}' from generate_series(0, 2) n;
+    insert into claim (chain_id, claimant_id, kind, cause, amount, incident_on, filed_on)
+    values (1, 4, 'fuel', 'off_spec', 100, '2027-02-22', '2027-02-22')
+    """
+  test_db.run(main, database.Migrations.steps[..19], inserts: [older], () => {
+    names: List<Text> = ["Pacific", "Straits", "Straits\u{a0}", "Merlion\t"]
+    expect party_names() == names
+    expect column(admin().get("/claims/1"), "arrives_on")
+      == ["2027-02-22", "2027-02-23", "2027-02-26"]
+    for at, name in names {
+      expect admin().put("/parties/{at + 1}", party(name, 4)).int_at("forwarding_days") == 4
+    }
+
+    expect_name_taken(admin().put("/parties/3", party("Straits\t", 4)))
+    expect party_names() == names[..3] + ["Merlion"]
+  })
+}
+
+// Every character that Unicode calls white space.
+fn white_space() -> List<Char> {
+  var found = List<Char>()
+  for code in 0..=0xffff {
+    if Char.of(u32(code)) is some(c) and c.is_space() { found.push(c) }
+  }
+
+  expect found.size == 25
+  found
+}
+
+test "any white space comes off a name's ends, and a run of it inside counts as one space" {
+  with_server(() => {
+    expect admin().post("/parties", party("Lion City", 1)).int_at("id") == 1
+    expect admin().post("/parties", party("Keppel", 1)).int_at("id") == 2
+    for c in white_space() {
+      expect_refusal(admin().post("/parties", party("{c}", 1)), "name")
+      for twin in ["{c}Lion City{c}", "lion{c}city", "Lion{c} {c}City"] {
+        expect_name_taken(admin().post("/parties", party(twin, 1)))
+      }
+
+      longest = "{"船".repeat(197)}{c}{c}船"
+      expect admin().put("/parties/2", party("{c} {longest} {c}", 1)).text_at("name") == longest
+      expect_refusal(admin().put("/parties/2", party("s{longest}", 1)), "name")
+    }
+  })
+}
+
+// Names with the same `company` are twins. Only the case of A to Z, outer white space and the kind
+// and length of an inner run of it don't count.
+table Spelling   | typed: Str        | saved: Str       | company: Int {
+  plain          | "Kai Li"          | "Kai Li"         | 1
+  lower          | "kai li "         | "kai li"         | 1
+  upper          | "  KAI LI"        | "KAI LI"         | 1
+  inner_spaces   | "Kai  Li "        | "Kai  Li"        | 1
+  pasted         | "\tKai\u{a0}Li\n" | "Kai\u{a0}Li"    | 1
+  joined         | "KaiLi\u{3000}"   | "KaiLi"          | 2
+  accented       | "Éa"              | "Éa"             | 3
+  accented_upper | " ÉA"             | "ÉA"             | 3
+  accented_lower | "éa"              | "éa"             | 4
+  zero_width     | "Kai Li\u{200b}"  | "Kai Li\u{200b}" | 5
+  marked         | "\u{feff}"        | "\u{feff}"       | 6
+  one_space      | " "               | ""               | 0
+  two_spaces     | "  "              | ""               | 0
+  tab            | "\t"              | ""               | 0
 }
 
 // It adds a party, or else saves the one at that place in the list.
 data DrawnParty { at: DrawnPlace?, name: Spelling }
-type DrawnPlace = Int where 0 <= it <= 4
+type DrawnPlace = Int where 0 <= it <= 6
 type DrawnParties = List<DrawnParty> where it.size <= 10
 data ModelParty { id: Int, name: Text, company: Int }
 
 test "whatever is added or renamed, no party gains a twin or a blank name" (saves: DrawnParties) {
   older: Sql = """
     insert into party (name, forwarding_days)
-    values ('Kai Li', 1), ('kai li ', 1), (' ', 1), (' ÉA', 1)
+    values ('Kai Li', 1), ('kai li ', 1), (' ', 1), (' ÉA', 1), ('Kai  Li ', 1), (chr(9), 1)
     """
   test_db.run(main, database.Migrations.steps[..10], inserts: [older], () => {
     var model = List<ModelParty>()
-    for at, name in [Spelling.plain, :lower, :one_space, :accented_upper] {
+    for at, name in [Spelling.plain, :lower, :one_space, :accented_upper, :inner_spaces, :tab] {
       model.push(ModelParty { id: at + 1, name: name.typed, company: name.company })
     }
 
@@ -504,14 +561,14 @@ test "whatever is added or renamed, no party gains a twin or a blank name" (save
 test "of two people who give parties the same name at once, only one does" {
   with_server(() => {
     add_parties()
-    names = ["Straits", each("Straits", "straits ")]
+    names = ["Lion City", each("Lion City", "lion city ", "Lion\u{a0}City")]
     renames = each(0..3)
     replies = in_any_order(2, i => {
       if i < renames { return admin().put("/parties/{i + 1}", party(names[i], 1)) }
       admin().post("/parties", party(names[i], 1))
     })
 
-    expect party_names().count(name => name.trim().lower_ascii() == "straits") == 1
+    expect party_names().count(name => name.lower_ascii().starts_with("lion")) == 1
     expect_name_taken(replies[if replies[0].status() < 300 { 1 } else { 0 }])
   })
 }
@@ -872,6 +929,28 @@ test "the database gives no party a twin, a blank name or outer spaces" {
 
     expect is_saved("update party set name = 'OWNER' where id = 1")
     expect is_saved("insert into party (name, forwarding_days) values ('Keppel', 1)")
+  })
+}
+
+test "the database takes just what Unicode calls white space for white space" {
+  with_server(() => {
+    expect admin().post("/parties", party("Lion City", 1)).int_at("id") == 1
+    expect admin().post("/parties", party("Keppel", 1)).int_at("id") == 2
+    spaces = white_space()
+    for c in spaces {
+      for name in ["{c}", "{c}Kallang", "Kallang{c}", "lion{c}{c}city"] {
+        expect not is_saved("insert into party (name, forwarding_days) values ({name}, 1)")
+        expect not is_saved("update party set name = {name} where id = 2")
+      }
+    }
+
+    // Each other character, up to and beyond the last of them, makes a name of its own.
+    codes = spaces.map(c => Int(c))
+    expect is_saved("""
+      insert into party (name, forwarding_days)
+      select 'Lion City' || chr(n), 1 from generate_series(1, 12300) n
+      where n <> all({codes}) and n not between ascii('A') and ascii('Z')
+      """)
   })
 }
 
@@ -2043,6 +2122,7 @@ const model_forwarding_days = [0, 9, 2, 3, 7]  // by id, as in `add_parties`
 
 type DrawnDate = Int where 1 <= it <= 13
 type DrawnClaim = Int where 0 <= it <= 1
+type DrawnWait = Int where 0 <= it <= 4
 type DrawnMaximum = Int where 1 <= it <= 4
 
 data DrawnTerms {
@@ -2056,7 +2136,7 @@ type DrawnOrder = Int where 0 <= it <= 4
 const orders: List<List<Int>> = [[1, 2, 3, 4], [2, 3, 4], [2, 1, 3, 4], [1, 3, 2, 4], [1, 2, 4, 3]]
 
 type TrailAction =
-  | pass_on(DrawnClaim, DrawnPlace)
+  | pass_on(DrawnClaim, DrawnWait)
   | record(DrawnClaim, DrawnId, DrawnDate)
   | remove(DrawnClaim, DrawnId)
   | refile(DrawnClaim, DrawnDate?)
