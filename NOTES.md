@@ -87,9 +87,9 @@
   account without ending the tokens that came from it.
 - Twins and blank names that are already recorded stay. Each can be saved under exactly the name that
   it has, or be renamed to one that's free, but a twin can't just change its case. Any other old
-  name loses its outer spaces when its party is next saved.
-- Only the ordinary space is taken off a party's name, and before its length is counted. Tabs and
-  no-break spaces stay, and so do the spaces around a ship's or an account's name.
+  name loses its outer white space when its party is next saved.
+- White space comes off the ends of a party's name before its length is counted. It stays around a
+  ship's or an account's name.
 - The owner can't claim.
 - A party that's in a chain can't be deleted. A chain that has claims can't be deleted, or lose one
   of their claimants. Each gets 409.

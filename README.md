@@ -7,9 +7,9 @@ what's due next. It also shows mismatched terms before there's any claim.
 
 ## Running it
 
-Build it with `stet release`, which writes the program to out/. It needs Postgres 14 or later, and
-makes its own tables. It listens on 127.0.0.1:8080, unless you set HOST or PORT. To reach it by a
-name, list that in HOSTS.
+Build it with `stet release`, which writes the program to out/. It needs a UTF8 database on Postgres
+14 or later, and makes its own tables. It listens on 127.0.0.1:8080, unless you set HOST or PORT. To
+reach it by a name, list that in HOSTS.
 
     export ADMIN_TOKEN=$(openssl rand -hex 16)
     DATABASE_URL=postgres://… out/main
@@ -78,8 +78,11 @@ there that isn't recorded is ignored, so a save can be repeated, and a day in bo
 A year is only complete if its latest save said `"is_complete": true`, which needs at least one holiday.
 Its holidays count as days off either way.
 
-**A party's name** is saved without spaces at either end, and can't be blank. One that differs from
-another party's only in those spaces or in the case of A to Z gets 409, with the code `name_taken`.
+**A party's name** is saved without white space at either end, and can't be blank. That's all that
+Unicode calls white space, such as tabs and no-break spaces. Inside a name it's saved as typed, but any
+run of it counts as one space. A name that's then the same as another party's, apart from the case of
+A to Z, gets 409, with the code `name_taken`. **Other characters that look alike or don't show still
+make a different name,** such as a Cyrillic `а` or a zero-width space.
 
 **A contract's terms** need `deadline_days`, in calendar days after the incident. They may have a
 `minimum`, `minimum_is_deductible`, `maximum`, `excluded_kinds` (`breakdown` or `fuel`) and

@@ -209,5 +209,42 @@ pub Migrations is db.Schema {
       "account",
       "not exists (select 1 from account other where old.id = any(other.token_issuers))",
     ),
+
+    // These replace the index and the rules that only knew the ordinary space. The pattern is a run
+    // of Unicode's white space. A rule can only call built-in functions, so each spells it out.
+    db.step(
+      "index_party_by_name_key",
+      """
+        create index party_by_name_key on party (lower(btrim(regexp_replace(name,
+          e'[\\t-\\r \\u0085\\u00a0\\u1680\\u2000-\\u200a\\u2028\\u2029\\u202f\\u205f\\u3000]+', ' ', 'g')) collate "C"));
+        drop index party_by_name
+        """,
+    ),
+    db_rules.on_insert(
+      "new_party_has_own_name_key",
+      "party",
+      """
+        exists (select 1 from (select
+            e'[\\t-\\r \\u0085\\u00a0\\u1680\\u2000-\\u200a\\u2028\\u2029\\u202f\\u205f\\u3000]+' as run) space
+          where new.name <> '' and left(new.name, 1) || right(new.name, 1) !~ space.run
+            and not exists (select 1 from party other where other.id <> new.id
+              and lower(btrim(regexp_replace(other.name, space.run, ' ', 'g')) collate "C")
+                = lower(regexp_replace(new.name, space.run, ' ', 'g') collate "C")))
+        """,
+    ),
+    db_rules.on_update(
+      "renamed_party_has_own_name_key",
+      "party",
+      """
+        new.name = old.name or exists (select 1 from (select
+            e'[\\t-\\r \\u0085\\u00a0\\u1680\\u2000-\\u200a\\u2028\\u2029\\u202f\\u205f\\u3000]+' as run) space
+          where new.name <> '' and left(new.name, 1) || right(new.name, 1) !~ space.run
+            and not exists (select 1 from party other where other.id <> new.id
+              and lower(btrim(regexp_replace(other.name, space.run, ' ', 'g')) collate "C")
+                = lower(regexp_replace(new.name, space.run, ' ', 'g') collate "C")))
+        """,
+    ),
+    db_rules.drop("new_party_has_own_name"),
+    db_rules.drop("renamed_party_has_own_name"),
   ]
 }

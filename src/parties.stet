@@ -2,6 +2,7 @@
 import error
 import json { Json }
 import sql { Row }
+import unicode
 import server/db { Page, Tx }
 import server/http { Created }
 import server/owned
@@ -23,10 +24,9 @@ pub type Name = Text where 1 <= it.char_count() <= 200
 pub data Party is Json, Row { id: Id<Parties>, name: Name, forwarding_days: ForwardingDays }
 data NewParty is Json { name: TypedName, forwarding_days: ForwardingDays }
 
-// Outer spaces aren't saved, so they don't count toward the limit.
+// Outer white space isn't saved, so it doesn't count toward the limit.
 type TypedName = Text
-  where not it.is_empty() and it.trim_chars(" ").char_count() <= 200,
-    "must have 1 to 200 characters"
+  where not it.is_empty() and unicode.trim(it).char_count() <= 200, "must have 1 to 200 characters"
 
 // How a report names a party.
 pub data Mention is Json { id: Id<Parties>, name: Name }
@@ -62,15 +62,25 @@ fn replace_party(member: Member, edit tx: Tx, id: Id<Parties>, new: NewParty) ->
   error.found(changed)
 }
 
+// A run of Unicode's white space. Postgres only uses the index party_by_name_key if this comes to
+// just the same text as its pattern, and isn't sent as a value. A statement can't have SQL's
+// escapes.
+const white_space: Sql = """
+  '[' || chr(9) || '-' || chr(13) || ' ' || chr(133)
+    || '\u{a0}\u{1680}\u{2000}-\u{200a}\u{2028}\u{2029}\u{202f}\u{205f}\u{3000}]+'
+  """
+
 // `saved` is the party that's to have the name, unless it's a new one. Older builds allowed twins
 // and blank names, so a party that has one may keep it, exactly as it is.
 fn name_to_save(member: Member, edit tx: Tx, typed: TypedName, saved: Party?) -> Name {
-  name = typed.trim_chars(" ")
+  name = unicode.trim(typed)
 
   // With the collation "C", only A to Z have a lower case, whatever the database's locale is.
   twin = tx.one<Id<Parties>>("""
     select id from {access.parties(member)}
-    where lower(btrim(name) collate "C") = lower({name} collate "C") and id is distinct from {saved?.id}
+    where lower(btrim(regexp_replace(name, {white_space}, ' ', 'g')) collate "C")
+        = lower(regexp_replace({name}, {white_space}, ' ', 'g') collate "C")
+      and id is distinct from {saved?.id}
     limit 1
     """)
   if twin is none and Name.of(name) is some(free) { return free }
