@@ -1761,6 +1761,21 @@ test "the database keeps a filed claim's chain and claimant" {
   })
 }
 
+// ## Deleting
+
+test "a chain that has a claim isn't deleted, even once that's been delivered" {
+  with_filing(() => {
+    delivered = deliver(1, straits, "2026-12-30").body
+    refused = admin().delete("/chains/1")
+    expect_conflict(refused, "has_claims")
+    expect refused.text_at("error").contains("has claims")
+    expect admin().get("/claims/1").body == delivered
+
+    expect admin().delete("/claims/1").status() == 204
+    expect admin().delete("/chains/1").status() == 204
+  })
+}
+
 // ## Next steps
 
 // The holder, the amount, `due_on`, the deadline and the status.
