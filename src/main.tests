@@ -1776,6 +1776,63 @@ test "a chain that has a claim isn't deleted, even once that's been delivered" {
   })
 }
 
+fn all_records() -> List<Text> {
+  ["/parties", "/chains", "/chains/2", "/claims"].map(path => admin().get(path).body)
+}
+
+// A new route that deletes has to be added here.
+test "however far a claim has gone, each deletion is done, or is refused and changes nothing" {
+  with_lotus(() => {
+    // Claim 2 has been removed at -1, and otherwise has gone this many steps up its chain.
+    steps = each(-1..=3)
+    if steps == -1 { expect admin().delete("/claims/2").status() == 204 }
+    if steps >= 1 { expect file_claim(2, "2027-01-04").status() == 200 }
+    if steps >= 2 { expect deliver(2, merlion, "2027-01-05").status() == 200 }
+    if steps >= 3 { expect deliver(2, straits, "2027-01-06").status() == 200 }
+
+    deliveries = "/claims/:id/deliveries/:party_id"
+    targets = [
+      ("/accounts/:id", "/accounts/1", 409),
+      ("/parties/:id", "/parties/1", 409),
+      ("/parties/:id", "/parties/3", 409),
+      ("/parties/:id", "/parties/4", 409),
+      ("/chains/:id", "/chains/2", if steps == -1 { 204 } else { 409 }),
+      ("/chains/:id", "/chains/9", 404),
+      ("/claims/:id", "/claims/2", if steps == -1 { 404 } else { 204 }),
+      (deliveries, "/claims/2/deliveries/3", [404, 404, 404, 204, 409][steps + 1]),
+      (deliveries, "/claims/2/deliveries/2", if steps == 3 { 204 } else { 404 }),
+    ]
+    for (method, pattern) in scenarios.served_routes() {
+      expect method != "DELETE" or targets.any(target => target.0 == pattern)
+    }
+
+    (_, path, status) = targets[each(0..targets.size)]
+    before = all_records()
+    reply = admin().delete(path)
+    expect reply.status() == status and (all_records() == before) == (status != 204)
+    if path == "/chains/2" and status == 409 { expect_conflict(reply, "has_claims") }
+  })
+}
+
+test "if a claim is added just as its chain is deleted, only one of those happens" {
+  with_orchid(() => {
+    head_start = each(0ms, 1ms, 5ms)  // Adding a claim takes more steps, so it seldom wins without.
+    replies = in_any_order(2, i => {
+      if i == 0 { return admin().post("/claims", engine_claim) }
+      wait(head_start)
+      admin().delete("/chains/1")
+    })
+
+    if replies[0].status() == 201 {
+      expect_conflict(replies[1], "has_claims")
+      expect admin().get("/claims/1").body == replies[0].body
+    } else {
+      expect_refusal(replies[0], "chain_id")
+      expect replies[1].status() == 204 and admin().get("/claims").int_at("items.size") == 0
+    }
+  })
+}
+
 // ## Next steps
 
 // The holder, the amount, `due_on`, the deadline and the status.
