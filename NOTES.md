@@ -91,8 +91,8 @@
 - White space comes off the ends of a party's name before its length is counted. It stays around a
   ship's or an account's name.
 - The owner can't claim.
-- A party that's in a chain can't be deleted. A chain that has claims can't be deleted, or lose one
-  of their claimants. Each gets 409.
+- A party that's in a chain can't be deleted. A chain that has claims can't lose one of their
+  claimants. Each gets 409.
 - An incident can't be in the future, and `filed_on` is from the day of the incident to today.
 - A contract above one that stopped the claim shows its `delivered_on`, but stays `not_reached`, with
   no `arrives_on`.

@@ -59,7 +59,7 @@ to pass as `?after=`. A POST that's repeated with the same `idempotency-key` hea
 | `GET /accounts`, `DELETE /accounts/:id` | Staff list each account's `id`, `name`, `role` and `has_token`, and close any but the admin's. That keeps all that it recorded |
 | `GET`, `PUT /holidays/:year` | A year's public holidays, as `days`, and whether that list `is_complete`. A save may have `removing` too |
 | `GET`, `POST /parties`; `PUT`, `DELETE /parties/:id` | Companies, and the working days that each needs to forward a claim |
-| `GET /chains?ship=`, `POST /chains`; `GET`, `PUT`, `DELETE /chains/:id` | Chains, with the owner's contract first |
+| `GET /chains?ship=`, `POST /chains`; `GET`, `PUT`, `DELETE /chains/:id` | Chains, with the owner's contract first. Deleting one that has any claim gets 409, with the code `has_claims` |
 | `GET /chains/:id/gaps` | The companies that mismatched terms leave exposed |
 | `GET /claims?chain_id=&is_filed=`, `POST /claims`; `GET /claims/:id?if_filed_on=`, `PATCH`, `DELETE /claims/:id` | Claims, each with its report. Set `filed_on` once one is filed |
 | `PUT`, `DELETE /claims/:id/deliveries/:party_id` | The day, `delivered_on`, on which that company delivered the claim to the one above it. A save returns the claim |
@@ -205,7 +205,7 @@ the admin's account stays and has no token stored. Tests send it writes that bre
 - Each token's issuers are recorded, so closing an account ends just the tokens that came from it.
 - A holiday only goes when it's named for removal, and a year is complete only if its last save said so.
 - No correction to a chain changes the company that a claim was filed with.
-- Which deliveries and corrections are refused, and what simultaneous edits and retries do.
+- Which deliveries, corrections and deletions are refused, and what simultaneous edits and retries do.
 
 Tests also compare the safe date, the amounts and next steps with plain day-by-day models, and random
 runs of changes to holidays, names, accounts, filings and deliveries with plain lists.

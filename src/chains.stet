@@ -135,7 +135,7 @@ fn add_chain(member: Member, edit tx: Tx, new: NewChain) -> Created<Chain> {
   Created(load(member, edit tx, added.id))
 }
 
-// If this or `remove_chain` would take a claimant out of its chain, a foreign key makes it a 409.
+// If this would take a claimant out of its chain, a foreign key makes it a 409.
 fn replace_chain(member: Member, edit tx: Tx, id: Id<Chains>, new: NewChain) -> Chain {
   check_parties(member, edit tx, new)
   deliveries.check_chain(member, edit tx, id, new.party_ids())
@@ -149,6 +149,11 @@ fn replace_chain(member: Member, edit tx: Tx, id: Id<Chains>, new: NewChain) -> 
 }
 
 fn remove_chain(member: Member, edit tx: Tx, id: Id<Chains>) {
+  if tx.one<Int>("select id from {access.claims(member)} where chain_id = {id} limit 1")
+      is not none {
+    fail error.conflict("a chain that has claims can't be deleted", code: "has_claims")
+  }
+
   tx.must_change("delete from {access.chains(member)} where id = {id}")
 }
 
