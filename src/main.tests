@@ -146,6 +146,27 @@ fn sign_in_statuses(clients: [TestClient]) -> List<Int> {
   clients.map(client => client.get("/parties").status())
 }
 
+fn ask_with_key(by: TestClient, id: Int, key: Str) -> Reply {
+  by.with_header("idempotency-key", key).post("/accounts/{id}/token", "")
+}
+
+fn expect_already_done(reply: Reply) {
+  expect_conflict(reply, "already_done")
+  expect json.parse(reply.body).at("token").opt_text() is none
+}
+
+test "a repeated request for a token gets none, and doesn't end the first" {
+  with_server(() => {
+    add_staff(["A"])
+    first = holder_of(ask_with_key(admin(), 2, "tok-1"))
+    expect_already_done(ask_with_key(admin(), 2, "tok-1"))
+    expect sign_in_statuses([first]) == [200]
+
+    second = holder_of(ask_with_key(admin(), 2, "tok-2"))
+    expect sign_in_statuses([first, second]) == [401, 200]
+  })
+}
+
 test "closing an account ends the tokens that came from it, even through one that's been replaced" {
   with_server(() => {
     add_staff(["A", "B", "C", "D"])
