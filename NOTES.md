@@ -40,6 +40,7 @@
     editing.
 20. Once an account is closed, no token works that came from it, directly or through other tokens,
     since issuers were first recorded.
+21. Repeating a successful POST under the same key, while that key is kept, changes nothing.
 
 ## Other rules
 - To file a claim is to deliver it to the company directly above the claimant, on any day of the

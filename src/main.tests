@@ -167,6 +167,30 @@ test "a repeated request for a token gets none, and doesn't end the first" {
   })
 }
 
+test "of ten requests for a token at once under one key, one gets a token, and it works" {
+  with_server(() => {
+    add_staff(["A"])
+    replies =
+      in_any_order(10, _ => ask_with_key(admin(), 2, "tok-3")).sorted_by(reply => reply.status())
+    for reply in replies[1..] { expect_already_done(reply) }
+    expect sign_in_statuses([holder_of(replies[0])]) == [200]
+  })
+}
+
+test "a key is one account's, whichever token it uses, and is kept for a day" {
+  with_server(() => {
+    add_staff(["A"])
+    old_token = holder_of(ask_with_key(admin(), 2, "k"))
+    own = holder_of(ask_with_key(old_token, 2, "k"))
+    expect ask_with_key(old_token, 2, "k").status() == 401
+
+    move_clock(23h)
+    expect_already_done(ask_with_key(own, 2, "k"))
+    move_clock(2h)
+    expect ask_with_key(own, 2, "k").status() == 201
+  })
+}
+
 test "closing an account ends the tokens that came from it, even through one that's been replaced" {
   with_server(() => {
     add_staff(["A", "B", "C", "D"])
@@ -899,6 +923,46 @@ test "a retry doesn't record a claim twice, even if a reply is lost" {
     kill()
     start([])
     expect admin().get("/claims").int_at("items.size") == 1
+  })
+}
+
+fn stored_rows() -> List<List<Text?>> {
+  test_db.rows("""
+    select account::text from account union all select party::text from party
+    union all select chain::text from chain union all select contract::text from contract
+    union all select claim::text from claim order by 1
+    """)
+}
+
+// This finds each route by itself.
+test "repeating any POST that succeeded under the same key changes nothing, even after a restart" {
+  with_orchid(() => {
+    add_staff(["A"])
+    bodies = Map<Text, Text>.of_pairs([
+      ("/accounts", `{"name": "B", "role": "member"}`),
+      ("/parties", party("Keppel", 1)),
+      ("/chains", orchid),
+      ("/claims", engine_claim),
+    ])
+    for (method, pattern) in scenarios.served_routes() {
+      if method != "POST" { continue }
+      client = admin().with_header("idempotency-key", pattern)
+      (path, body) = (pattern.replace(":id", "2"), bodies.get(pattern) else "")
+      before = stored_rows()
+      first = client.post(path, body)
+      after = stored_rows()
+      expect first.status() == 201 and after != before
+
+      kill()
+      start([])
+      again = client.post(path, body)
+      expect stored_rows() == after
+      if first.contains("\"token\"") {
+        expect_already_done(again)
+      } else {
+        expect again.body == first.body
+      }
+    }
   })
 }
 
