@@ -84,6 +84,8 @@
 - A token that an account issues to itself comes from all that its last one came from. So replacing
   your own token doesn't free it from its issuer, and closing that issuer ends it, even if it's you who
   closes them.
+- If you replace your own token, a repeat that's sent with the old one gets 401 and not 409, as rule 7
+  requires. If you lost the reply, other staff have to issue your next token.
 - A build from before tokens had issuers won't start on this database, since it would close an
   account without ending the tokens that came from it.
 - Twins and blank names that are already recorded stay. Each can be saved under exactly the name that

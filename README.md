@@ -52,6 +52,7 @@ Merlion files on the 22nd, and Straits has until the 29th, but only passes the c
 
 Every route but /healthz takes a bearer token. Bodies are JSON, and a list gives `items` and a `next`
 to pass as `?after=`. A POST that's repeated with the same `idempotency-key` header is only done once.
+A key is one account's, and is kept for a day.
 
 | Route | What it does |
 |-|-|
@@ -65,6 +66,10 @@ to pass as `?after=`. A POST that's repeated with the same `idempotency-key` hea
 | `PUT`, `DELETE /claims/:id/deliveries/:party_id` | The day, `delivered_on`, on which that company delivered the claim to the one above it. A save returns the claim |
 | `GET /due?status=&party_id=` | The claims whose next step is `in_time` or `late`, or has the given status, or is that company's. They're in order of `due_on`, with nulls first, and then of id |
 | `GET /healthz` | Only tells that the server is up, and not its database |
+
+**A request for a token** that's repeated with the same key gets 409, with the code `already_done` and
+no token, and changes nothing. Tokens are never stored, so if you lost the first reply, ask again with
+a new key. A request with no key replaces the token every time.
 
 **Closing an account** ends its token for good. It also ends every token that it issued, and every
 token that was issued by using one of those, at any remove, even if one in between has been replaced.
@@ -203,6 +208,7 @@ the admin's account stays and has no token stored. Tests send it writes that bre
 - Each token that works is a listed account's, and signs in as that account. Every route refuses one
   that ended during the request, and an outsider can't tell whether there's a claim.
 - Each token's issuers are recorded, so closing an account ends just the tokens that came from it.
+- Repeating a POST under the same key changes nothing.
 - A holiday only goes when it's named for removal, and a year is complete only if its last save said so.
 - No correction to a chain changes the company that a claim was filed with.
 - Which deliveries, corrections and deletions are refused, and what simultaneous edits and retries do.

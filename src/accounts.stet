@@ -17,8 +17,8 @@ pub fn add_routes(edit router: http.Router<access.Bearer>) {
   router.change("POST /accounts", add_account)
   router.change("DELETE /accounts/:id", close_account)
 
-  // A token is never stored, so a retry can't be sent the same one. It gets a new one.
-  router.change("POST /accounts/:id/token", replace_token, key: :ignored)
+  // A token is never stored, so a repeat under the same key can't be sent it. It gets 409.
+  router.change("POST /accounts/:id/token", replace_token)
 }
 
 type Name = Text where 1 <= it.char_count() <= 100
