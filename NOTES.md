@@ -1,10 +1,7 @@
 # Notes
 
 ## Open questions about the spec
-- Should a chain's gaps count a maximum? The ticket on maximums doesn't mention gaps, but rule 5 says
-  that a cost left by the terms above is shown. So `most_held` counts the minimum and the maximum
-  together, and has no new field to say which it's from. With a maximum of 30,000 above and none
-  below, it's 999,999,970,000.00, which is the largest claim that's allowed, less the 30,000.
+None.
 
 ## Rules that must always hold
 1. If I file by the safe date, the claim meets every deadline above me, given the recorded
@@ -69,6 +66,8 @@
   minimum further up.
 - A build from before there were maximums won't start on this database, since it would ignore them
   in reports and drop them in a correction.
+- Gaps count a maximum. `most_held` is one exact figure for the minimum and the maximum together, and
+  doesn't say which it's from.
 - Gaps look a year ahead, so they say nothing of a later incident.
 - If a contract has several reasons to stop a claim, the one shown is the first of: excluded, too
   late, below the minimum.
