@@ -1826,8 +1826,13 @@ test "if a claim is filed just as it or its chain is corrected, it stays as its 
       ("PUT", "/chains/1", plain_chain(1, [3, 2, 4])),
     )
     is_new = method == "PUT" and each(false, true)
+    head_start = each(0ms, 1ms, 5ms)
     replies = in_any_order(2, i => {
-      if i == 0 { return admin().call(method, path, body) }
+      if i == 0 {
+        wait(head_start)
+        return admin().call(method, path, body)
+      }
+
       if not is_new { return file_claim(1, "2027-03-01") }
       admin().post("/claims", engine_claim.replace("}", `, "filed_on": "2027-03-01"}`))
     })
