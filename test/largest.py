@@ -2,11 +2,13 @@
 # Sends the built server the largest chain, calendar and page of claims that it allows, from several
 # clients at once, and checks the answers against dates that are worked out here. It delivers one
 # claim all the way up, and has every contract's maximum cut it. It also sends the largest save of a
-# year, and reads a full page of accounts.
+# year and the largest name, reads a full page of accounts, and ends a token that was handed down
+# through all of them.
 import json
 import os
 import subprocess
 import time
+import urllib.error
 import urllib.request
 from concurrent.futures import ThreadPoolExecutor
 from datetime import date, timedelta
@@ -18,15 +20,22 @@ INCIDENT = date(2020, 1, 6)
 AMOUNT = 1_000_000_000_000
 
 
-def call(method, path, body=None):
+def call(method, path, body=None, token=TOKEN):
     request = urllib.request.Request(
         os.environ["URL"] + path,
         method=method,
         data=None if body is None else json.dumps(body).encode(),
-        headers={"Authorization": f"Bearer {TOKEN}", "Content-Type": "application/json"},
+        headers={"Authorization": f"Bearer {token}", "Content-Type": "application/json"},
     )
     with urllib.request.urlopen(request, timeout=60) as reply:
-        return json.loads(reply.read(), parse_float=Decimal)
+        return json.loads(reply.read() or "null", parse_float=Decimal)
+
+
+def refusal(method, path, body=None):
+    try:
+        call(method, path, body)
+    except urllib.error.HTTPError as reply:
+        return reply.code, json.load(reply).get("code")
 
 
 def wait_for_server():
@@ -59,11 +68,28 @@ def check_largest_save():
 
 def check_accounts():
     for _ in range(100):
-        call("POST", "/accounts", {"name": "船" * 100, "role": "member"})
+        call("POST", "/accounts", {"name": "船" * 100, "role": "staff"})
     first = timed("/accounts")
     rest = timed(f"/accounts?after={first['next']}")
     assert len(first["items"]) == 100
     assert [account["id"] for account in first["items"] + rest["items"]] == list(range(1, 102))
+
+
+def check_closing():
+    token = TOKEN
+    for id in range(2, 102):
+        token = call("POST", f"/accounts/{id}/token", token=token)["token"]
+    call("DELETE", "/accounts/2", token=token)
+    assert [account["has_token"] for account in timed("/accounts")["items"]] == [True] + [False] * 99
+
+
+def check_largest_name():
+    # With this much white space, it nearly fills a request's 512 KiB.
+    name, padding = "船\u00a0" * 99 + "船船", " " * 250_000
+    party = {"name": padding + name + padding, "forwarding_days": 0}
+    assert call("POST", "/parties", party)["name"] == name
+    twin = {**party, "name": party["name"].replace("\u00a0", "\t")}
+    assert refusal("POST", "/parties", twin) == (409, "name_taken")
 
 
 def record_chain():
@@ -86,6 +112,14 @@ def record_chain():
     ]
     chain = call("POST", "/chains", {"ship": "船" * 200, "owner_id": ids[0], "contracts": contracts})
     return chain["id"], ids
+
+
+def check_filed(chain_id, ids):
+    # Every company moves, and the claimant ends up under the owner.
+    terms = {"deadline_days": {"breakdown": 0, "fuel": 0}}
+    contracts = [{"charterer_id": id, "terms": terms} for id in reversed(ids[1:])]
+    chain = {"ship": "船", "owner_id": ids[0], "contracts": contracts}
+    assert refusal("PUT", f"/chains/{chain_id}", chain) == (409, "is_filed")
 
 
 def check_deliveries(claim_id, chain_id, ids):
@@ -161,10 +195,14 @@ def check():
         paths = ["/claims", f"/due?status={status}", f"/chains/{chain_id}/gaps"]
         list(clients.map(timed, paths * 4))
 
+    check_filed(chain_id, ids)
     check_deliveries(claims[0]["id"], chain_id, ids)
     check_maximums(claims[0]["id"], chain_id, ids)
+    assert refusal("DELETE", f"/chains/{chain_id}") == (409, "has_claims")
     check_largest_save()
+    check_largest_name()
     check_accounts()
+    check_closing()
 
 
 server = subprocess.Popen([os.environ["PROGRAM"]], env={**os.environ, "ADMIN_TOKEN": TOKEN})
