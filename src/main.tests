@@ -36,15 +36,29 @@ fn with_token(name: Str, token: Str) -> TestClient {
 
 fn admin() -> TestClient { with_token("admin", admin_token) }
 
-fn add_member(name: Str, role: Role = :member) -> TestClient {
-  body = json.object().text("name", name).text("role", role.name).finish()
-  id = admin().post("/accounts", body).int_at("id")
-  with_token(name, admin().post("/accounts/{id}/token", "").text_at("token"))
+// Returns the id of a new account, which has no token yet.
+fn add_account(name: Str, role: Role) -> Int {
+  added = admin().post("/accounts", json.object().put("name", name).put("role", role.name).finish())
+  expect added.status() == 201
+  added.int_at("id")
+}
+
+// A client that has the token in this reply.
+fn holder_of(reply: Reply, name: Str = "holder") -> TestClient {
+  with_token(name, reply.text_at("token"))
+}
+
+fn issue(by: TestClient, id: Int, name: Str = "holder") -> TestClient {
+  holder_of(by.post("/accounts/{id}/token", ""), name)
+}
+
+fn sign_up(name: Str, role: Role = :member) -> TestClient {
+  issue(admin(), add_account(name, role), name)
 }
 
 test "only staff hand out tokens, and a new token ends the last one" {
   with_server(() => {
-    ann = add_member("ann")
+    ann = sign_up("ann")
     expect ann.get("/parties").status() == 200 and anonymous().get("/parties").status() == 401
     expect ann.post("/accounts/2/token", "").status() == 403
     expect admin().post("/accounts/2/token", "").status() == 201
@@ -54,8 +68,7 @@ test "only staff hand out tokens, and a new token ends the last one" {
 
 // Account 2 begins a request, and its token is ended before the whole body has arrived.
 fn status_if_ended_midway(method: Str, path: Str) -> Int {
-  slow =
-    with_token("ann", admin().post("/accounts/2/token", "").text_at("token")).with_slow_body(2s)
+  slow = issue(admin(), 2).with_slow_body(2s)
   statuses = tasks.map_index(2, i => {
     if i == 0 { return slow.call(method, path, `{    }`).status() }
     wait(1s)
@@ -68,14 +81,14 @@ fn status_if_ended_midway(method: Str, path: Str) -> Int {
 
 test "staff whose token has ended can't get another with a request that they'd begun" {
   with_server(() => {
-    _ = add_member("ann", :staff)
+    _ = sign_up("ann", :staff)
     expect status_if_ended_midway("POST", "/accounts/2/token") == 401
   })
 }
 
 test "the admin's token is a setting, so the API doesn't claim to replace it" {
   with_server(() => {
-    for staff in [admin(), add_member("ann", :staff)] {
+    for staff in [admin(), sign_up("ann", :staff)] {
       expect staff.post("/accounts/1/token", "").status() == 409
     }
   })
@@ -94,12 +107,12 @@ test "a token that an older build issued to the admin stops working, and a membe
 
 test "each account has one token that works, whoever asks for another" {
   with_server(() => {
-    boss = add_member("boss", :staff)
-    holders = [(1, admin()), (3, add_member("ann")), (4, add_member("bo", :staff))]
+    boss = sign_up("boss", :staff)
+    holders = [(1, admin()), (3, sign_up("ann")), (4, sign_up("bo", :staff))]
     for (id, holder) in holders {
       reply = boss.post("/accounts/{id}/token", "")
       var clients: List<TestClient> = [holder]
-      if reply.status() == 201 { clients.push(with_token("new", reply.text_at("token"))) }
+      if reply.status() == 201 { clients.push(holder_of(reply)) }
       expect clients.count(client => client.get("/parties").status() == 200) == 1
     }
   })
@@ -107,9 +120,9 @@ test "each account has one token that works, whoever asks for another" {
 
 test "the admin sees an account that staff added, and can close it or theirs" {
   with_server(() => {
-    ann = add_member("Ann", :staff)
+    ann = sign_up("Ann", :staff)
     expect ann.post("/accounts", `{"name": "Bob", "role": "member"}`).int_at("id") == 3
-    bob = with_token("Bob", ann.post("/accounts/3/token", "").text_at("token"))
+    bob = issue(ann, 3)
     expect ann.post("/accounts", `{"name": "Cy", "role": "member"}`).int_at("id") == 4
     expect ann.post("/parties", party("Straits", 3)).status() == 201
     rows = [
@@ -132,16 +145,6 @@ test "the admin sees an account that staff added, and can close it or theirs" {
   })
 }
 
-fn add_staff(names: [Str]) {
-  for name in names {
-    body = json.object().text("name", name).text("role", "staff").finish()
-    expect admin().post("/accounts", body).status() == 201
-  }
-}
-
-fn holder_of(reply: Reply) -> TestClient { with_token("holder", reply.text_at("token")) }
-fn issue(by: TestClient, id: Int) -> TestClient { holder_of(by.post("/accounts/{id}/token", "")) }
-
 fn sign_in_statuses(clients: [TestClient]) -> List<Int> {
   clients.map(client => client.get("/parties").status())
 }
@@ -157,7 +160,7 @@ fn expect_already_done(reply: Reply) {
 
 test "a repeated request for a token gets none, and doesn't end the first" {
   with_server(() => {
-    add_staff(["A"])
+    _ = add_account("A", :staff)
     first = holder_of(ask_with_key(admin(), 2, "tok-1"))
     expect_already_done(ask_with_key(admin(), 2, "tok-1"))
     expect sign_in_statuses([first]) == [200]
@@ -169,7 +172,7 @@ test "a repeated request for a token gets none, and doesn't end the first" {
 
 test "of ten requests for a token at once under one key, one gets a token, and it works" {
   with_server(() => {
-    add_staff(["A"])
+    _ = add_account("A", :staff)
     replies =
       in_any_order(10, _ => ask_with_key(admin(), 2, "tok-3")).sorted_by(reply => reply.status())
     for reply in replies[1..] { expect_already_done(reply) }
@@ -179,7 +182,7 @@ test "of ten requests for a token at once under one key, one gets a token, and i
 
 test "a key is one account's, whichever token it uses, and is kept for a day" {
   with_server(() => {
-    add_staff(["A"])
+    _ = add_account("A", :staff)
     old_token = holder_of(ask_with_key(admin(), 2, "k"))
     own = holder_of(ask_with_key(old_token, 2, "k"))
     expect ask_with_key(old_token, 2, "k").status() == 401
@@ -193,7 +196,7 @@ test "a key is one account's, whichever token it uses, and is kept for a day" {
 
 test "closing an account ends the tokens that came from it, even through one that's been replaced" {
   with_server(() => {
-    add_staff(["A", "B", "C", "D"])
+    for name in ["A", "B", "C", "D"] { _ = add_account(name, :staff) }
     a = issue(admin(), 2)
     c = issue(issue(a, 3), 4)
     d = issue(c, 5)
@@ -217,14 +220,19 @@ test "closing an account ends the tokens that came from it, even through one tha
 
 data ListedAccount is Json { id: Int, name: Text, role: Role, has_token: Bool }
 
-// Follows the list through pages of two.
-fn listed_accounts() -> List<ListedAccount> {
-  var listed = List<ListedAccount>(), after = ""
+// Follows a list through all of its pages.
+fn pages_of(path: Str, query: Str) -> List<Reply> {
+  var pages = List<Reply>(), after = ""
   loop {
-    page = admin().get("/accounts?limit=2&after={after}")
-    listed.append(json.decode_strict<List<ListedAccount>>(page.json_at("items")))
-    after = json.parse(page.body).at("next").opt_text() else return listed
+    page = admin().get("{path}?after={after}&{query}")
+    pages.push(page)
+    after = json.parse(page.body).at("next").opt_text() else return pages
   }
+}
+
+fn listed_accounts() -> List<ListedAccount> {
+  pages_of("/accounts", "limit=2")
+    .flat_map(page => json.decode_strict<List<ListedAccount>>(page.json_at("items")))
 }
 
 type DrawnId = Int where 1 <= it <= 4
@@ -252,7 +260,7 @@ test "each token that works is a listed account's, and came from no account that
   with_server(() => {
     var holders: List<Holder> = [
       Holder { id: 1, client: admin() },
-      Holder { id: 2, client: add_member("ann", :staff) },
+      Holder { id: 2, client: sign_up("ann", :staff) },
     ]
     var model: List<ListedAccount> = [
       ListedAccount { id: 1, name: "admin", role: :staff, has_token: true },
@@ -322,7 +330,7 @@ test "each token that works is a listed account's, and came from no account that
 
 test "an account that's closed just as it's issued a token is left with none that works" {
   with_server(() => {
-    ann = add_member("ann", :staff)
+    ann = sign_up("ann", :staff)
     issuer = if each(true, false) { ann } else { admin() }
     replies = in_any_order(2, i => {
       if i == 0 { admin().delete("/accounts/2") } else { issuer.post("/accounts/2/token", "") }
@@ -330,15 +338,13 @@ test "an account that's closed just as it's issued a token is left with none tha
 
     expect replies[0].status() == 204 and listed_accounts().size == 1
     expect ann.get("/parties").status() == 401
-    if replies[1].status() == 201 {
-      expect with_token("new", replies[1].text_at("token")).get("/parties").status() == 401
-    }
+    if replies[1].status() == 201 { expect holder_of(replies[1]).get("/parties").status() == 401 }
   })
 }
 
 test "a token that's issued just as an account is closed only works if it didn't come from there" {
   with_server(() => {
-    add_staff(["A", "B", "C"])
+    for name in ["A", "B", "C"] { _ = add_account(name, :staff) }
     a = issue(admin(), 2)
     b = issue(a, 3)
     (issuer, id) = (each(0..3), each(3, 4))
@@ -373,7 +379,7 @@ test "a token that an older build issued outlasts its issuer, but not its own ac
 
 test "staff may close their own account, and of two who close each other's at once, one stays" {
   with_server(() => {
-    staff = [add_member("ann", :staff), add_member("bo", :staff)]
+    staff = [sign_up("ann", :staff), sign_up("bo", :staff)]
     statuses =
       in_any_order(2, i => staff[i].delete("/accounts/{3 - i}")).map(reply => reply.status())
     expect statuses.sorted() == [204, 401]
@@ -396,7 +402,7 @@ fn expect_refusal(reply: Reply, field: Str) {
 
 test "the team shares its parties, and can correct or remove one" {
   with_server(() => {
-    (ann, bo) = (add_member("ann"), add_member("bo"))
+    (ann, bo) = (sign_up("ann"), sign_up("bo"))
     id = ann.post("/parties", party("Straits", 3)).int_at("id")
     expect bo.put("/parties/{id}", party("Straits Bulk", 4)).status() == 200
     expect ann.get("/parties").json_at("items")
@@ -423,15 +429,11 @@ fn party_names() -> List<Text> {
   List.filled_by(listed.int_at("items.size"), at => listed.text_at("items.{at}.name"))
 }
 
-fn expect_name_taken(reply: Reply) {
-  expect reply.status() == 409 and reply.text_at("code") == "name_taken"
-}
-
 test "a company can't be recorded again in another case or with spaces, nor with a blank name" {
   with_example(() => {
-    expect_name_taken(admin().post("/parties", party("straits ", 1)))
+    expect_conflict(admin().post("/parties", party("straits ", 1)), "name_taken")
     expect_refusal(admin().post("/parties", party(" ", 1)), "name")
-    expect_name_taken(admin().put("/parties/3", party("PACIFIC", 2)))
+    expect_conflict(admin().put("/parties/3", party("PACIFIC", 2)), "name_taken")
     expect admin().put("/parties/3", party(" MERLION ", 2)).text_at("name") == "MERLION"
     expect party_names() == ["Pacific", "Straits", "MERLION"]
   })
@@ -441,8 +443,8 @@ test "a name that's pasted with other white space is a twin, or blank" {
   with_example(() => {
     expect admin().post("/parties", party("Kallang", 1)).int_at("id") == 4
     for name in ["Straits\u{a0}", "straits\t", "Straits\n", "\u{3000}Straits"] {
-      expect_name_taken(admin().post("/parties", party(name, 1)))
-      expect_name_taken(admin().put("/parties/4", party(name, 1)))
+      expect_conflict(admin().post("/parties", party(name, 1)), "name_taken")
+      expect_conflict(admin().put("/parties/4", party(name, 1)), "name_taken")
     }
 
     for name in ["\t", "\u{a0} "] {
@@ -451,7 +453,7 @@ test "a name that's pasted with other white space is a twin, or blank" {
 
     expect admin().post("/parties", party("\tLion  City\u{a0}", 1)).status() == 201
     for name in ["Lion City", "lion\u{a0}city"] {
-      expect_name_taken(admin().post("/parties", party(name, 1)))
+      expect_conflict(admin().post("/parties", party(name, 1)), "name_taken")
     }
 
     expect admin().post("/parties", party("LionCity", 1)).status() == 201
@@ -480,13 +482,13 @@ test "twins and blank names that an older build saved stay, and can be given a f
       expect admin().get("/parties").int_at("items.{at}.forwarding_days") == 4
     }
 
-    expect_name_taken(admin().post("/parties", party("STRAITS", 1)))
-    expect_name_taken(admin().put("/parties/2", party("straits", 1)))
+    expect_conflict(admin().post("/parties", party("STRAITS", 1)), "name_taken")
+    expect_conflict(admin().put("/parties/2", party("straits", 1)), "name_taken")
     expect party_names() == names
 
     // The twin that's left still holds the name.
     expect admin().delete("/parties/1").status() == 204
-    expect_name_taken(admin().post("/parties", party("Straits", 1)))
+    expect_conflict(admin().post("/parties", party("Straits", 1)), "name_taken")
   })
 }
 
@@ -508,7 +510,7 @@ test "twins that an older build didn't see as twins stay, and so do their claims
       expect admin().put("/parties/{at + 1}", party(name, 4)).int_at("forwarding_days") == 4
     }
 
-    expect_name_taken(admin().put("/parties/3", party("Straits\t", 4)))
+    expect_conflict(admin().put("/parties/3", party("Straits\t", 4)), "name_taken")
     expect party_names() == names[..3] + ["Merlion"]
   })
 }
@@ -531,7 +533,7 @@ test "any white space comes off a name's ends, and a run of it inside counts as 
     for c in white_space() {
       expect_refusal(admin().post("/parties", party("{c}", 1)), "name")
       for twin in ["{c}Lion City{c}", "lion{c}city", "Lion{c} {c}City"] {
-        expect_name_taken(admin().post("/parties", party(twin, 1)))
+        expect_conflict(admin().post("/parties", party(twin, 1)), "name_taken")
       }
 
       longest = "{"船".repeat(197)}{c}{c}船"
@@ -595,7 +597,7 @@ test "whatever is added or renamed, no party gains a twin or a blank name" (save
       } else if name.saved == "" {
         expect_refusal(reply, "name")
       } else {
-        expect_name_taken(reply)
+        expect_conflict(reply, "name_taken")
       }
 
       expect party_names() == model.map(known => known.name)
@@ -614,7 +616,7 @@ test "of two people who give parties the same name at once, only one does" {
     })
 
     expect party_names().count(name => name.lower_ascii().starts_with("lion")) == 1
-    expect_name_taken(replies[if replies[0].status() < 300 { 1 } else { 0 }])
+    expect_conflict(replies[if replies[0].status() < 300 { 1 } else { 0 }], "name_taken")
   })
 }
 
@@ -937,7 +939,7 @@ fn stored_rows() -> List<List<Text?>> {
 // This finds each route by itself.
 test "repeating any POST that succeeded under the same key changes nothing, even after a restart" {
   with_orchid(() => {
-    add_staff(["A"])
+    _ = add_account("A", :staff)
     bodies = Map<Text, Text>.of_pairs([
       ("/accounts", `{"name": "B", "role": "member"}`),
       ("/parties", party("Keppel", 1)),
@@ -979,7 +981,7 @@ fn is_saved(statement: sql.Statement) -> Bool {
 
 test "the database stores no token for the admin" {
   with_server(() => {
-    _ = add_member("ann")
+    _ = sign_up("ann")
     expect not is_saved("update account set token_hash = sha256('spare') where id = 1")
     expect is_saved("update account set token_hash = sha256('spare') where id = 2")
   })
@@ -987,7 +989,7 @@ test "the database stores no token for the admin" {
 
 test "the database keeps the admin's account, since its token works without one" {
   with_server(() => {
-    _ = add_member("ann")
+    _ = sign_up("ann")
     expect not is_saved("delete from account where id = 1")
     expect is_saved("delete from account where id = 2")
   })
@@ -995,7 +997,7 @@ test "the database keeps the admin's account, since its token works without one"
 
 test "the database keeps an account for as long as a token that came from it" {
   with_server(() => {
-    add_staff(["A", "B", "C"])
+    for name in ["A", "B", "C"] { _ = add_account(name, :staff) }
     _ = issue(issue(issue(admin(), 2), 3), 4)
     _ = issue(admin(), 3)
     for id in [2, 3] { expect not is_saved("delete from account where id = {id}") }
@@ -2002,14 +2004,9 @@ test "a status changes at midnight in Singapore, after due_on and after the dead
 
 // ## What's due
 
-// Follows the list through all of its pages.
 fn due_ids(query: Str = "") -> List<Int> {
-  var ids = List<Int>(), after = ""
-  loop {
-    page = admin().get("/due?after={after}&{query}")
-    for at in 0..page.int_at("items.size") { ids.push(page.int_at("items.{at}.id")) }
-    after = json.parse(page.body).at("next").opt_text() else return ids
-  }
+  pages_of("/due", query)
+    .flat_map(page => List.filled_by(page.int_at("items.size"), at => page.int_at("items.{at}.id")))
 }
 
 test "what's due has the claims that can still be passed on, by status or by holder" {
@@ -2598,7 +2595,7 @@ test "a chain of one contract has no company in the middle" {
 // ## Access
 
 fn set_up_member(name: Str) -> Customer {
-  member = add_member(name)
+  member = sign_up(name)
   ids = [1, 2, 3].map(n => member.post("/parties", party("{name} {n}", 2)).int_at("id"))
   chain = plain_chain(ids[0], [ids[1]]).replace("Lotus", name)
   chain_id = member.post("/chains", chain).int_at("id")
@@ -2655,7 +2652,7 @@ test "a stranger can't read or change anything" {
 test "nobody without a current token can tell that there's a claim" {
   set_time_limit(5m)
   two_worlds.run(with_orchid, worlds => {
-    former = add_member("ann")
+    former = sign_up("ann")
     expect admin().post("/accounts/2/token", "").status() == 201
     outsiders = [anonymous(), former, with_token("guesser", "{admin_token}?")]
     _ = worlds.secretly(admin(), outsiders, () => admin().post("/claims", engine_claim))
@@ -2671,7 +2668,7 @@ test "nobody without a current token can tell that there's a claim" {
 // This finds each route by itself.
 test "no route serves a request whose token ended while it was being sent" {
   with_claim(() => {
-    _ = add_member("ann", :staff)
+    _ = sign_up("ann", :staff)
     open_routes = scenarios.served_routes().filter(((method, pattern)) => {
       path = pattern.replace(":id", "1").replace(":party_id", "3").replace(":year", "2027")
       status_if_ended_midway(method, path) != 401
