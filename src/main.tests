@@ -462,12 +462,12 @@ test "a name that's pasted with other white space is a twin, or blank" {
 }
 
 test "a name's outer spaces don't count toward its limit, and a ship's are kept" {
-  with_orchid(() => {
+  with_jasmine(() => {
     longest = "船".repeat(200)
     expect admin().post("/parties", party(" {longest} ", 1)).text_at("name") == longest
     expect_refusal(admin().post("/parties", party("{longest}s", 1)), "name")
-    expect admin().put("/chains/1", orchid.replace("Orchid", " Orchid ")).text_at("ship")
-      == " Orchid "
+    expect admin().put("/chains/1", jasmine.replace("Jasmine", " Jasmine ")).text_at("ship")
+      == " Jasmine "
   })
 }
 
@@ -607,7 +607,7 @@ test "whatever is added or renamed, no party gains a twin or a blank name" (save
 
 test "of two people who give parties the same name at once, only one does" {
   with_server(() => {
-    add_parties()
+    add_jasmine_parties()
     names = ["Lion City", each("Lion City", "lion city ", "Lion\u{a0}City")]
     renames = each(0..3)
     replies = in_any_order(2, i => {
@@ -738,9 +738,9 @@ test "of two people who each add a holiday at once, the second is told of the fi
 
 // ## Chains
 
-// Party 1 owns the ship and rents it to 2, who rents it to 3, who rents it to 4.
-const orchid: Str = """
-  \{"ship": "Orchid", "owner_id": 1, "contracts": [
+// Party 1 owns the Jasmine and rents it to 2, who rents it to 3, who rents it to 4.
+const jasmine: Str = """
+  \{"ship": "Jasmine", "owner_id": 1, "contracts": [
     \{"charterer_id": 2, "terms": \{"deadline_days": \{"breakdown": 30, "fuel": 14},
       "minimum": 5000, "excluded_causes": ["crane"]}},
     \{"charterer_id": 3, "terms": \{"deadline_days": \{"breakdown": 45, "fuel": 7},
@@ -748,28 +748,34 @@ const orchid: Str = """
     \{"charterer_id": 4, "terms": \{"deadline_days": \{"breakdown": 60, "fuel": 7}}}]}
   """
 
-fn add_parties() {
+fn add_jasmine_parties() {
   for (name, days) in [("Owner", 9), ("Head", 2), ("Middle", 3), ("Shipper", 7)] {
     expect admin().post("/parties", party(name, days)).status() == 201
   }
 }
 
-fn with_orchid(scene: fn()) {
+fn with_jasmine(scene: fn()) {
   with_server(() => {
-    add_parties()
-    expect admin().post("/chains", orchid).int_at("id") == 1
+    add_jasmine_parties()
+    expect admin().post("/chains", jasmine).int_at("id") == 1
     scene()
   })
 }
 
-fn plain_chain(owner_id: Int, charterer_ids: [Int]) -> Text {
+// A chain of these parties, from the owner down, whose contracts ask only for a claim in 30 days.
+fn plain_chain(ship: Str, party_ids: [Int]) -> Text {
   plain_terms = `"terms": {"deadline_days": {"breakdown": 30, "fuel": 30}}`
-  contracts = charterer_ids.map(id => "\{\"charterer_id\": {id}, {plain_terms}}").join(", ")
-  "\{\"ship\": \"Lotus\", \"owner_id\": {owner_id}, \"contracts\": [{contracts}]}"
+  contracts = party_ids[1..].map(id => "\{\"charterer_id\": {id}, {plain_terms}}").join(", ")
+  "\{\"ship\": \"{ship}\", \"owner_id\": {party_ids[0]}, \"contracts\": [{contracts}]}"
+}
+
+// Gives the chain these parties, on plain terms. Its ship keeps its name.
+fn correct_chain(id: Int, party_ids: [Int]) -> Reply {
+  admin().put("/chains/{id}", plain_chain(admin().get("/chains/{id}").text_at("ship"), party_ids))
 }
 
 test "a chain reads back as it was recorded" {
-  with_orchid(() => {
+  with_jasmine(() => {
     chain = admin().get("/chains/1")
     expect chain.text_at("owner.name") == "Owner" and chain.int_at("contracts.size") == 3
     expect chain.json_at("contracts.1")
@@ -777,53 +783,53 @@ test "a chain reads back as it was recorded" {
         + `"terms":{"deadline_days":{"breakdown":45,"fuel":7},"minimum":1000.25,`
         + `"minimum_is_deductible":true,"maximum":null,`
         + `"excluded_kinds":["fuel"],"excluded_causes":[]}}`
-    _ = admin().post("/chains", plain_chain(4, [1]))
+    _ = admin().post("/chains", plain_chain("Tulip", [4, 1]))
     expect admin().get("/chains").int_at("items.size") == 2
-    expect admin().get("/chains?ship=Lotus").json_at("items")
-      == `[{"id":2,"ship":"Lotus","owner_id":4}]`
+    expect admin().get("/chains?ship=Tulip").json_at("items")
+      == `[{"id":2,"ship":"Tulip","owner_id":4}]`
   })
 }
 
 test "a chain needs a contract, and parties that exist and are only in it once" {
-  with_orchid(() => {
-    expect_refusal(admin().post("/chains", plain_chain(1, [])), "contracts")
-    expect_refusal(admin().post("/chains", plain_chain(9, [2])), "owner_id")
+  with_jasmine(() => {
+    expect_refusal(admin().post("/chains", plain_chain("Tulip", [1])), "contracts")
+    expect_refusal(admin().post("/chains", plain_chain("Tulip", [9, 2])), "owner_id")
     for second in [9, 1, 2] {
-      refused = admin().put("/chains/1", plain_chain(1, [2, second]))
+      refused = admin().put("/chains/1", plain_chain("Tulip", [1, 2, second]))
       expect_refusal(refused, "contracts[1].charterer_id")
     }
 
     for minimum in ["-1", "0.001"] {
-      refused = admin().put("/chains/1", orchid.replace("5000", minimum))
+      refused = admin().put("/chains/1", jasmine.replace("5000", minimum))
       expect_refusal(refused, "contracts[0].terms.minimum")
     }
 
-    expect admin().get("/chains/1").text_at("ship") == "Orchid"
+    expect admin().get("/chains/1").text_at("ship") == "Jasmine"
   })
 }
 
 test "a correction may swap the owner with a charterer" {
-  with_orchid(() => {
-    expect admin().put("/chains/1", plain_chain(2, [1, 3])).status() == 200
+  with_jasmine(() => {
+    expect correct_chain(1, [2, 1, 3]).status() == 200
     expect admin().get("/chains/1").int_at("owner.id") == 2
   })
 }
 
 test "a party can only be removed once no chain has it" {
-  with_orchid(() => {
+  with_jasmine(() => {
     for id in [1, 4] { expect admin().delete("/parties/{id}").status() == 409 }
-    expect admin().put("/chains/1", plain_chain(1, [3, 2])).int_at("contracts.0.charterer.id") == 3
+    expect correct_chain(1, [1, 3, 2]).int_at("contracts.0.charterer.id") == 3
     expect admin().delete("/parties/4").status() == 204
     expect admin().delete("/chains/1").status() == 204
     expect admin().delete("/parties/1").status() == 204
     expect admin().get("/chains/1").status() == 404
-    expect admin().put("/chains/1", plain_chain(2, [3])).status() == 404
+    expect admin().put("/chains/1", plain_chain("Tulip", [2, 3])).status() == 404
   })
 }
 
 test "two versions of a chain that are saved at once aren't mixed" {
-  with_orchid(() => {
-    versions = [plain_chain(1, [2]), plain_chain(4, [3, 2, 1])]
+  with_jasmine(() => {
+    versions = [plain_chain("Jasmine", [1, 2]), plain_chain("Jasmine", [4, 3, 2, 1])]
     replies = in_any_order(2, i => admin().put("/chains/1", versions[i]))
     expect replies.all(reply => reply.status() == 200)
     saved = admin().get("/chains/1")
@@ -833,7 +839,7 @@ test "two versions of a chain that are saved at once aren't mixed" {
 }
 
 test "the database refuses a chain that's missing a contract" {
-  with_orchid(() => {
+  with_jasmine(() => {
     with db.Pool = db.new_pool(), db.Db = test_db.of_scene() {
       for last in [0, 2] {
         expect db.execute("delete from contract where position <= {last}") fails error.Error { .. }
@@ -851,15 +857,15 @@ const engine_claim: Str = """
     "amount": 12000.50, "incident_on": "2027-03-01"}
   """
 
-fn with_claim(scene: fn()) {
-  with_orchid(() => {
+fn with_jasmine_claim(scene: fn()) {
+  with_jasmine(() => {
     expect admin().post("/claims", engine_claim).int_at("id") == 1
     scene()
   })
 }
 
 test "a claim is recorded, marked as filed and removed" {
-  with_claim(() => {
+  with_jasmine_claim(() => {
     expect admin().get("/claims/1").json_at("amount") == "12000.50"
     expect admin().get("/claims?is_filed=false&chain_id=1").int_at("items.size") == 1
     expect admin().get("/claims?chain_id=2").int_at("items.size") == 0
@@ -873,7 +879,7 @@ test "a claim is recorded, marked as filed and removed" {
 }
 
 test "a claim that can't be right is refused, and the reply names the field" {
-  with_claim(() => {
+  with_jasmine_claim(() => {
     mistakes = [
       ("chain_id", "2"),
       ("claimant_id", "1"),
@@ -896,19 +902,19 @@ test "a claim that can't be right is refused, and the reply names the field" {
 }
 
 test "a chain can be corrected, but can't lose a party that has a claim" {
-  with_claim(() => {
-    expect admin().put("/chains/1", plain_chain(1, [2, 3])).status() == 409
-    expect admin().put("/chains/1", plain_chain(4, [2, 3])).status() == 409
+  with_jasmine_claim(() => {
+    expect correct_chain(1, [1, 2, 3]).status() == 409
+    expect correct_chain(1, [4, 2, 3]).status() == 409
     expect admin().delete("/chains/1").status() == 409
-    expect admin().put("/chains/1", plain_chain(1, [4])).status() == 200
+    expect correct_chain(1, [1, 4]).status() == 200
   })
 }
 
 test "if a party claims just as it's taken out of the chain, only one of those happens" {
-  with_orchid(() => {
+  with_jasmine(() => {
     replies = in_any_order(2, i => {
       if i == 0 { return admin().post("/claims", engine_claim) }
-      admin().put("/chains/1", plain_chain(1, [2, 3]))
+      admin().put("/chains/1", plain_chain("Jasmine", [1, 2, 3]))
     })
 
     statuses = replies.map(reply => reply.status())
@@ -918,7 +924,7 @@ test "if a party claims just as it's taken out of the chain, only one of those h
 }
 
 test "a retry doesn't record a claim twice, even if a reply is lost" {
-  with_orchid(() => {
+  with_jasmine(() => {
     client = admin().with_header("idempotency-key", "k")
     _ = simulate(only: [:lost_reply], () => client.post("/claims", engine_claim))
     expect client.post("/claims", engine_claim).status() == 201
@@ -938,12 +944,12 @@ fn stored_rows() -> List<List<Text?>> {
 
 // This finds each route by itself.
 test "repeating any POST that succeeded under the same key changes nothing, even after a restart" {
-  with_orchid(() => {
+  with_jasmine(() => {
     _ = add_account("A", :staff)
     bodies = Map<Text, Text>.of_pairs([
       ("/accounts", `{"name": "B", "role": "member"}`),
       ("/parties", party("Keppel", 1)),
-      ("/chains", orchid),
+      ("/chains", jasmine),
       ("/claims", engine_claim),
     ])
     for (method, pattern) in scenarios.served_routes() {
@@ -1008,7 +1014,7 @@ test "the database keeps an account for as long as a token that came from it" {
 
 test "the database gives no party a twin, a blank name or outer spaces" {
   with_server(() => {
-    add_parties()
+    add_jasmine_parties()
     for name in ["HEAD", "Head ", " Keppel", " ", ""] {
       expect not is_saved("insert into party (name, forwarding_days) values ({name}, 1)")
       expect not is_saved("update party set name = {name} where id = 1")
@@ -1042,7 +1048,7 @@ test "the database takes just what Unicode calls white space for white space" {
 }
 
 test "the database keeps a party to one place in a chain" {
-  with_orchid(() => {
+  with_jasmine(() => {
     expect admin().post("/parties", party("Newcomer", 1)).int_at("id") == 5
     expect not is_saved("update chain set owner_id = 3")
     expect not is_saved("update contract set charterer_id = 1 where position = 2")
@@ -1054,13 +1060,13 @@ test "the database keeps a party to one place in a chain" {
     }
 
     // One ship's owner may charter another.
-    expect admin().post("/chains", plain_chain(2, [1])).status() == 201
+    expect admin().post("/chains", plain_chain("Tulip", [2, 1])).status() == 201
     expect is_saved("update chain set owner_id = 3 where id = 2")
   })
 }
 
 test "two writes at once can't make a party both the owner and a charterer" {
-  with_orchid(() => {
+  with_jasmine(() => {
     expect admin().post("/parties", party("Newcomer", 1)).int_at("id") == 5
     saved = simulate(only: [], () => tasks.map_index(2, i => {
       if i == 0 { return is_saved("update chain set owner_id = 5") }
@@ -1074,7 +1080,7 @@ test "two writes at once can't make a party both the owner and a charterer" {
 }
 
 test "the database keeps a claim's claimant in its chain" {
-  with_claim(() => {
+  with_jasmine_claim(() => {
     expect not is_saved("update claim set claimant_id = 1")
     expect not is_saved("update claim set chain_id = 2")
     expect not is_saved("delete from contract where position = 2")
@@ -1096,7 +1102,7 @@ fn shares(reply: Reply) -> List<Text> {
 }
 
 test "a claim that's filed on its safe date reaches the owner, and a day later it doesn't" {
-  with_claim(() => {
+  with_jasmine_claim(() => {
     expect admin().get("/claims/1").text_at("safe_date") == "2027-03-24"
     in_time = admin().get("/claims/1?if_filed_on=2027-03-24")
     expect shares(in_time) == [
@@ -1119,7 +1125,7 @@ test "a claim that's filed on its safe date reaches the owner, and a day later i
 }
 
 test "a report says who is left holding a claim that's stopped, and why" {
-  with_claim(() => {
+  with_jasmine_claim(() => {
     expect shares(admin().patch("/claims/1", `{"amount": 6000.24}`))[2]
       == "Head 4999.99 below_minimum"
     expect shares(admin().patch("/claims/1", `{"cause": "crane"}`))[2] == "Head 4999.99 excluded"
@@ -1132,7 +1138,7 @@ test "a report says who is left holding a claim that's stopped, and why" {
 }
 
 test "a claim from the middle of a chain only goes up" {
-  with_claim(() => {
+  with_jasmine_claim(() => {
     reply = admin().patch("/claims/1", `{"claimant_id": 2}`)
     expect reply.text_at("safe_date") == "2027-03-31"
     expect shares(reply) == ["Head 0.00 null", "Owner 12000.50 owner"]
@@ -1140,8 +1146,8 @@ test "a claim from the middle of a chain only goes up" {
 }
 
 test "each claim in a list follows its own chain, though they share parties" {
-  with_claim(() => {
-    expect admin().post("/chains", plain_chain(2, [3, 4, 1])).int_at("id") == 2
+  with_jasmine_claim(() => {
+    expect admin().post("/chains", plain_chain("Tulip", [2, 3, 4, 1])).int_at("id") == 2
     _ = admin().post("/claims", engine_claim.replace(`"chain_id": 1`, `"chain_id": 2`))
     expect shares(admin().get("/claims/2"))
       == ["Shipper 0.00 null", "Middle 0.00 null", "Head 12000.50 owner"]
@@ -1155,8 +1161,8 @@ test "each claim in a list follows its own chain, though they share parties" {
 }
 
 test "a claim reads back with each field that was posted or corrected" {
-  with_claim(() => {
-    expect admin().post("/chains", plain_chain(1, [2, 3])).int_at("id") == 2
+  with_jasmine_claim(() => {
+    expect admin().post("/chains", plain_chain("Tulip", [1, 2, 3])).int_at("id") == 2
     fields =
       `"chain_id":2,"claimant_id":3,"kind":"fuel","cause":"off_spec","amount":999999999999.99,`
         + `"incident_on":"2027-01-04","filed_on":"2027-02-02"`
@@ -1172,7 +1178,7 @@ test "a claim reads back with each field that was posted or corrected" {
 }
 
 test "the safe date follows a new holiday or a slower party" {
-  with_claim(() => {
+  with_jasmine_claim(() => {
     expect admin().get("/claims/1").json_at("years_without_holidays") == "[2027]"
     _ = set_holidays(2027, ["2027-03-26"], is_complete: true)
     expect admin().get("/claims/1").json_at("years_without_holidays") == "[]"
@@ -1188,9 +1194,9 @@ test "the safe date follows a new holiday or a slower party" {
 }
 
 test "a report warns of a year that only a late arrival falls in" {
-  with_claim(() => {
+  with_jasmine_claim(() => {
     _ = set_holidays(2026, ["2026-12-25"], is_complete: true)
-    _ = admin().put("/chains/1", plain_chain(1, [3, 4]))
+    _ = correct_chain(1, [1, 3, 4])
     late = admin().patch("/claims/1", `{"incident_on": "2026-12-01", "filed_on": "2026-12-29"}`)
     expect late.text_at("contracts.1.deadline") == "2026-12-31"
     expect late.text_at("contracts.1.arrives_on") == "2027-01-01"
@@ -1199,7 +1205,7 @@ test "a report warns of a year that only a late arrival falls in" {
 }
 
 test "only a claim that hasn't been filed runs out of time, at midnight in Singapore" {
-  with_claim(() => {
+  with_jasmine_claim(() => {
     _ = admin().post("/claims", engine_claim)
     _ = admin().patch("/claims/2", `{"filed_on": "2027-03-01"}`)
     kill()
@@ -1215,11 +1221,11 @@ test "only a claim that hasn't been filed runs out of time, at midnight in Singa
 }
 
 test "a report that's read during a correction follows one whole version of the chain" {
-  with_claim(() => {
+  with_jasmine_claim(() => {
     before = admin().get("/claims/1").body
     replies = in_any_order(3, i => {
       if i == 0 {
-        admin().put("/chains/1", plain_chain(3, [1, 4]))
+        admin().put("/chains/1", plain_chain("Jasmine", [3, 1, 4]))
       } else {
         admin().get("/claims/1")
       }
@@ -1231,8 +1237,9 @@ test "a report that's read during a correction follows one whole version of the 
   })
 }
 
-// README.md's example. Straits has to reach Pacific by 2026-12-29, and needs three working days.
-const example_chain: Str = """
+// The chain in README.md's example. Straits has to reach Pacific by 2026-12-29, and needs three
+// working days.
+const orchid: Str = """
   \{"ship": "Orchid", "owner_id": 1, "contracts": [
     \{"charterer_id": 2, "terms": \{"deadline_days": \{"breakdown": 28, "fuel": 14},
       "minimum": 5000, "minimum_is_deductible": true, "excluded_causes": ["crane"]}},
@@ -1246,7 +1253,7 @@ fn with_example(scene: fn()) {
       expect admin().post("/parties", party(name, days)).status() == 201
     }
 
-    expect admin().post("/chains", example_chain).status() == 201
+    expect admin().post("/chains", orchid).status() == 201
     expect admin()
         .post(
           "/claims",
@@ -1310,9 +1317,10 @@ test "a year is called complete, added to and corrected, and the report follows"
 test "claims and gaps warn of each year whose latest save didn't call it complete" (
   saves: DrawnSaves,
 ) {
-  with_claim(() => {
+  with_jasmine_claim(() => {
     // The claim now depends on 2027 and 2028, and the gaps on 2029 as well.
-    expect admin().put("/chains/1", plain_chain(1, [2, 4]).replace("30", "365")).status() == 200
+    expect admin().put("/chains/1", plain_chain("Jasmine", [1, 2, 4]).replace("30", "365")).status()
+      == 200
     var is_complete = Map.of_pairs([(2027, false), (2028, false)])
     for save in saves {
       days = save.days.map(n => in_january(save.year, n))
@@ -1378,8 +1386,7 @@ fn add_lotus_claim(cause: Str, amount: Int, incident_on: Str) -> Int {
 
 // Adds the Lotus and Kallang's claim 2 to README.md's example. Today is Saturday 2027-01-09.
 fn with_lotus(scene: fn()) {
-  with_example(() => {
-    move_clock(day * -51)
+  with_example_in_january(() => {
     expect set_holidays(2027, ["2027-01-01"]).status() == 200
     expect admin().post("/parties", party("Kallang", 1)).int_at("id") == kallang
     expect admin().post("/chains", lotus).int_at("id") == 2
@@ -1585,10 +1592,6 @@ test "a claim that has deliveries keeps its chain, its claimant and a filing bef
   })
 }
 
-fn correct_lotus(party_ids: [Int]) -> Reply {
-  admin().put("/chains/2", plain_chain(party_ids[0], party_ids[1..]))
-}
-
 test "a chain keeps the companies from a claimant up to the last that received its claim" {
   with_delivery(() => {
     expect admin().post("/parties", party("Keppel", 1)).int_at("id") == 5
@@ -1603,20 +1606,20 @@ test "a chain keeps the companies from a claimant up to the last that received i
       [3, 4],
       [4, 2, 3],
     ]
-    for ids in refused { expect_conflict(correct_lotus(ids), "has_deliveries") }
+    for ids in refused { expect_conflict(correct_chain(2, ids), "has_deliveries") }
     expect admin().get("/claims/2").body == before
 
     // The rest of the chain may change, and so may any other chain.
-    expect admin().put("/chains/1", plain_chain(2, [1, 3])).status() == 200
+    expect correct_chain(1, [2, 1, 3]).status() == 200
     allowed: List<List<Int>> = [[5, 1, 2, 3, 4], [2, 3, 4], [1, 2, 3, 4, 5]]
     for ids in allowed {
-      expect correct_lotus(ids).status() == 200
+      expect correct_chain(2, ids).status() == 200
       expect column(admin().get("/claims/2"), "delivered_on")[..2] == ["2027-01-04", "2027-01-09"]
     }
 
     expect deliver(2, straits, "2027-01-09").status() == 200
-    expect_conflict(correct_lotus([5, 2, 3, 4]), "has_deliveries")
-    expect correct_lotus([5, 1, 2, 3, 4]).status() == 200
+    expect_conflict(correct_chain(2, [5, 2, 3, 4]), "has_deliveries")
+    expect correct_chain(2, [5, 1, 2, 3, 4]).status() == 200
   })
 }
 
@@ -1627,7 +1630,7 @@ test "if a delivery is recorded just as its claim or chain is corrected, it isn'
       ("PATCH", "/claims/2", Text(`{"filed_on": null}`), 409),
       ("PATCH", "/claims/2", Text(`{"filed_on": "2027-01-07"}`), 409),
       ("PATCH", "/claims/2", Text(`{"claimant_id": 3, "filed_on": null}`), 400),
-      ("PUT", "/chains/2", plain_chain(3, [4]), 400),
+      ("PUT", "/chains/2", plain_chain("Lotus", [3, 4]), 400),
     )
     replies = in_any_order(2, i => {
       if i == 0 { deliver(2, merlion, "2027-01-06") } else { admin().call(method, path, body) }
@@ -1646,7 +1649,7 @@ test "if a delivery is recorded just as its claim or chain is corrected, it isn'
 test "the database keeps each delivery between the companies that it was made by and to" {
   with_delivery(() => {
     expect admin().post("/parties", party("Keppel", 1)).int_at("id") == 5
-    expect admin().post("/chains", plain_chain(1, [3, 2, 4])).int_at("id") == 3
+    expect admin().post("/chains", plain_chain("Tulip", [1, 3, 2, 4])).int_at("id") == 3
     expect not is_saved("update claim set claimant_id = 3 where id = 2")
     expect not is_saved("update claim set chain_id = 3 where id = 2")
     for position in [0, 1] {
@@ -1676,21 +1679,18 @@ test "the database keeps each delivery between the companies that it was made by
 fn with_filing(scene: fn()) {
   with_example_in_january(() => {
     expect admin().post("/parties", party("Kallang", 1)).int_at("id") == kallang
-    expect admin().post("/chains", example_chain).int_at("id") == 2
+    expect admin().post("/chains", orchid).int_at("id") == 2
     expect file_claim(1, "2026-12-22").status() == 200
     scene()
   })
 }
 
-fn correct_orchid(party_ids: [Int]) -> Reply {
-  admin().put("/chains/1", plain_chain(party_ids[0], party_ids[1..]))
-}
-
 test "a correction can't change who filed a claim, or who received it" {
   with_filing(() => {
     (chain, filed) = (admin().get("/chains/1").body, admin().get("/claims/1").body)
-    expect_conflict(correct_orchid([pacific, straits, kallang, merlion]), "is_filed")
-    expect_conflict(correct_orchid([pacific, kallang, merlion]), "is_filed")
+    expect_conflict(correct_chain(1, [pacific, straits, kallang, merlion]), "is_filed")
+    renamed = plain_chain("Tulip", [pacific, kallang, merlion])
+    expect_conflict(admin().put("/chains/1", renamed), "is_filed")
     expect_conflict(admin().patch("/claims/1", `{"claimant_id": 2}`), "is_filed")
     expect_conflict(admin().patch("/claims/1", `{"chain_id": 2}`), "is_filed")
     expect admin().get("/chains/1").body == chain and admin().get("/claims/1").body == filed
@@ -1704,8 +1704,8 @@ test "a correction can't change who filed a claim, or who received it" {
 test "a chain may change above a filing, and a claim may move as it's unfiled or filed" {
   with_filing(() => {
     filed = admin().get("/claims/1").body
-    expect correct_orchid([pacific, kallang, straits, merlion]).status() == 200
-    expect admin().put("/chains/1", example_chain).status() == 200
+    expect correct_chain(1, [pacific, kallang, straits, merlion]).status() == 200
+    expect admin().put("/chains/1", orchid).status() == 200
 
     unfiled = admin().patch("/claims/1", `{"claimant_id": 2, "filed_on": null}`)
     expect column(unfiled, "delivered_on") == ["null"]
@@ -1752,7 +1752,7 @@ fn Filings.send(edit self, correction: Correction) -> Reply {
   match correction {
     :of_chain(id, n) => {
       @chains[id - 1] = lineups[n]
-      admin().put("/chains/{id}", plain_chain(lineups[n][0], lineups[n][1..]))
+      admin().put("/chains/{id}", plain_chain("Jasmine", lineups[n]))
     }
     :of_claim(id, patch) => {
       edit own = @claims[id - 1]
@@ -1781,8 +1781,8 @@ test "whatever is corrected, a claim that stays filed keeps who filed it and who
   corrections: Corrections,
 ) {
   set_time_limit(5m)
-  with_orchid(() => {
-    expect admin().post("/chains", orchid).int_at("id") == 2
+  with_jasmine(() => {
+    expect admin().post("/chains", jasmine).int_at("id") == 2
     for id in [1, 2] {
       _ = admin().post("/claims", engine_claim.replace("2027-03-01", "2027-02-01"))
       expect file_claim(id, "2027-02-01").status() == 200
@@ -1820,12 +1820,12 @@ test "whatever is corrected, a claim that stays filed keeps who filed it and who
 }
 
 test "if a claim is filed just as it or its chain is corrected, it stays as its reply showed it" {
-  with_claim(() => {
-    expect admin().post("/chains", orchid).int_at("id") == 2
+  with_jasmine_claim(() => {
+    expect admin().post("/chains", jasmine).int_at("id") == 2
     (method, path, body) = each(
       ("PATCH", "/claims/1", Text(`{"claimant_id": 3}`)),
       ("PATCH", "/claims/1", Text(`{"chain_id": 2}`)),
-      ("PUT", "/chains/1", plain_chain(1, [3, 2, 4])),
+      ("PUT", "/chains/1", plain_chain("Jasmine", [1, 3, 2, 4])),
     )
     is_new = method == "PUT" and each(false, true)
     head_start = each(0ms, 1ms, 5ms)
@@ -1907,7 +1907,7 @@ test "however far a claim has gone, each deletion is done, or is refused and cha
 }
 
 test "if a claim is added just as its chain is deleted, only one of those happens" {
-  with_orchid(() => {
+  with_jasmine(() => {
     head_start = each(0ms, 1ms, 5ms)  // Adding a claim takes more steps, so it seldom wins without.
     replies = in_any_order(2, i => {
       if i == 0 { return admin().post("/claims", engine_claim) }
@@ -2105,7 +2105,7 @@ fn with_example_in_january(scene: fn()) {
 // The example's chain, with these maximums in Straits's contract with Pacific and in Merlion's with
 // Straits. A none is left out.
 fn capped_example(upper: Str? = none, lower: Str? = none) -> Text {
-  var chain: Text = example_chain
+  var chain: Text = orchid
   if upper is some(amount) {
     chain = chain.replace(`["crane"]`, "[\"crane\"], \"maximum\": {amount}")
   }
@@ -2277,7 +2277,7 @@ test "a contract that an older build saved has no maximum, and its claims are as
 // is a date in March 2027, which begins on a Monday. The 5th is a holiday, and today is the 12th.
 
 const model_today = 12
-const model_forwarding_days = [0, 9, 2, 3, 7]  // by id, as in `add_parties`
+const model_forwarding_days = [0, 9, 2, 3, 7]  // by id, as in `add_jasmine_parties`
 
 type DrawnDate = Int where 1 <= it <= 13
 type DrawnClaim = Int where 0 <= it <= 1
@@ -2321,7 +2321,7 @@ fn Trails.chain(self, order: [Int]) -> Text {
       """
   })
 
-  "\{\"ship\": \"Lotus\", \"owner_id\": {order[0]}, \"contracts\": [{contracts.join(", ")}]}"
+  "\{\"ship\": \"Tulip\", \"owner_id\": {order[0]}, \"contracts\": [{contracts.join(", ")}]}"
 }
 
 // The companies from the claimant up to the owner.
@@ -2476,7 +2476,7 @@ test "whatever is delivered or corrected, claims and what's due agree with the p
   set_time_limit(5m)
   with_server(() => {
     move_clock(day * (model_today - 1))
-    add_parties()
+    add_jasmine_parties()
     _ = set_holidays(2027, [in_march(5)])
     var model = Trails {
       terms: drawn,
@@ -2501,7 +2501,7 @@ test "whatever is delivered or corrected, claims and what's due agree with the p
 // ## Gaps
 
 test "a chain shows each company that mismatched terms leave exposed" {
-  with_orchid(() => {
+  with_jasmine(() => {
     _ = set_holidays(2027, ["2027-03-26"], is_complete: true)
     found = admin().get("/chains/1/gaps")
     expect found.json_at("exposed.0")
@@ -2520,7 +2520,7 @@ test "a chain shows each company that mismatched terms leave exposed" {
 
 test "a cause that a contract excludes twice is one gap" {
   with_example(() => {
-    twice = example_chain.replace(`["crane"]`, `["crane", "crane"]`)
+    twice = orchid.replace(`["crane"]`, `["crane", "crane"]`)
     expect admin().put("/chains/1", twice).status() == 200
     found = admin().get("/chains/1/gaps")
     expect found.text_at("exposed.0.party.name") == "Straits"
@@ -2545,9 +2545,9 @@ test "a chain's gaps show what a maximum can leave a company with" {
 }
 
 test "a chain whose terms fit together has no gaps" {
-  with_orchid(() => {
+  with_jasmine(() => {
     fitting = """
-      \{"ship": "Orchid", "owner_id": 1, "contracts": [
+      \{"ship": "Jasmine", "owner_id": 1, "contracts": [
         \{"charterer_id": 2, "terms": \{"deadline_days": \{"breakdown": 34, "fuel": 11}, "minimum": 500}},
         \{"charterer_id": 3, "terms": \{"deadline_days": \{"breakdown": 30, "fuel": 7}, "minimum": 500}}]}
       """
@@ -2558,12 +2558,12 @@ test "a chain whose terms fit together has no gaps" {
 }
 
 test "a chain's gaps cover a past incident that can still be claimed for" {
-  with_orchid(() => {
+  with_jasmine(() => {
     // Four days leave Head enough time over any weekend, but not over this holiday as well.
     _ = set_holidays(2027, ["2027-03-10"])
     _ = set_holidays(2028, ["2028-01-01"])
     tight = """
-      \{"ship": "Orchid", "owner_id": 1, "contracts": [
+      \{"ship": "Jasmine", "owner_id": 1, "contracts": [
         \{"charterer_id": 2, "terms": \{"deadline_days": \{"breakdown": 34, "fuel": 34}}},
         \{"charterer_id": 4, "terms": \{"deadline_days": \{"breakdown": 30, "fuel": 0}}}]}
       """
@@ -2578,7 +2578,7 @@ test "a chain's gaps cover a past incident that can still be claimed for" {
 }
 
 test "a chain's gaps warn of last year, if a shortfall is counted back into it" {
-  with_orchid(() => {
+  with_jasmine(() => {
     _ = set_holidays(2027, ["2027-03-26"], is_complete: true)
     _ = admin().put("/parties/2", party("Head", 90))
     expect admin().get("/chains/1/gaps").json_at("years_without_holidays") == "[2026,2028]"
@@ -2586,8 +2586,8 @@ test "a chain's gaps warn of last year, if a shortfall is counted back into it" 
 }
 
 test "a chain of one contract has no company in the middle" {
-  with_orchid(() => {
-    expect admin().post("/chains", plain_chain(1, [2])).int_at("id") == 2
+  with_jasmine(() => {
+    expect admin().post("/chains", plain_chain("Tulip", [1, 2])).int_at("id") == 2
     expect admin().get("/chains/2/gaps").json_at("exposed") == "[]"
   })
 }
@@ -2597,7 +2597,7 @@ test "a chain of one contract has no company in the middle" {
 fn set_up_member(name: Str) -> Customer {
   member = sign_up(name)
   ids = [1, 2, 3].map(n => member.post("/parties", party("{name} {n}", 2)).int_at("id"))
-  chain = plain_chain(ids[0], [ids[1]]).replace("Lotus", name)
+  chain = plain_chain(name, ids[..2])
   chain_id = member.post("/chains", chain).int_at("id")
   _ = member.put("/chains/{chain_id}", chain)
   _ = member.post("/chains", chain)
@@ -2610,7 +2610,7 @@ fn set_up_member(name: Str) -> Customer {
 
   // Only a chain with a company in the middle has deliveries.
   middle_id = member.post("/parties", party("{name} 4", 2)).int_at("id")
-  longer = plain_chain(ids[0], [middle_id, ids[1]]).replace("Lotus", name)
+  longer = plain_chain(name, [ids[0], middle_id, ids[1]])
   longer_id = member.post("/chains", longer).int_at("id")
   claim_id = member.post("/claims", details).int_at("id")
   _ = member.patch(
@@ -2635,7 +2635,7 @@ test "each route keeps out those who may not use it" {
 }
 
 test "a stranger can't read or change anything" {
-  with_claim(() => {
+  with_jasmine_claim(() => {
     routes = [
       ("GET", "/parties /holidays/2027 /chains /chains/1 /chains/1/gaps /claims /claims/1 /due"),
       ("POST", "/parties /chains /claims"),
@@ -2651,7 +2651,7 @@ test "a stranger can't read or change anything" {
 
 test "nobody without a current token can tell that there's a claim" {
   set_time_limit(5m)
-  two_worlds.run(with_orchid, worlds => {
+  two_worlds.run(with_jasmine, worlds => {
     former = sign_up("ann")
     expect admin().post("/accounts/2/token", "").status() == 201
     outsiders = [anonymous(), former, with_token("guesser", "{admin_token}?")]
@@ -2667,7 +2667,7 @@ test "nobody without a current token can tell that there's a claim" {
 
 // This finds each route by itself.
 test "no route serves a request whose token ended while it was being sent" {
-  with_claim(() => {
+  with_jasmine_claim(() => {
     _ = sign_up("ann", :staff)
     open_routes = scenarios.served_routes().filter(((method, pattern)) => {
       path = pattern.replace(":id", "1").replace(":party_id", "3").replace(":year", "2027")
