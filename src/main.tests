@@ -23,6 +23,23 @@ with Keys, KeyChecks =
 
 fn with_server(scene: fn()) { test_db.run(main, database.Migrations.steps, scene) }
 
+// The databases that older builds left, by how many of the migrations each had run. One build often
+// brought several changes, so a database may have a name for each.
+table OlderDatabase        | migrations_run: Size {
+  before_admin_token_rule  | 9
+  before_complete_years    | 10
+  before_name_rules        | 10
+  before_deliveries        | 15
+  before_maximums          | 18
+  before_token_issuers     | 19
+  before_white_space_rules | 19
+}
+
+// Starts the server on an older database that has these rows, so that it has to upgrade it.
+fn with_upgraded_server(from: OlderDatabase, rows: Sql, scene: fn()) {
+  test_db.run(main, database.Migrations.steps[..from.migrations_run], inserts: [rows], scene)
+}
+
 // Makes these calls at once. The test is run again for other orders of their steps.
 fn in_any_order(count: Size, call: concurrent fn(Int) -> Reply) -> List<Reply> {
   simulate(only: [], () => tasks.map_index(count, i => call(i)))
@@ -99,7 +116,7 @@ test "a token that an older build issued to the admin stops working, and a membe
     insert into account (name, role) values ('ann', 'member');
     update account set token_hash = sha256(convert_to('the token of ' || name, 'utf8'))
     """
-  test_db.run(main, database.Migrations.steps[..9], inserts: [tokens], () => {
+  with_upgraded_server(:before_admin_token_rule, tokens, () => {
     expect with_token("spare", "the token of admin").get("/parties").status() == 401
     expect with_token("ann", "the token of ann").get("/parties").status() == 200
   })
@@ -367,7 +384,7 @@ test "a token that an older build issued outlasts its issuer, but not its own ac
     insert into account (name, role) values ('A', 'staff'), ('B', 'staff'), ('C', 'staff');
     update account set token_hash = sha256(convert_to('the token of ' || name, 'utf8')) where id > 1
     """
-  test_db.run(main, database.Migrations.steps[..19], inserts: [older], () => {
+  with_upgraded_server(:before_token_issuers, older, () => {
     (a, b) = (with_token("A", "the token of A"), with_token("B", "the token of B"))
     c = issue(b, 4)
     expect admin().delete("/accounts/2").status() == 204
@@ -474,7 +491,7 @@ test "a name's outer spaces don't count toward its limit, and a ship's are kept"
 test "twins and blank names that an older build saved stay, and can be given a forwarding time" {
   older: Sql =
     "insert into party (name, forwarding_days) values ('Straits', 3), ('straits ', 3), (' ', 3)"
-  test_db.run(main, database.Migrations.steps[..10], inserts: [older], () => {
+  with_upgraded_server(:before_name_rules, older, () => {
     names: List<Text> = ["Straits", "straits ", " "]
     expect party_names() == names
     for at, name in names {
@@ -501,7 +518,7 @@ test "twins that an older build didn't see as twins stay, and so do their claims
     insert into claim (chain_id, claimant_id, kind, cause, amount, incident_on, filed_on)
     values (1, 4, 'fuel', 'off_spec', 100, '2027-02-22', '2027-02-22')
     """
-  test_db.run(main, database.Migrations.steps[..19], inserts: [older], () => {
+  with_upgraded_server(:before_white_space_rules, older, () => {
     names: List<Text> = ["Pacific", "Straits", "Straits\u{a0}", "Merlion\t"]
     expect party_names() == names
     expect column(admin().get("/claims/1"), "arrives_on")
@@ -573,7 +590,7 @@ test "whatever is added or renamed, no party gains a twin or a blank name" (save
     insert into party (name, forwarding_days)
     values ('Kai Li', 1), ('kai li ', 1), (' ', 1), (' ÉA', 1), ('Kai  Li ', 1), (chr(9), 1)
     """
-  test_db.run(main, database.Migrations.steps[..10], inserts: [older], () => {
+  with_upgraded_server(:before_name_rules, older, () => {
     var model = List<ModelParty>()
     for at, name in [Spelling.plain, :lower, :one_space, :accented_upper, :inner_spaces, :tab] {
       model.push(ModelParty { id: at + 1, name: name.typed, company: name.company })
@@ -672,7 +689,7 @@ test "a refusal names every holiday that's left out, even of a full year" {
 
 test "a year that an older build saved keeps its days, and isn't complete" {
   christmas: Sql = "insert into holiday values ('2026-12-25')"
-  test_db.run(main, database.Migrations.steps[..10], inserts: [christmas], () => {
+  with_upgraded_server(:before_complete_years, christmas, () => {
     expect admin().get("/holidays/2026").body == `{"days":["2026-12-25"],"is_complete":false}`
   })
 }
@@ -2037,7 +2054,7 @@ test "a claim that an older build filed is due, and can be delivered" {
     insert into claim (chain_id, claimant_id, kind, cause, amount, incident_on, filed_on)
     values (1, 3, 'fuel', 'off_spec', 100, '2027-02-22', '2027-02-23')
     """
-  test_db.run(main, database.Migrations.steps[..15], inserts: [older], () => {
+  with_upgraded_server(:before_deliveries, older, () => {
     expect due_ids("party_id=2") == [1]
     expect column(deliver(1, straits, "2027-02-24"), "delivered_on") == ["2027-02-23", "2027-02-24"]
     expect due_ids() == []
@@ -2260,7 +2277,7 @@ test "a contract that an older build saved has no maximum, and its claims are as
     insert into claim (chain_id, claimant_id, kind, cause, amount, incident_on, filed_on)
     values (1, 3, 'breakdown', 'main_engine', 42000.50, '2026-12-01', '2026-12-22')
     """
-  test_db.run(main, database.Migrations.steps[..18], inserts: [older], () => {
+  with_upgraded_server(:before_maximums, older, () => {
     expect maximums(1) == ["null", "null"]
     shown = admin().get("/claims/1")
     expect shown.text_at("safe_date") == "2026-12-23"
