@@ -1,5 +1,8 @@
-// These tests run the real server beside an empty database, on a simulated network and clock. The
-// clock starts on Monday 2027-03-01, just after 17:00 in Singapore.
+// Starts the real server for a test, beside a database of its own, on a simulated network and
+// clock. The clock starts on Monday 2027-03-01, just after 17:00 in Singapore.
+//
+// Each subject's tests are in the .tests file of that name. They share the requests in api.tests,
+// and the records in ships.tests.
 import error
 import json { Json }
 import keys { FakeKeys }
@@ -7,25 +10,34 @@ import sql
 import tasks
 import server/access_test { Customer }
 import server/db { Schema }
-import server/scenarios {
-  Reply, TestClient, anonymous, as_user, day, kill, move_clock, start, wait,
-}
+import server/scenarios { Reply, TestClient, anonymous, day, kill, move_clock, start, wait }
 import server/test_db
 import server/two_worlds
+import ./api {
+  admin, column, correct_chain, deliver, due_ids, expect_conflict, expect_refusal, file_claim,
+  holder_of, in_any_order, is_saved, issue, open_account, pages_of, party, plain_chain,
+  set_holidays, shares, sign_up, step_of, undeliver, with_token,
+}
+import ./ships {
+  add_jasmine_parties, add_lotus_claim, engine_claim, example_report, jasmine, kallang, lotus,
+  merlion, orchid, pacific, straits, with_delivery, with_example, with_example_in_january,
+  with_filing, with_jasmine, with_jasmine_claim, with_lotus,
+}
 
-with scenarios
+with scenarios, Keys, KeyChecks = test_keys()
 
-const admin_token: Str = "the admin's token for tests"
+pub const admin_token: Str = "the admin's token for tests"
 
 // The test database accepts any client, so its password is empty.
-with Keys, KeyChecks =
+pub fn test_keys() -> FakeKeys {
   FakeKeys.with_keys([("DATABASE_URL", "".bytes), ("ADMIN_TOKEN", admin_token.bytes)])
+}
 
-fn with_server(scene: fn()) { test_db.run(main, database.Migrations.steps, scene) }
+pub fn with_server(scene: fn()) { test_db.run(main, database.Migrations.steps, scene) }
 
 // The databases that older builds left, by how many of the migrations each had run. One build often
 // brought several changes, so a database may have a name for each.
-table OlderDatabase        | migrations_run: Size {
+pub table OlderDatabase    | migrations_run: Size {
   before_admin_token_rule  | 9
   before_complete_years    | 10
   before_name_rules        | 10
@@ -40,38 +52,7 @@ fn with_upgraded_server(from: OlderDatabase, rows: Sql, scene: fn()) {
   test_db.run(main, database.Migrations.steps[..from.migrations_run], inserts: [rows], scene)
 }
 
-// Makes these calls at once. The test is run again for other orders of their steps.
-fn in_any_order(count: Size, call: concurrent fn(Int) -> Reply) -> List<Reply> {
-  simulate(only: [], () => tasks.map_index(count, i => call(i)))
-}
-
 // ## Accounts
-
-fn with_token(name: Str, token: Str) -> TestClient {
-  as_user(name).with_header("authorization", "Bearer {token}")
-}
-
-fn admin() -> TestClient { with_token("admin", admin_token) }
-
-// Returns the id of a new account, which has no token yet.
-fn add_account(name: Str, role: Role) -> Int {
-  added = admin().post("/accounts", json.object().put("name", name).put("role", role.name).finish())
-  expect added.status() == 201
-  added.int_at("id")
-}
-
-// A client that has the token in this reply.
-fn holder_of(reply: Reply, name: Str = "holder") -> TestClient {
-  with_token(name, reply.text_at("token"))
-}
-
-fn issue(by: TestClient, id: Int, name: Str = "holder") -> TestClient {
-  holder_of(by.post("/accounts/{id}/token", ""), name)
-}
-
-fn sign_up(name: Str, role: Role = :member) -> TestClient {
-  issue(admin(), add_account(name, role), name)
-}
 
 test "only staff hand out tokens, and a new token ends the last one" {
   with_server(() => {
@@ -177,7 +158,7 @@ fn expect_already_done(reply: Reply) {
 
 test "a repeated request for a token gets none, and doesn't end the first" {
   with_server(() => {
-    _ = add_account("A", :staff)
+    _ = open_account("A", :staff)
     first = holder_of(ask_with_key(admin(), 2, "tok-1"))
     expect_already_done(ask_with_key(admin(), 2, "tok-1"))
     expect sign_in_statuses([first]) == [200]
@@ -189,7 +170,7 @@ test "a repeated request for a token gets none, and doesn't end the first" {
 
 test "of ten requests for a token at once under one key, one gets a token, and it works" {
   with_server(() => {
-    _ = add_account("A", :staff)
+    _ = open_account("A", :staff)
     replies =
       in_any_order(10, _ => ask_with_key(admin(), 2, "tok-3")).sorted_by(reply => reply.status())
     for reply in replies[1..] { expect_already_done(reply) }
@@ -199,7 +180,7 @@ test "of ten requests for a token at once under one key, one gets a token, and i
 
 test "a key is one account's, whichever token it uses, and is kept for a day" {
   with_server(() => {
-    _ = add_account("A", :staff)
+    _ = open_account("A", :staff)
     old_token = holder_of(ask_with_key(admin(), 2, "k"))
     own = holder_of(ask_with_key(old_token, 2, "k"))
     expect ask_with_key(old_token, 2, "k").status() == 401
@@ -213,7 +194,7 @@ test "a key is one account's, whichever token it uses, and is kept for a day" {
 
 test "closing an account ends the tokens that came from it, even through one that's been replaced" {
   with_server(() => {
-    for name in ["A", "B", "C", "D"] { _ = add_account(name, :staff) }
+    for name in ["A", "B", "C", "D"] { _ = open_account(name, :staff) }
     a = issue(admin(), 2)
     c = issue(issue(a, 3), 4)
     d = issue(c, 5)
@@ -236,16 +217,6 @@ test "closing an account ends the tokens that came from it, even through one tha
 }
 
 data ListedAccount is Json { id: Int, name: Text, role: Role, has_token: Bool }
-
-// Follows a list through all of its pages.
-fn pages_of(path: Str, query: Str) -> List<Reply> {
-  var pages = List<Reply>(), after = ""
-  loop {
-    page = admin().get("{path}?after={after}&{query}")
-    pages.push(page)
-    after = json.parse(page.body).at("next").opt_text() else return pages
-  }
-}
 
 fn listed_accounts() -> List<ListedAccount> {
   pages_of("/accounts", "limit=2")
@@ -361,7 +332,7 @@ test "an account that's closed just as it's issued a token is left with none tha
 
 test "a token that's issued just as an account is closed only works if it didn't come from there" {
   with_server(() => {
-    for name in ["A", "B", "C"] { _ = add_account(name, :staff) }
+    for name in ["A", "B", "C"] { _ = open_account(name, :staff) }
     a = issue(admin(), 2)
     b = issue(a, 3)
     (issuer, id) = (each(0..3), each(3, 4))
@@ -408,14 +379,6 @@ test "staff may close their own account, and of two who close each other's at on
 }
 
 // ## Parties
-
-fn party(name: Str, forwarding_days: Int) -> Text {
-  json.object().put("name", name).put("forwarding_days", forwarding_days).finish()
-}
-
-fn expect_refusal(reply: Reply, field: Str) {
-  expect reply.status() == 400 and reply.text_at("field") == field
-}
 
 test "the team shares its parties, and can correct or remove one" {
   with_server(() => {
@@ -533,7 +496,7 @@ test "twins that an older build didn't see as twins stay, and so do their claims
 }
 
 // Every character that Unicode calls white space.
-fn white_space() -> List<Char> {
+fn every_white_space() -> List<Char> {
   var found = List<Char>()
   for code in 0..=0xffff {
     if Char.of(u32(code)) is some(c) and c.is_space() { found.push(c) }
@@ -547,7 +510,7 @@ test "any white space comes off a name's ends, and a run of it inside counts as 
   with_server(() => {
     expect admin().post("/parties", party("Lion City", 1)).int_at("id") == 1
     expect admin().post("/parties", party("Keppel", 1)).int_at("id") == 2
-    for c in white_space() {
+    for c in every_white_space() {
       expect_refusal(admin().post("/parties", party("{c}", 1)), "name")
       for twin in ["{c}Lion City{c}", "lion{c}city", "Lion{c} {c}City"] {
         expect_conflict(admin().post("/parties", party(twin, 1)), "name_taken")
@@ -638,18 +601,6 @@ test "of two people who give parties the same name at once, only one does" {
 }
 
 // ## Holidays
-
-fn set_holidays(
-  year: Int,
-  days: [Text],
-  removing: [Text] = [],
-  is_complete: Bool? = none,
-) -> Reply {
-  var body = json.object().put("days", days)
-  if not removing.is_empty() { body = body.put("removing", removing) }
-  if is_complete is some(said) { body = body.put("is_complete", said) }
-  admin().put("/holidays/{year}", body.finish())
-}
 
 fn recorded_holidays(year: Int) -> List<Text> {
   json.decode<List<Text>>(admin().get("/holidays/{year}").json_at("days"))
@@ -755,42 +706,6 @@ test "of two people who each add a holiday at once, the second is told of the fi
 
 // ## Chains
 
-// Party 1 owns the Jasmine and rents it to 2, who rents it to 3, who rents it to 4.
-const jasmine: Str = """
-  \{"ship": "Jasmine", "owner_id": 1, "contracts": [
-    \{"charterer_id": 2, "terms": \{"deadline_days": \{"breakdown": 30, "fuel": 14},
-      "minimum": 5000, "excluded_causes": ["crane"]}},
-    \{"charterer_id": 3, "terms": \{"deadline_days": \{"breakdown": 45, "fuel": 7},
-      "minimum": 1000.25, "minimum_is_deductible": true, "excluded_kinds": ["fuel"]}},
-    \{"charterer_id": 4, "terms": \{"deadline_days": \{"breakdown": 60, "fuel": 7}}}]}
-  """
-
-fn add_jasmine_parties() {
-  for (name, days) in [("Owner", 9), ("Head", 2), ("Middle", 3), ("Shipper", 7)] {
-    expect admin().post("/parties", party(name, days)).status() == 201
-  }
-}
-
-fn with_jasmine(scene: fn()) {
-  with_server(() => {
-    add_jasmine_parties()
-    expect admin().post("/chains", jasmine).int_at("id") == 1
-    scene()
-  })
-}
-
-// A chain of these parties, from the owner down, whose contracts ask only for a claim in 30 days.
-fn plain_chain(ship: Str, party_ids: [Int]) -> Text {
-  plain_terms = `"terms": {"deadline_days": {"breakdown": 30, "fuel": 30}}`
-  contracts = party_ids[1..].map(id => "\{\"charterer_id\": {id}, {plain_terms}}").join(", ")
-  "\{\"ship\": \"{ship}\", \"owner_id\": {party_ids[0]}, \"contracts\": [{contracts}]}"
-}
-
-// Gives the chain these parties, on plain terms. Its ship keeps its name.
-fn correct_chain(id: Int, party_ids: [Int]) -> Reply {
-  admin().put("/chains/{id}", plain_chain(admin().get("/chains/{id}").text_at("ship"), party_ids))
-}
-
 test "a chain reads back as it was recorded" {
   with_jasmine(() => {
     chain = admin().get("/chains/1")
@@ -868,18 +783,6 @@ test "the database refuses a chain that's missing a contract" {
 }
 
 // ## Claims
-
-const engine_claim: Str = """
-  \{"chain_id": 1, "claimant_id": 4, "kind": "breakdown", "cause": "main_engine",
-    "amount": 12000.50, "incident_on": "2027-03-01"}
-  """
-
-fn with_jasmine_claim(scene: fn()) {
-  with_jasmine(() => {
-    expect admin().post("/claims", engine_claim).int_at("id") == 1
-    scene()
-  })
-}
 
 test "a claim is recorded, marked as filed and removed" {
   with_jasmine_claim(() => {
@@ -962,7 +865,7 @@ fn stored_rows() -> List<List<Text?>> {
 // This finds each route by itself.
 test "repeating any POST that succeeded under the same key changes nothing, even after a restart" {
   with_jasmine(() => {
-    _ = add_account("A", :staff)
+    _ = open_account("A", :staff)
     bodies = Map<Text, Text>.of_pairs([
       ("/accounts", `{"name": "B", "role": "member"}`),
       ("/parties", party("Keppel", 1)),
@@ -993,15 +896,6 @@ test "repeating any POST that succeeded under the same key changes nothing, even
 
 // ## Writes that go around the handlers
 
-// Sends a statement straight to the database, as a later route or another program might.
-fn is_saved(statement: sql.Statement) -> Bool {
-  with db.Pool = db.new_pool(), db.Db = test_db.of_scene() {
-    _ = db.execute(statement) catch _ { return false }
-  }
-
-  true
-}
-
 test "the database stores no token for the admin" {
   with_server(() => {
     _ = sign_up("ann")
@@ -1020,7 +914,7 @@ test "the database keeps the admin's account, since its token works without one"
 
 test "the database keeps an account for as long as a token that came from it" {
   with_server(() => {
-    for name in ["A", "B", "C"] { _ = add_account(name, :staff) }
+    for name in ["A", "B", "C"] { _ = open_account(name, :staff) }
     _ = issue(issue(issue(admin(), 2), 3), 4)
     _ = issue(admin(), 3)
     for id in [2, 3] { expect not is_saved("delete from account where id = {id}") }
@@ -1046,7 +940,7 @@ test "the database takes just what Unicode calls white space for white space" {
   with_server(() => {
     expect admin().post("/parties", party("Lion City", 1)).int_at("id") == 1
     expect admin().post("/parties", party("Keppel", 1)).int_at("id") == 2
-    spaces = white_space()
+    spaces = every_white_space()
     for c in spaces {
       for name in ["{c}", "{c}Kallang", "Kallang{c}", "lion{c}{c}city"] {
         expect not is_saved("insert into party (name, forwarding_days) values ({name}, 1)")
@@ -1108,15 +1002,6 @@ test "the database keeps a claim's claimant in its chain" {
 }
 
 // ## Reports
-
-// Each party's amount and reason, from the claimant to the owner.
-fn shares(reply: Reply) -> List<Text> {
-  List.filled_by(reply.int_at("left_with.size"), at => {
-    ["party.name", "amount", "reason"]
-      .map(field => reply.json_at("left_with.{at}.{field}").replace("\"", ""))
-      .join(" ")
-  })
-}
 
 test "a claim that's filed on its safe date reaches the owner, and a day later it doesn't" {
   with_jasmine_claim(() => {
@@ -1254,39 +1139,6 @@ test "a report that's read during a correction follows one whole version of the 
   })
 }
 
-// The chain in README.md's example. Straits has to reach Pacific by 2026-12-29, and needs three
-// working days.
-const orchid: Str = """
-  \{"ship": "Orchid", "owner_id": 1, "contracts": [
-    \{"charterer_id": 2, "terms": \{"deadline_days": \{"breakdown": 28, "fuel": 14},
-      "minimum": 5000, "minimum_is_deductible": true, "excluded_causes": ["crane"]}},
-    \{"charterer_id": 3, "terms": \{"deadline_days": \{"breakdown": 60, "fuel": 7}}}]}
-  """
-
-fn with_example(scene: fn()) {
-  with_server(() => {
-    expect set_holidays(2026, ["2026-12-25"]).status() == 200
-    for (name, days) in [("Pacific", 0), ("Straits", 3), ("Merlion", 2)] {
-      expect admin().post("/parties", party(name, days)).status() == 201
-    }
-
-    expect admin().post("/chains", orchid).status() == 201
-    expect admin()
-        .post(
-          "/claims",
-          """
-            \{"chain_id": 1, "claimant_id": 3, "kind": "breakdown", "cause": "main_engine",
-              "amount": 42000.50, "incident_on": "2026-12-01"}
-            """,
-        )
-        .status()
-      == 201
-    scene()
-  })
-}
-
-fn example_report() -> Reply { admin().get("/claims/1?if_filed_on=2026-12-23") }
-
 test "saving just a new holiday doesn't lose Christmas, and so make the safe date too late" {
   with_example(() => {
     refused = set_holidays(2026, ["2026-11-09"])
@@ -1375,75 +1227,6 @@ test "two saves at once don't leave one's days with the other's word that they'r
 }
 
 // ## Deliveries
-
-// Pacific rents the Lotus to Straits, who rents it to Merlion, who rents it to Kallang.
-const lotus: Str = """
-  \{"ship": "Lotus", "owner_id": 1, "contracts": [
-    \{"charterer_id": 2, "terms": \{"deadline_days": \{"breakdown": 48, "fuel": 7},
-      "minimum": 5000, "minimum_is_deductible": true, "excluded_causes": ["crane"]}},
-    \{"charterer_id": 3, "terms": \{"deadline_days": \{"breakdown": 50, "fuel": 7}}},
-    \{"charterer_id": 4, "terms": \{"deadline_days": \{"breakdown": 60, "fuel": 7}}}]}
-  """
-
-const pacific = 1
-const straits = 2
-const merlion = 3
-const kallang = 4
-
-fn add_lotus_claim(cause: Str, amount: Int, incident_on: Str) -> Int {
-  body = json.object()
-    .put("chain_id", 2)
-    .put("claimant_id", kallang)
-    .put("kind", "breakdown")
-    .put("cause", cause)
-    .put("amount", amount)
-    .put("incident_on", incident_on)
-  admin().post("/claims", body.finish()).int_at("id")
-}
-
-// Adds the Lotus and Kallang's claim 2 to README.md's example. Today is Saturday 2027-01-09.
-fn with_lotus(scene: fn()) {
-  with_example_in_january(() => {
-    expect set_holidays(2027, ["2027-01-01"]).status() == 200
-    expect admin().post("/parties", party("Kallang", 1)).int_at("id") == kallang
-    expect admin().post("/chains", lotus).int_at("id") == 2
-    expect add_lotus_claim("main_engine", 12_000, "2026-12-01") == 2
-    scene()
-  })
-}
-
-fn file_claim(id: Int, date: Str) -> Reply {
-  admin().patch("/claims/{id}", json.object().put("filed_on", date).finish())
-}
-
-fn deliver(id: Int, party_id: Int, date: Str) -> Reply {
-  admin()
-    .put("/claims/{id}/deliveries/{party_id}", json.object().put("delivered_on", date).finish())
-}
-
-fn undeliver(id: Int, party_id: Int) -> Reply {
-  admin().delete("/claims/{id}/deliveries/{party_id}")
-}
-
-// Claim 2 has been filed, and Merlion has passed it to Straits.
-fn with_delivery(scene: fn()) {
-  with_lotus(() => {
-    expect file_claim(2, "2027-01-04").status() == 200
-    expect deliver(2, merlion, "2027-01-09").status() == 200
-    scene()
-  })
-}
-
-// One field of each contract in a report.
-fn column(reply: Reply, field: Str) -> List<Text> {
-  List.filled_by(reply.int_at("contracts.size"), at => {
-    reply.json_at("contracts.{at}.{field}").replace("\"", "")
-  })
-}
-
-fn expect_conflict(reply: Reply, code: Str) {
-  expect reply.status() == 409 and reply.text_at("code") == code
-}
 
 test "a recorded delivery decides whether a claim was late, unless a filing is supposed" {
   with_lotus(() => {
@@ -1692,16 +1475,6 @@ test "the database keeps each delivery between the companies that it was made by
 
 // ## Filings
 
-// Adds Kallang and a copy of the chain to README.md's example, and Merlion files with Straits.
-fn with_filing(scene: fn()) {
-  with_example_in_january(() => {
-    expect admin().post("/parties", party("Kallang", 1)).int_at("id") == kallang
-    expect admin().post("/chains", orchid).int_at("id") == 2
-    expect file_claim(1, "2026-12-22").status() == 200
-    scene()
-  })
-}
-
 test "a correction can't change who filed a claim, or who received it" {
   with_filing(() => {
     (chain, filed) = (admin().get("/chains/1").body, admin().get("/claims/1").body)
@@ -1944,14 +1717,6 @@ test "if a claim is added just as its chain is deleted, only one of those happen
 
 // ## Next steps
 
-// The holder, the amount, `due_on`, the deadline and the status.
-fn step_of(reply: Reply) -> Text {
-  if reply.json_at("next_step") == "null" { return "null" }
-  ["from.name", "amount", "due_on", "deadline", "status"]
-    .map(field => reply.json_at("next_step.{field}").replace("\"", ""))
-    .join(" ")
-}
-
 test "a claim's next step is its claimant's, and then that of each company that receives it" {
   with_lotus(() => {
     expect admin().get("/claims/1").json_at("next_step")
@@ -2020,11 +1785,6 @@ test "a status changes at midnight in Singapore, after due_on and after the dead
 }
 
 // ## What's due
-
-fn due_ids(query: Str = "") -> List<Int> {
-  pages_of("/due", query)
-    .flat_map(page => List.filled_by(page.int_at("items.size"), at => page.int_at("items.{at}.id")))
-}
 
 test "what's due has the claims that can still be passed on, by status or by holder" {
   with_lotus(() => {
@@ -2110,14 +1870,6 @@ test "a claim that's delivered while the list is read is listed once, for one ho
 }
 
 // ## Maximums
-
-// README.md's example, on 2027-01-09.
-fn with_example_in_january(scene: fn()) {
-  with_example(() => {
-    move_clock(day * -51)
-    scene()
-  })
-}
 
 // The example's chain, with these maximums in Straits's contract with Pacific and in Merlion's with
 // Straits. A none is left out.
@@ -2290,8 +2042,6 @@ test "a contract that an older build saved has no maximum, and its claims are as
 }
 
 // ## A plain model of deliveries and what's due
-// It keeps each claim's trail of companies and days, and finds `due_on` by trying every day. A day
-// is a date in March 2027, which begins on a Monday. The 5th is a holiday, and today is the 12th.
 
 const model_today = 12
 const model_forwarding_days = [0, 9, 2, 3, 7]  // by id, as in `add_jasmine_parties`
