@@ -17,6 +17,7 @@ import ./api {
   in_any_order, is_saved, issue, open_account, party, plain_chain, set_holidays, shares, sign_up,
   step_of, undeliver,
 }
+import ./parties { every_white_space }
 import ./ships {
   add_jasmine_parties, add_lotus_claim, engine_claim, example_report, jasmine, kallang, lotus,
   merlion, orchid, pacific, straits, with_delivery, with_example, with_example_in_january,
@@ -49,332 +50,6 @@ pub table OlderDatabase    | migrations_run: Size {
 // Starts the server on an older database that has these rows, so that it has to upgrade it.
 pub fn with_upgraded_server(from: OlderDatabase, rows: Sql, scene: fn()) {
   test_db.run(main, database.Migrations.steps[..from.migrations_run], inserts: [rows], scene)
-}
-
-// ## Parties
-
-test "the team shares its parties, and can correct or remove one" {
-  with_server(() => {
-    (ann, bo) = (sign_up("ann"), sign_up("bo"))
-    id = ann.post("/parties", party("Straits", 3)).int_at("id")
-    expect bo.put("/parties/{id}", party("Straits Bulk", 4)).status() == 200
-    expect ann.get("/parties").json_at("items")
-      == `[{"id":1,"name":"Straits Bulk","forwarding_days":4}]`
-    expect bo.delete("/parties/{id}").status() == 204
-    expect bo.put("/parties/{id}", party("Straits", 4)).status() == 404
-  })
-}
-
-test "a party needs a name of its own, and a forwarding time in range" {
-  with_server(() => {
-    for name in ["Straits", "Merlion"] { _ = admin().post("/parties", party(name, 3)) }
-    expect admin().post("/parties", party("Straits", 1)).status() == 409
-    expect admin().put("/parties/2", party("Straits", 1)).status() == 409
-    expect_refusal(admin().post("/parties", party("", 1)), "name")
-    for days in [-1, 91] {
-      expect_refusal(admin().post("/parties", party("Keppel", days)), "forwarding_days")
-    }
-  })
-}
-
-fn party_names() -> List<Text> {
-  listed = admin().get("/parties")
-  List.filled_by(listed.int_at("items.size"), at => listed.text_at("items.{at}.name"))
-}
-
-test "a company can't be recorded again in another case or with spaces, nor with a blank name" {
-  with_example(() => {
-    expect_conflict(admin().post("/parties", party("straits ", 1)), "name_taken")
-    expect_refusal(admin().post("/parties", party(" ", 1)), "name")
-    expect_conflict(admin().put("/parties/3", party("PACIFIC", 2)), "name_taken")
-    expect admin().put("/parties/3", party(" MERLION ", 2)).text_at("name") == "MERLION"
-    expect party_names() == ["Pacific", "Straits", "MERLION"]
-  })
-}
-
-test "a name that's pasted with other white space is a twin, or blank" {
-  with_example(() => {
-    expect admin().post("/parties", party("Kallang", 1)).int_at("id") == 4
-    for name in ["Straits\u{a0}", "straits\t", "Straits\n", "\u{3000}Straits"] {
-      expect_conflict(admin().post("/parties", party(name, 1)), "name_taken")
-      expect_conflict(admin().put("/parties/4", party(name, 1)), "name_taken")
-    }
-
-    for name in ["\t", "\u{a0} "] {
-      expect_refusal(admin().post("/parties", party(name, 1)), "name")
-    }
-
-    expect admin().post("/parties", party("\tLion  City\u{a0}", 1)).status() == 201
-    for name in ["Lion City", "lion\u{a0}city"] {
-      expect_conflict(admin().post("/parties", party(name, 1)), "name_taken")
-    }
-
-    expect admin().post("/parties", party("LionCity", 1)).status() == 201
-    expect party_names()[3..] == ["Kallang", "Lion  City", "LionCity"]
-  })
-}
-
-test "a name's outer spaces don't count toward its limit, and a ship's are kept" {
-  with_jasmine(() => {
-    longest = "船".repeat(200)
-    expect admin().post("/parties", party(" {longest} ", 1)).text_at("name") == longest
-    expect_refusal(admin().post("/parties", party("{longest}s", 1)), "name")
-    expect admin().put("/chains/1", jasmine.replace("Jasmine", " Jasmine ")).text_at("ship")
-      == " Jasmine "
-  })
-}
-
-test "twins and blank names that an older build saved stay, and can be given a forwarding time" {
-  older: Sql =
-    "insert into party (name, forwarding_days) values ('Straits', 3), ('straits ', 3), (' ', 3)"
-  with_upgraded_server(:before_name_rules, older, () => {
-    names: List<Text> = ["Straits", "straits ", " "]
-    expect party_names() == names
-    for at, name in names {
-      expect admin().put("/parties/{at + 1}", party(name, 4)).status() == 200
-      expect admin().get("/parties").int_at("items.{at}.forwarding_days") == 4
-    }
-
-    expect_conflict(admin().post("/parties", party("STRAITS", 1)), "name_taken")
-    expect_conflict(admin().put("/parties/2", party("straits", 1)), "name_taken")
-    expect party_names() == names
-
-    // The twin that's left still holds the name.
-    expect admin().delete("/parties/1").status() == 204
-    expect_conflict(admin().post("/parties", party("Straits", 1)), "name_taken")
-  })
-}
-
-test "twins that an older build didn't see as twins stay, and so do their claims" {
-  older: Sql = """
-    insert into party (name, forwarding_days)
-    values ('Pacific', 0), ('Straits', 3), ('Straits' || chr(160), 1), ('Merlion' || chr(9), 2);
-    with added as (insert into chain (ship, owner_id) values ('Orchid', 1))
-    insert into contract select 1, n, n + 2, 30, 30, 0, false, '\{}', '\{}' from generate_series(0, 2) n;
-    insert into claim (chain_id, claimant_id, kind, cause, amount, incident_on, filed_on)
-    values (1, 4, 'fuel', 'off_spec', 100, '2027-02-22', '2027-02-22')
-    """
-  with_upgraded_server(:before_white_space_rules, older, () => {
-    names: List<Text> = ["Pacific", "Straits", "Straits\u{a0}", "Merlion\t"]
-    expect party_names() == names
-    expect column(admin().get("/claims/1"), "arrives_on")
-      == ["2027-02-22", "2027-02-23", "2027-02-26"]
-    for at, name in names {
-      expect admin().put("/parties/{at + 1}", party(name, 4)).int_at("forwarding_days") == 4
-    }
-
-    expect_conflict(admin().put("/parties/3", party("Straits\t", 4)), "name_taken")
-    expect party_names() == names[..3] + ["Merlion"]
-  })
-}
-
-// Every character that Unicode calls white space.
-fn every_white_space() -> List<Char> {
-  var found = List<Char>()
-  for code in 0..=0xffff {
-    if Char.of(u32(code)) is some(c) and c.is_space() { found.push(c) }
-  }
-
-  expect found.size == 25
-  found
-}
-
-test "any white space comes off a name's ends, and a run of it inside counts as one space" {
-  with_server(() => {
-    expect admin().post("/parties", party("Lion City", 1)).int_at("id") == 1
-    expect admin().post("/parties", party("Keppel", 1)).int_at("id") == 2
-    for c in every_white_space() {
-      expect_refusal(admin().post("/parties", party("{c}", 1)), "name")
-      for twin in ["{c}Lion City{c}", "lion{c}city", "Lion{c} {c}City"] {
-        expect_conflict(admin().post("/parties", party(twin, 1)), "name_taken")
-      }
-
-      longest = "{"船".repeat(197)}{c}{c}船"
-      expect admin().put("/parties/2", party("{c} {longest} {c}", 1)).text_at("name") == longest
-      expect_refusal(admin().put("/parties/2", party("s{longest}", 1)), "name")
-    }
-  })
-}
-
-// Names with the same `company` are twins. Only the case of A to Z, outer white space and the kind
-// and length of an inner run of it don't count.
-table Spelling   | typed: Str        | saved: Str       | company: Int {
-  plain          | "Kai Li"          | "Kai Li"         | 1
-  lower          | "kai li "         | "kai li"         | 1
-  upper          | "  KAI LI"        | "KAI LI"         | 1
-  inner_spaces   | "Kai  Li "        | "Kai  Li"        | 1
-  pasted         | "\tKai\u{a0}Li\n" | "Kai\u{a0}Li"    | 1
-  joined         | "KaiLi\u{3000}"   | "KaiLi"          | 2
-  accented       | "Éa"              | "Éa"             | 3
-  accented_upper | " ÉA"             | "ÉA"             | 3
-  accented_lower | "éa"              | "éa"             | 4
-  zero_width     | "Kai Li\u{200b}"  | "Kai Li\u{200b}" | 5
-  marked         | "\u{feff}"        | "\u{feff}"       | 6
-  one_space      | " "               | ""               | 0
-  two_spaces     | "  "              | ""               | 0
-  tab            | "\t"              | ""               | 0
-}
-
-// It adds a party, or else saves the one at that place in the list.
-data DrawnParty { at: DrawnPlace?, name: Spelling }
-type DrawnPlace = Int where 0 <= it <= 6
-type DrawnParties = List<DrawnParty> where it.size <= 10
-data ModelParty { id: Int, name: Text, company: Int }
-
-test "whatever is added or renamed, no party gains a twin or a blank name" (saves: DrawnParties) {
-  older: Sql = """
-    insert into party (name, forwarding_days)
-    values ('Kai Li', 1), ('kai li ', 1), (' ', 1), (' ÉA', 1), ('Kai  Li ', 1), (chr(9), 1)
-    """
-  with_upgraded_server(:before_name_rules, older, () => {
-    var model = List<ModelParty>()
-    for at, name in [Spelling.plain, :lower, :one_space, :accented_upper, :inner_spaces, :tab] {
-      model.push(ModelParty { id: at + 1, name: name.typed, company: name.company })
-    }
-
-    for DrawnParty { at, name } in saves {
-      own = if at is some(place) { model.get(place) } else { none }
-      body = party(name.typed, 4)
-      reply = if own is some(known) {
-        admin().put("/parties/{known.id}", body)
-      } else {
-        admin().post("/parties", body)
-      }
-
-      has_twin = model.any(other => other.company == name.company and other.id != own?.id)
-      if name.saved != "" and not has_twin {
-        saved = ModelParty { id: reply.int_at("id"), name: name.saved, company: name.company }
-        model = (model.filter(other => other.id != own?.id) + [saved]).sorted_by(other => other.id)
-      } else if own is some(known) and known.name == name.typed {
-        expect reply.int_at("forwarding_days") == 4
-      } else if name.saved == "" {
-        expect_refusal(reply, "name")
-      } else {
-        expect_conflict(reply, "name_taken")
-      }
-
-      expect party_names() == model.map(known => known.name)
-    }
-  })
-}
-
-test "of two people who give parties the same name at once, only one does" {
-  with_server(() => {
-    add_jasmine_parties()
-    names = ["Lion City", each("Lion City", "lion city ", "Lion\u{a0}City")]
-    renames = each(0..3)
-    replies = in_any_order(2, i => {
-      if i < renames { return admin().put("/parties/{i + 1}", party(names[i], 1)) }
-      admin().post("/parties", party(names[i], 1))
-    })
-
-    expect party_names().count(name => name.lower_ascii().starts_with("lion")) == 1
-    expect_conflict(replies[if replies[0].status() < 300 { 1 } else { 0 }], "name_taken")
-  })
-}
-
-// ## Holidays
-
-fn recorded_holidays(year: Int) -> List<Text> {
-  json.decode<List<Text>>(admin().get("/holidays/{year}").json_at("days"))
-}
-
-test "a year's holidays are replaced together, and other years are left alone" {
-  with_server(() => {
-    _ = set_holidays(2028, ["2028-01-01"])
-    _ = set_holidays(2027, ["2027-01-01"])
-    saved = set_holidays(2027, ["2027-12-31", "2027-03-26", "2027-12-31"], ["2027-01-01"])
-    expect saved.status() == 200 and saved.body == admin().get("/holidays/2027").body
-    expect_refusal(set_holidays(2027, ["2028-01-01"]), "days")
-    expect admin().get("/holidays/2027").json_at("days") == `["2027-03-26","2027-12-31"]`
-    expect set_holidays(2027, [], ["2027-03-26", "2027-12-31"]).status() == 200
-    expect admin().get("/holidays/2027").json_at("days") == "[]"
-    expect admin().get("/holidays/2028").json_at("days") == `["2028-01-01"]`
-  })
-}
-
-test "two lists of holidays that are saved at once aren't mixed" {
-  with_server(() => {
-    replies = in_any_order(2, i => set_holidays(2027, ["2027-01-0{i + 1}"], ["2027-01-0{2 - i}"]))
-    expect replies.map(reply => reply.status()) == [200, 200]
-    expect admin().get("/holidays/2027").int_at("days.size") == 1
-  })
-}
-
-test "a refusal names every holiday that's left out, even of a full year" {
-  with_server(() => {
-    days = List.filled_by(100, n => "2027-{(n / 10 + 1).zero_pad(2)}-1{n % 10}")
-    expect set_holidays(2027, days).status() == 200
-    refused = set_holidays(2027, ["2027-12-25"])
-    expect refused.status() == 409 and refused.text_at("code") == "holiday_left_out"
-    expect days.all(date => refused.text_at("error").contains(date))
-  })
-}
-
-test "a year that an older build saved keeps its days, and isn't complete" {
-  christmas: Sql = "insert into holiday values ('2026-12-25')"
-  with_upgraded_server(:before_complete_years, christmas, () => {
-    expect admin().get("/holidays/2026").body == `{"days":["2026-12-25"],"is_complete":false}`
-  })
-}
-
-// There are few years and days, so that saves often name the same ones.
-type DrawnYear = Int where 2027 <= it <= 2028
-type DrawnDay = Int where 1 <= it <= 3
-
-data DrawnSave {
-  year: DrawnYear,
-  days: List<DrawnDay>,
-  removing: List<(DrawnYear, DrawnDay)>,
-  is_complete: Bool?,
-} where days.size <= 4 and removing.size <= 2
-
-type DrawnSaves = List<DrawnSave> where it.size <= 8
-
-fn in_january(year: Int, n: Int) -> Text { "{year}-01-0{n}" }
-
-test "whatever is saved, a holiday only goes if it's named for removal" (saves: DrawnSaves) {
-  with_server(() => {
-    var model = List<Text>()
-    for save in saves {
-      days = save.days.map(n => in_january(save.year, n))
-      removing = save.removing.map(((year, n)) => in_january(year, n))
-      (own, others) = (
-        model.filter(date => date.starts_with("{save.year}")),
-        model.filter(date => not date.starts_with("{save.year}")),
-      )
-      forgotten = own.filter(date => not days.has(date) and not removing.has(date))
-
-      reply = set_holidays(save.year, days, removing, save.is_complete)
-      if days.any(date => removing.has(date)) {
-        expect_refusal(reply, "removing")
-      } else if days.is_empty() and save.is_complete == true {
-        expect_refusal(reply, "days")
-      } else if forgotten.is_empty() {
-        expect reply.status() == 200
-        model = (others + days).sorted()
-        model.dedup()
-      } else {
-        expect reply.status() == 409
-        expect model.filter(date => reply.text_at("error").contains(date)) == forgotten
-      }
-
-      expect recorded_holidays(2027) + recorded_holidays(2028) == model
-    }
-  })
-}
-
-test "of two people who each add a holiday at once, the second is told of the first one's" {
-  with_server(() => {
-    known: List<Text> = each([], ["2027-12-25"])
-    _ = set_holidays(2027, known)
-    lists = [1, 2].map(n => [in_january(2027, n)] + known)
-    replies = in_any_order(2, i => set_holidays(2027, lists[i]))
-    expect replies.map(reply => reply.status()).sorted() == [200, 409]
-    first = if replies[0].status() == 200 { 0 } else { 1 }
-    expect recorded_holidays(2027) == lists[first]
-    expect replies[1 - first].text_at("error").contains(lists[first][0])
-  })
 }
 
 // ## Chains
@@ -417,18 +92,6 @@ test "a correction may swap the owner with a charterer" {
   with_jasmine(() => {
     expect correct_chain(1, [2, 1, 3]).status() == 200
     expect admin().get("/chains/1").int_at("owner.id") == 2
-  })
-}
-
-test "a party can only be removed once no chain has it" {
-  with_jasmine(() => {
-    for id in [1, 4] { expect admin().delete("/parties/{id}").status() == 409 }
-    expect correct_chain(1, [1, 3, 2]).int_at("contracts.0.charterer.id") == 3
-    expect admin().delete("/parties/4").status() == 204
-    expect admin().delete("/chains/1").status() == 204
-    expect admin().delete("/parties/1").status() == 204
-    expect admin().get("/chains/1").status() == 404
-    expect admin().put("/chains/1", plain_chain("Tulip", [2, 3])).status() == 404
   })
 }
 
@@ -809,93 +472,6 @@ test "a report that's read during a correction follows one whole version of the 
     after = admin().get("/claims/1").body
     expect replies.all(reply => reply.status() == 200) and after != before
     expect replies[1..].all(reply => reply.body == before or reply.body == after)
-  })
-}
-
-test "saving just a new holiday doesn't lose Christmas, and so make the safe date too late" {
-  with_example(() => {
-    refused = set_holidays(2026, ["2026-11-09"])
-    expect example_report().text_at("safe_date") == "2026-12-23"
-    expect refused.status() == 409 and refused.text_at("error").contains("2026-12-25")
-    expect admin().get("/holidays/2026").json_at("days") == `["2026-12-25"]`
-  })
-}
-
-test "a report warns of a year that's only half entered" {
-  with_example(() => {
-    expect example_report().json_at("years_without_holidays") == "[2026,2027]"
-    expect example_report().text_at("safe_date") == "2026-12-23"
-    expect admin().get("/holidays/2026").body == `{"days":["2026-12-25"],"is_complete":false}`
-  })
-}
-
-fn expect_example(safe_date: Str, warning: Str) {
-  expect example_report().text_at("safe_date") == safe_date
-  expect example_report().json_at("years_without_holidays") == warning
-}
-
-test "a year is called complete, added to and corrected, and the report follows" {
-  with_example(() => {
-    expect set_holidays(2026, ["2026-12-25"], is_complete: true).status() == 200
-    expect_refusal(set_holidays(2027, [], is_complete: true), "days")
-    expect_example("2026-12-23", "[2027]")
-
-    expect set_holidays(2026, ["2026-11-09"]).status() == 409
-    expect admin().get("/holidays/2026").body == `{"days":["2026-12-25"],"is_complete":true}`
-    expect set_holidays(2026, ["2026-11-09", "2026-12-25"]).body
-      == `{"days":["2026-11-09","2026-12-25"],"is_complete":false}`
-    expect_example("2026-12-23", "[2026,2027]")
-
-    for _ in 0..2 {
-      expect set_holidays(2026, ["2026-11-09"], ["2026-12-25"], true).body
-        == `{"days":["2026-11-09"],"is_complete":true}`
-    }
-
-    expect_example("2026-12-24", "[2027]")
-    expect_refusal(set_holidays(2026, ["2026-11-09"], ["2026-11-09"]), "removing")
-  })
-}
-
-test "claims and gaps warn of each year whose latest save didn't call it complete" (
-  saves: DrawnSaves,
-) {
-  with_jasmine_claim(() => {
-    // The claim now depends on 2027 and 2028, and the gaps on 2029 as well.
-    expect admin().put("/chains/1", plain_chain("Jasmine", [1, 2, 4]).replace("30", "365")).status()
-      == 200
-    var is_complete = Map.of_pairs([(2027, false), (2028, false)])
-    for save in saves {
-      days = save.days.map(n => in_january(save.year, n))
-      removing = save.removing.map(((year, n)) => in_january(year, n))
-      if set_holidays(save.year, days, removing, save.is_complete).status() == 200 {
-        is_complete[save.year] = save.is_complete else false
-      }
-
-      unsure = is_complete.filter_map((year, is_known) => if is_known { none } else { some(year) })
-      expect admin().get("/claims/1").json_at("years_without_holidays") == json.encode(unsure)
-      expect admin().get("/chains/1/gaps").json_at("years_without_holidays")
-        == json.encode(unsure + [2029])
-      for year, is_known in is_complete {
-        expect admin().get("/holidays/{year}").json_at("is_complete") == "{is_known}"
-      }
-    }
-  })
-}
-
-test "two saves at once don't leave one's days with the other's word that they're complete" {
-  with_server(() => {
-    replies = in_any_order(2, i => {
-      if i == 0 {
-        return set_holidays(2027, ["2027-01-01"], ["2027-01-02"], true)
-      }
-
-      set_holidays(2027, ["2027-01-01", "2027-01-02"])
-    })
-
-    expect replies.all(reply => reply.status() == 200)
-    expect admin().get("/holidays/2027").body == `{"days":["2027-01-01"],"is_complete":true}`
-      or admin().get("/holidays/2027").body
-        == `{"days":["2027-01-01","2027-01-02"],"is_complete":false}`
   })
 }
 
@@ -1719,7 +1295,7 @@ test "a contract that an older build saved has no maximum, and its claims are as
 const model_today = 12
 const model_forwarding_days = [0, 9, 2, 3, 7]  // by id, as in `add_jasmine_parties`
 
-type DrawnId = Int where 1 <= it <= 4
+type DrawnParty = Int where 1 <= it <= 4
 type DrawnDate = Int where 1 <= it <= 13
 type DrawnClaim = Int where 0 <= it <= 1
 type DrawnWait = Int where 0 <= it <= 4
@@ -1737,8 +1313,8 @@ const orders: List<List<Int>> = [[1, 2, 3, 4], [2, 3, 4], [2, 1, 3, 4], [1, 3, 2
 
 type TrailAction =
   | pass_on(DrawnClaim, DrawnWait)
-  | record(DrawnClaim, DrawnId, DrawnDate)
-  | remove(DrawnClaim, DrawnId)
+  | record(DrawnClaim, DrawnParty, DrawnDate)
+  | remove(DrawnClaim, DrawnParty)
   | refile(DrawnClaim, DrawnDate?)
   | swap_claimant(DrawnClaim)
   | reorder(DrawnOrder)
