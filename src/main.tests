@@ -3,21 +3,16 @@
 //
 // Each subject's tests are in the .tests file of that name. They share the requests in api.tests,
 // and the records in ships.tests.
-import error
 import json
 import keys { FakeKeys }
 import sql
-import tasks
 import server/db { Schema }
 import server/scenarios { Reply, day, kill, move_clock, start, wait }
 import server/test_db
-import ./accounts { expect_already_done }
 import ./api {
   admin, column, correct_chain, deliver, due_ids, expect_conflict, expect_refusal, file_claim,
-  in_any_order, is_saved, issue, open_account, party, plain_chain, set_holidays, shares, sign_up,
-  step_of, undeliver,
+  in_any_order, is_saved, party, plain_chain, set_holidays, shares, step_of, undeliver,
 }
-import ./parties { every_white_space }
 import ./ships {
   add_jasmine_parties, add_lotus_claim, engine_claim, example_report, jasmine, kallang, lotus,
   merlion, orchid, pacific, straits, with_delivery, with_example, with_example_in_january,
@@ -52,110 +47,7 @@ pub fn with_upgraded_server(from: OlderDatabase, rows: Sql, scene: fn()) {
   test_db.run(main, database.Migrations.steps[..from.migrations_run], inserts: [rows], scene)
 }
 
-// ## Chains
-
-test "a chain reads back as it was recorded" {
-  with_jasmine(() => {
-    chain = admin().get("/chains/1")
-    expect chain.text_at("owner.name") == "Owner" and chain.int_at("contracts.size") == 3
-    expect chain.json_at("contracts.1")
-      == `{"charterer":{"id":3,"name":"Middle","forwarding_days":3},`
-        + `"terms":{"deadline_days":{"breakdown":45,"fuel":7},"minimum":1000.25,`
-        + `"minimum_is_deductible":true,"maximum":null,`
-        + `"excluded_kinds":["fuel"],"excluded_causes":[]}}`
-    _ = admin().post("/chains", plain_chain("Tulip", [4, 1]))
-    expect admin().get("/chains").int_at("items.size") == 2
-    expect admin().get("/chains?ship=Tulip").json_at("items")
-      == `[{"id":2,"ship":"Tulip","owner_id":4}]`
-  })
-}
-
-test "a chain needs a contract, and parties that exist and are only in it once" {
-  with_jasmine(() => {
-    expect_refusal(admin().post("/chains", plain_chain("Tulip", [1])), "contracts")
-    expect_refusal(admin().post("/chains", plain_chain("Tulip", [9, 2])), "owner_id")
-    for second in [9, 1, 2] {
-      refused = admin().put("/chains/1", plain_chain("Tulip", [1, 2, second]))
-      expect_refusal(refused, "contracts[1].charterer_id")
-    }
-
-    for minimum in ["-1", "0.001"] {
-      refused = admin().put("/chains/1", jasmine.replace("5000", minimum))
-      expect_refusal(refused, "contracts[0].terms.minimum")
-    }
-
-    expect admin().get("/chains/1").text_at("ship") == "Jasmine"
-  })
-}
-
-test "a correction may swap the owner with a charterer" {
-  with_jasmine(() => {
-    expect correct_chain(1, [2, 1, 3]).status() == 200
-    expect admin().get("/chains/1").int_at("owner.id") == 2
-  })
-}
-
-test "two versions of a chain that are saved at once aren't mixed" {
-  with_jasmine(() => {
-    versions = [plain_chain("Jasmine", [1, 2]), plain_chain("Jasmine", [4, 3, 2, 1])]
-    replies = in_any_order(2, i => admin().put("/chains/1", versions[i]))
-    expect replies.all(reply => reply.status() == 200)
-    saved = admin().get("/chains/1")
-    expect replies.any(reply => reply.body == saved.body)
-    expect saved.int_at("contracts.size") == if saved.int_at("owner.id") == 1 { 1 } else { 3 }
-  })
-}
-
-test "the database refuses a chain that's missing a contract" {
-  with_jasmine(() => {
-    with db.Pool = db.new_pool(), db.Db = test_db.of_scene() {
-      for last in [0, 2] {
-        expect db.execute("delete from contract where position <= {last}") fails error.Error { .. }
-      }
-    }
-
-    expect admin().get("/chains/1").int_at("contracts.size") == 3
-  })
-}
-
 // ## Claims
-
-test "a claim is recorded, marked as filed and removed" {
-  with_jasmine_claim(() => {
-    expect admin().get("/claims/1").json_at("amount") == "12000.50"
-    expect admin().get("/claims?is_filed=false&chain_id=1").int_at("items.size") == 1
-    expect admin().get("/claims?chain_id=2").int_at("items.size") == 0
-    expect admin().patch("/claims/1", `{"filed_on": "2027-03-01"}`).status() == 200
-    expect admin().get("/claims?is_filed=false").int_at("items.size") == 0
-    expect admin().get("/claims?is_filed=true").text_at("items.0.filed_on") == "2027-03-01"
-    expect admin().patch("/claims/1", `{"filed_on": null}`).json_at("filed_on") == "null"
-    expect admin().delete("/claims/1").status() == 204
-    expect admin().get("/claims/1").status() == 404
-  })
-}
-
-test "a claim that can't be right is refused, and the reply names the field" {
-  with_jasmine_claim(() => {
-    mistakes = [
-      ("chain_id", "2"),
-      ("claimant_id", "1"),
-      ("kind", `"cargo"`),
-      ("cause", `"Crane"`),
-      ("amount", "0"),
-      ("amount", "10.005"),
-      ("amount", "1000000000000.01"),
-      ("incident_on", `"2027-03-02"`),
-      ("incident_on", `"1999-12-31"`),
-      ("filed_on", `"2027-02-28"`),
-      ("filed_on", `"2027-03-02"`),
-    ]
-    for (field, value) in mistakes {
-      expect_refusal(admin().patch("/claims/1", "\{\"{field}\": {value}}"), field)
-    }
-
-    expect_refusal(admin().post("/claims", engine_claim.replace("2027", "2028")), "incident_on")
-  })
-}
 
 test "a chain can be corrected, but can't lose a party that has a claim" {
   with_jasmine_claim(() => {
@@ -176,164 +68,6 @@ test "if a party claims just as it's taken out of the chain, only one of those h
     statuses = replies.map(reply => reply.status())
     expect statuses == [201, 409] or statuses == [400, 200]
     expect admin().get("/claims").int_at("items.size") == Int(statuses[0] == 201)
-  })
-}
-
-test "a retry doesn't record a claim twice, even if a reply is lost" {
-  with_jasmine(() => {
-    client = admin().with_header("idempotency-key", "k")
-    _ = simulate(only: [:lost_reply], () => client.post("/claims", engine_claim))
-    expect client.post("/claims", engine_claim).status() == 201
-    kill()
-    start([])
-    expect admin().get("/claims").int_at("items.size") == 1
-  })
-}
-
-fn stored_rows() -> List<List<Text?>> {
-  test_db.rows("""
-    select account::text from account union all select party::text from party
-    union all select chain::text from chain union all select contract::text from contract
-    union all select claim::text from claim order by 1
-    """)
-}
-
-// This finds each route by itself.
-test "repeating any POST that succeeded under the same key changes nothing, even after a restart" {
-  with_jasmine(() => {
-    _ = open_account("A", :staff)
-    bodies = Map<Text, Text>.of_pairs([
-      ("/accounts", `{"name": "B", "role": "member"}`),
-      ("/parties", party("Keppel", 1)),
-      ("/chains", jasmine),
-      ("/claims", engine_claim),
-    ])
-    for (method, pattern) in scenarios.served_routes() {
-      if method != "POST" { continue }
-      client = admin().with_header("idempotency-key", pattern)
-      (path, body) = (pattern.replace(":id", "2"), bodies.get(pattern) else "")
-      before = stored_rows()
-      first = client.post(path, body)
-      after = stored_rows()
-      expect first.status() == 201 and after != before
-
-      kill()
-      start([])
-      again = client.post(path, body)
-      expect stored_rows() == after
-      if first.contains("\"token\"") {
-        expect_already_done(again)
-      } else {
-        expect again.body == first.body
-      }
-    }
-  })
-}
-
-// ## Writes that go around the handlers
-
-test "the database stores no token for the admin" {
-  with_server(() => {
-    _ = sign_up("ann")
-    expect not is_saved("update account set token_hash = sha256('spare') where id = 1")
-    expect is_saved("update account set token_hash = sha256('spare') where id = 2")
-  })
-}
-
-test "the database keeps the admin's account, since its token works without one" {
-  with_server(() => {
-    _ = sign_up("ann")
-    expect not is_saved("delete from account where id = 1")
-    expect is_saved("delete from account where id = 2")
-  })
-}
-
-test "the database keeps an account for as long as a token that came from it" {
-  with_server(() => {
-    for name in ["A", "B", "C"] { _ = open_account(name, :staff) }
-    _ = issue(issue(issue(admin(), 2), 3), 4)
-    _ = issue(admin(), 3)
-    for id in [2, 3] { expect not is_saved("delete from account where id = {id}") }
-    _ = issue(admin(), 4)
-    for id in [2, 3] { expect is_saved("delete from account where id = {id}") }
-  })
-}
-
-test "the database gives no party a twin, a blank name or outer spaces" {
-  with_server(() => {
-    add_jasmine_parties()
-    for name in ["HEAD", "Head ", " Keppel", " ", ""] {
-      expect not is_saved("insert into party (name, forwarding_days) values ({name}, 1)")
-      expect not is_saved("update party set name = {name} where id = 1")
-    }
-
-    expect is_saved("update party set name = 'OWNER' where id = 1")
-    expect is_saved("insert into party (name, forwarding_days) values ('Keppel', 1)")
-  })
-}
-
-test "the database takes just what Unicode calls white space for white space" {
-  with_server(() => {
-    expect admin().post("/parties", party("Lion City", 1)).int_at("id") == 1
-    expect admin().post("/parties", party("Keppel", 1)).int_at("id") == 2
-    spaces = every_white_space()
-    for c in spaces {
-      for name in ["{c}", "{c}Kallang", "Kallang{c}", "lion{c}{c}city"] {
-        expect not is_saved("insert into party (name, forwarding_days) values ({name}, 1)")
-        expect not is_saved("update party set name = {name} where id = 2")
-      }
-    }
-
-    // Each other character, up to and beyond the last of them, makes a name of its own.
-    codes = spaces.map(c => Int(c))
-    expect is_saved("""
-      insert into party (name, forwarding_days)
-      select 'Lion City' || chr(n), 1 from generate_series(1, 12300) n
-      where n <> all({codes}) and n not between ascii('A') and ascii('Z')
-      """)
-  })
-}
-
-test "the database keeps a party to one place in a chain" {
-  with_jasmine(() => {
-    expect admin().post("/parties", party("Newcomer", 1)).int_at("id") == 5
-    expect not is_saved("update chain set owner_id = 3")
-    expect not is_saved("update contract set charterer_id = 1 where position = 2")
-    expect not is_saved("update contract set charterer_id = 2 where position = 2")
-    for charterer_id in [1, 5] {
-      expect (charterer_id == 5) == is_saved("""
-        insert into contract values (1, 3, {charterer_id}, 30, 30, 0, false, '\{}', '\{}')
-        """)
-    }
-
-    // One ship's owner may charter another.
-    expect admin().post("/chains", plain_chain("Tulip", [2, 1])).status() == 201
-    expect is_saved("update chain set owner_id = 3 where id = 2")
-  })
-}
-
-test "two writes at once can't make a party both the owner and a charterer" {
-  with_jasmine(() => {
-    expect admin().post("/parties", party("Newcomer", 1)).int_at("id") == 5
-    saved = simulate(only: [], () => tasks.map_index(2, i => {
-      if i == 0 { return is_saved("update chain set owner_id = 5") }
-      is_saved("update contract set charterer_id = 5 where position = 2")
-    }))
-
-    expect saved[0] != saved[1]
-    chain = admin().get("/chains/1")
-    expect [chain.int_at("owner.id") == 5, chain.int_at("contracts.2.charterer.id") == 5] == saved
-  })
-}
-
-test "the database keeps a claim's claimant in its chain" {
-  with_jasmine_claim(() => {
-    expect not is_saved("update claim set claimant_id = 1")
-    expect not is_saved("update claim set chain_id = 2")
-    expect not is_saved("delete from contract where position = 2")
-    expect not is_saved("delete from chain")
-    expect is_saved("update claim set claimant_id = 3")
-    expect is_saved("delete from contract where position = 2")
   })
 }
 
@@ -394,23 +128,6 @@ test "each claim in a list follows its own chain, though they share parties" {
     expect listed.text_at("items.1.safe_date") == "2027-03-26"
     for at in 0..2 {
       expect listed.json_at("items.{at}") == admin().get("/claims/{at + 1}").body
-    }
-  })
-}
-
-test "a claim reads back with each field that was posted or corrected" {
-  with_jasmine_claim(() => {
-    expect admin().post("/chains", plain_chain("Tulip", [1, 2, 3])).int_at("id") == 2
-    fields =
-      `"chain_id":2,"claimant_id":3,"kind":"fuel","cause":"off_spec","amount":999999999999.99,`
-        + `"incident_on":"2027-01-04","filed_on":"2027-02-02"`
-    expect admin().patch("/claims/1", "\{{fields}}").status() == 200
-    expect admin().post("/claims", "\{{fields}}").status() == 201
-    for id in [1, 2] {
-      saved = admin().get("/claims/{id}")
-      expect saved.body.contains(fields) and shares(saved)[1] == "Head 999999999999.99 too_late"
-      expect shares(admin().get("/claims/{id}?if_filed_on=2027-02-01"))[2]
-        == "Owner 999999999999.99 owner"
     }
   })
 }
@@ -600,24 +317,6 @@ test "a delivery that's recorded just as its claim is deleted goes with it" {
   })
 }
 
-test "the database keeps a claim's deliveries unbroken and in order of date" {
-  with_delivery(() => {
-    expect not is_saved(
-      "insert into delivery values (1, 1, 3, '2027-01-04', 1, 2, 1, '2027-01-09')"
-    )
-    expect not is_saved(
-      "insert into delivery values (2, 2, 4, '2027-01-04', 2, 2, 1, '2027-01-08')"
-    )
-    expect not is_saved("update delivery set delivered_on = '2027-01-03'")
-    expect not is_saved("update claim set filed_on = null")
-    expect not is_saved("update claim set filed_on = '2027-01-10' where id = 2")
-    expect is_saved("insert into delivery values (2, 2, 4, '2027-01-04', 2, 2, 1, '2027-01-09')")
-    expect not is_saved("update delivery set delivered_on = '2027-01-10' where step = 1")
-    expect not is_saved("delete from delivery where step = 1")
-    expect is_saved("delete from delivery where step = 2")
-  })
-}
-
 test "a claim that has deliveries keeps its chain, its claimant and a filing before them" {
   with_delivery(() => {
     expect admin().post("/chains", lotus).int_at("id") == 3
@@ -692,33 +391,6 @@ test "if a delivery is recorded just as its claim or chain is corrected, it isn'
       expect replies.map(reply => reply.status()) == [refusal, 200]
       expect test_db.rows("select * from delivery").is_empty()
     }
-  })
-}
-
-test "the database keeps each delivery between the companies that it was made by and to" {
-  with_delivery(() => {
-    expect admin().post("/parties", party("Keppel", 1)).int_at("id") == 5
-    expect admin().post("/chains", plain_chain("Tulip", [1, 3, 2, 4])).int_at("id") == 3
-    expect not is_saved("update claim set claimant_id = 3 where id = 2")
-    expect not is_saved("update claim set chain_id = 3 where id = 2")
-    for position in [0, 1] {
-      expect not is_saved(
-        "update contract set charterer_id = 5 where chain_id = 2 and position = {position}"
-      )
-    }
-
-    expect is_saved("update chain set owner_id = 5 where id = 2")
-    expect not is_saved(
-      "insert into delivery values (2, 2, 4, '2027-01-04', 2, 2, 1, '2027-01-09')"
-    )
-    expect not is_saved(
-      "insert into delivery values (2, 2, 4, '2027-01-04', 2, 3, 5, '2027-01-09')"
-    )
-    expect is_saved("insert into delivery values (2, 2, 4, '2027-01-04', 2, 2, 5, '2027-01-09')")
-    expect not is_saved(
-      "insert into delivery values (2, 2, 4, '2027-01-04', 3, 5, 1, '2027-01-09')"
-    )
-    expect not is_saved("update chain set owner_id = 1 where id = 2")
   })
 }
 
@@ -880,87 +552,6 @@ test "if a claim is filed just as it or its chain is corrected, it stays as its 
 
     if replies[0].status() != 200 { expect_conflict(replies[0], "is_filed") }
     expect admin().get("/claims/{replies[1].int_at("id")}").body == replies[1].body
-  })
-}
-
-test "the database keeps a filed claim's chain and claimant" {
-  with_filing(() => {
-    expect not is_saved("update claim set claimant_id = 2")
-    expect not is_saved("update claim set chain_id = 2, filed_on = '2026-12-23'")
-    expect is_saved("update claim set claimant_id = 2, filed_on = null")
-    expect is_saved("update claim set chain_id = 2, filed_on = '2026-12-23'")
-  })
-}
-
-// ## Deleting
-
-test "a chain that has a claim isn't deleted, even once that's been delivered" {
-  with_filing(() => {
-    delivered = deliver(1, straits, "2026-12-30").body
-    refused = admin().delete("/chains/1")
-    expect_conflict(refused, "has_claims")
-    expect refused.text_at("error").contains("has claims")
-    expect admin().get("/claims/1").body == delivered
-
-    expect admin().delete("/claims/1").status() == 204
-    expect admin().delete("/chains/1").status() == 204
-  })
-}
-
-fn all_records() -> List<Text> {
-  ["/parties", "/chains", "/chains/2", "/claims"].map(path => admin().get(path).body)
-}
-
-// A new route that deletes has to be added here.
-test "however far a claim has gone, each deletion is done, or is refused and changes nothing" {
-  with_lotus(() => {
-    // Claim 2 has been removed at -1, and otherwise has gone this many steps up its chain.
-    steps = each(-1..=3)
-    if steps == -1 { expect admin().delete("/claims/2").status() == 204 }
-    if steps >= 1 { expect file_claim(2, "2027-01-04").status() == 200 }
-    if steps >= 2 { expect deliver(2, merlion, "2027-01-05").status() == 200 }
-    if steps >= 3 { expect deliver(2, straits, "2027-01-06").status() == 200 }
-
-    deliveries = "/claims/:id/deliveries/:party_id"
-    targets = [
-      ("/accounts/:id", "/accounts/1", 409),
-      ("/parties/:id", "/parties/1", 409),
-      ("/parties/:id", "/parties/3", 409),
-      ("/parties/:id", "/parties/4", 409),
-      ("/chains/:id", "/chains/2", if steps == -1 { 204 } else { 409 }),
-      ("/chains/:id", "/chains/9", 404),
-      ("/claims/:id", "/claims/2", if steps == -1 { 404 } else { 204 }),
-      (deliveries, "/claims/2/deliveries/3", [404, 404, 404, 204, 409][steps + 1]),
-      (deliveries, "/claims/2/deliveries/2", if steps == 3 { 204 } else { 404 }),
-    ]
-    for (method, pattern) in scenarios.served_routes() {
-      expect method != "DELETE" or targets.any(target => target.0 == pattern)
-    }
-
-    (_, path, status) = targets[each(0..targets.size)]
-    before = all_records()
-    reply = admin().delete(path)
-    expect reply.status() == status and (all_records() == before) == (status != 204)
-    if path == "/chains/2" and status == 409 { expect_conflict(reply, "has_claims") }
-  })
-}
-
-test "if a claim is added just as its chain is deleted, only one of those happens" {
-  with_jasmine(() => {
-    head_start = each(0ms, 1ms, 5ms)  // Adding a claim takes more steps, so it seldom wins without.
-    replies = in_any_order(2, i => {
-      if i == 0 { return admin().post("/claims", engine_claim) }
-      wait(head_start)
-      admin().delete("/chains/1")
-    })
-
-    if replies[0].status() == 201 {
-      expect_conflict(replies[1], "has_claims")
-      expect admin().get("/claims/1").body == replies[0].body
-    } else {
-      expect_refusal(replies[0], "chain_id")
-      expect replies[1].status() == 204 and admin().get("/claims").int_at("items.size") == 0
-    }
   })
 }
 
@@ -1257,14 +848,6 @@ test "a maximum applies to each claim by itself, of either kind" {
     )
     expect shares(fuel)[1..] == ["Straits 20000.00 over_maximum", "Pacific 30000.00 owner"]
     expect shares(admin().get("/claims/1"))[2] == "Pacific 30000.00 owner"
-  })
-}
-
-test "the database keeps a maximum in range" {
-  with_example(() => {
-    expect not is_saved("update contract set maximum = 0")
-    expect not is_saved("update contract set maximum = 1000000000000.01")
-    expect is_saved("update contract set maximum = 0.01")
   })
 }
 

@@ -1,0 +1,88 @@
+// Rules for all routes of one kind. Those about who may call a route are in access.tests.
+import keys { KeyChecks }
+import server/scenarios { kill, start }
+import server/test_db
+import ./accounts { expect_already_done }
+import ./api { admin, deliver, expect_conflict, file_claim, open_account, party }
+import ./main { test_keys }
+import ./ships { engine_claim, jasmine, merlion, straits, with_jasmine, with_lotus }
+
+with scenarios, Keys, KeyChecks = test_keys()
+
+fn stored_rows() -> List<List<Text?>> {
+  test_db.rows("""
+    select account::text from account union all select party::text from party
+    union all select chain::text from chain union all select contract::text from contract
+    union all select claim::text from claim order by 1
+    """)
+}
+
+// This finds each route by itself.
+test "repeating any POST that succeeded under the same key changes nothing, even after a restart" {
+  with_jasmine(() => {
+    _ = open_account("A", :staff)
+    bodies = Map<Text, Text>.of_pairs([
+      ("/accounts", `{"name": "B", "role": "member"}`),
+      ("/parties", party("Keppel", 1)),
+      ("/chains", jasmine),
+      ("/claims", engine_claim),
+    ])
+    for (method, pattern) in scenarios.served_routes() {
+      if method != "POST" { continue }
+      client = admin().with_header("idempotency-key", pattern)
+      (path, body) = (pattern.replace(":id", "2"), bodies.get(pattern) else "")
+      before = stored_rows()
+      first = client.post(path, body)
+      after = stored_rows()
+      expect first.status() == 201 and after != before
+
+      kill()
+      start([])
+      again = client.post(path, body)
+      expect stored_rows() == after
+      if first.contains("\"token\"") {
+        expect_already_done(again)
+      } else {
+        expect again.body == first.body
+      }
+    }
+  })
+}
+
+fn all_records() -> List<Text> {
+  ["/parties", "/chains", "/chains/2", "/claims"].map(path => admin().get(path).body)
+}
+
+// A new route that deletes has to be added here.
+test "however far a claim has gone, each deletion is done, or is refused and changes nothing" {
+  with_lotus(() => {
+    // Claim 2 has been removed at -1, and otherwise has gone this many steps up its chain.
+    steps = each(-1..=3)
+    if steps == -1 { expect admin().delete("/claims/2").status() == 204 }
+    if steps >= 1 { expect file_claim(2, "2027-01-04").status() == 200 }
+    if steps >= 2 { expect deliver(2, merlion, "2027-01-05").status() == 200 }
+    if steps >= 3 { expect deliver(2, straits, "2027-01-06").status() == 200 }
+
+    deliveries = "/claims/:id/deliveries/:party_id"
+    targets = [
+      ("/accounts/:id", "/accounts/1", 409),
+      ("/parties/:id", "/parties/1", 409),
+      ("/parties/:id", "/parties/3", 409),
+      ("/parties/:id", "/parties/4", 409),
+      ("/chains/:id", "/chains/2", if steps == -1 { 204 } else { 409 }),
+      ("/chains/:id", "/chains/9", 404),
+      ("/claims/:id", "/claims/2", if steps == -1 { 404 } else { 204 }),
+      (deliveries, "/claims/2/deliveries/3", [404, 404, 404, 204, 409][steps + 1]),
+      (deliveries, "/claims/2/deliveries/2", if steps == 3 { 204 } else { 404 }),
+    ]
+    for (method, pattern) in scenarios.served_routes() {
+      expect method != "DELETE" or targets.any(target => target.0 == pattern)
+    }
+
+    (_, path, status) = targets[each(0..targets.size)]
+    before = all_records()
+    reply = admin().delete(path)
+    expect reply.status() == status and (all_records() == before) == (status != 204)
+    if path == "/chains/2" and status == 409 { expect_conflict(reply, "has_claims") }
+  })
+}
