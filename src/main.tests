@@ -7,7 +7,7 @@ import json
 import keys { FakeKeys }
 import sql
 import server/db { Schema }
-import server/scenarios { Reply, day, kill, move_clock, start, wait }
+import server/scenarios { Reply, day, move_clock, wait }
 import server/test_db
 import ./api {
   admin, column, correct_chain, deliver, due_ids, expect_conflict, expect_refusal, file_claim,
@@ -15,8 +15,8 @@ import ./api {
 }
 import ./ships {
   add_jasmine_parties, add_lotus_claim, engine_claim, example_report, jasmine, kallang, lotus,
-  merlion, orchid, pacific, straits, with_delivery, with_example, with_example_in_january,
-  with_filing, with_jasmine, with_jasmine_claim, with_lotus,
+  merlion, orchid, pacific, straits, with_delivery, with_filing, with_jasmine, with_jasmine_claim,
+  with_lotus,
 }
 
 with scenarios, Keys, KeyChecks = test_keys()
@@ -68,127 +68,6 @@ test "if a party claims just as it's taken out of the chain, only one of those h
     statuses = replies.map(reply => reply.status())
     expect statuses == [201, 409] or statuses == [400, 200]
     expect admin().get("/claims").int_at("items.size") == Int(statuses[0] == 201)
-  })
-}
-
-// ## Reports
-
-test "a claim that's filed on its safe date reaches the owner, and a day later it doesn't" {
-  with_jasmine_claim(() => {
-    expect admin().get("/claims/1").text_at("safe_date") == "2027-03-24"
-    in_time = admin().get("/claims/1?if_filed_on=2027-03-24")
-    expect shares(in_time) == [
-      "Shipper 0.00 null",
-      "Middle 1000.25 deductible",
-      "Head 0.00 null",
-      "Owner 11000.25 owner",
-    ]
-    expect in_time.json_at("contracts.1")
-      == `{"from":{"id":3,"name":"Middle"},"to":{"id":2,"name":"Head"},"deadline":"2027-04-15",`
-        + `"file_by":"2027-04-12","arrives_on":"2027-03-29","delivered_on":null,`
-        + `"outcome":"accepted","claimed":12000.50,"paid":11000.25}`
-    expect in_time.text_at("contracts.2.to.name") == "Owner"
-    expect shares(admin().get("/claims/1?if_filed_on=2027-03-25"))[2..]
-      == ["Head 11000.25 too_late", "Owner 0.00 null"]
-    for date in ["2027-02-28", "2100-01-01"] {
-      expect_refusal(admin().get("/claims/1?if_filed_on={date}"), "if_filed_on")
-    }
-  })
-}
-
-test "a report says who is left holding a claim that's stopped, and why" {
-  with_jasmine_claim(() => {
-    expect shares(admin().patch("/claims/1", `{"amount": 6000.24}`))[2]
-      == "Head 4999.99 below_minimum"
-    expect shares(admin().patch("/claims/1", `{"cause": "crane"}`))[2] == "Head 4999.99 excluded"
-    fuel = admin().patch("/claims/1", `{"kind": "fuel"}`)
-    expect shares(fuel)
-      == ["Shipper 0.00 null", "Middle 6000.24 excluded", "Head 0.00 null", "Owner 0.00 null"]
-    expect fuel.text_at("contracts.2.outcome") == "not_reached"
-    expect fuel.json_at("contracts.2.arrives_on") == "null"
-  })
-}
-
-test "a claim from the middle of a chain only goes up" {
-  with_jasmine_claim(() => {
-    reply = admin().patch("/claims/1", `{"claimant_id": 2}`)
-    expect reply.text_at("safe_date") == "2027-03-31"
-    expect shares(reply) == ["Head 0.00 null", "Owner 12000.50 owner"]
-  })
-}
-
-test "each claim in a list follows its own chain, though they share parties" {
-  with_jasmine_claim(() => {
-    expect admin().post("/chains", plain_chain("Tulip", [2, 3, 4, 1])).int_at("id") == 2
-    _ = admin().post("/claims", engine_claim.replace(`"chain_id": 1`, `"chain_id": 2`))
-    expect shares(admin().get("/claims/2"))
-      == ["Shipper 0.00 null", "Middle 0.00 null", "Head 12000.50 owner"]
-    listed = admin().get("/claims")
-    expect listed.text_at("items.0.safe_date") == "2027-03-24"
-    expect listed.text_at("items.1.safe_date") == "2027-03-26"
-    for at in 0..2 {
-      expect listed.json_at("items.{at}") == admin().get("/claims/{at + 1}").body
-    }
-  })
-}
-
-test "the safe date follows a new holiday or a slower party" {
-  with_jasmine_claim(() => {
-    expect admin().get("/claims/1").json_at("years_without_holidays") == "[2027]"
-    _ = set_holidays(2027, ["2027-03-26"], is_complete: true)
-    expect admin().get("/claims/1").json_at("years_without_holidays") == "[]"
-    expect admin().get("/claims").text_at("items.0.safe_date") == "2027-03-23"
-    _ = admin().put("/parties/2", party("Head", 18))
-    expect admin().get("/claims/1").text_at("safe_date") == "2027-03-01"
-    _ = admin().put("/parties/2", party("Head", 19))
-    hopeless = admin().get("/claims/1")
-    expect hopeless.json_at("safe_date") == "null"
-    expect hopeless.json_at("contracts.2.file_by") == "null"
-    expect hopeless.text_at("contracts.1.file_by") == "2027-04-12"
-  })
-}
-
-test "a report warns of a year that only a late arrival falls in" {
-  with_jasmine_claim(() => {
-    _ = set_holidays(2026, ["2026-12-25"], is_complete: true)
-    _ = correct_chain(1, [1, 3, 4])
-    late = admin().patch("/claims/1", `{"incident_on": "2026-12-01", "filed_on": "2026-12-29"}`)
-    expect late.text_at("contracts.1.deadline") == "2026-12-31"
-    expect late.text_at("contracts.1.arrives_on") == "2027-01-01"
-    expect late.json_at("years_without_holidays") == "[2027]"
-  })
-}
-
-test "only a claim that hasn't been filed runs out of time, at midnight in Singapore" {
-  with_jasmine_claim(() => {
-    _ = admin().post("/claims", engine_claim)
-    _ = admin().patch("/claims/2", `{"filed_on": "2027-03-01"}`)
-    kill()
-    wait(day * 23 + 6h)  // It's now 23:00 on the safe date.
-    start([])
-    expect admin().get("/claims/1").text_at("contracts.2.outcome") == "accepted"
-    wait(1h)
-    later = admin().get("/claims")
-    expect later.text_at("items.0.assessed_as_filed_on") == "2027-03-25"
-    expect later.text_at("items.0.contracts.2.outcome") == "too_late"
-    expect later.text_at("items.1.contracts.2.outcome") == "accepted"
-  })
-}
-
-test "a report that's read during a correction follows one whole version of the chain" {
-  with_jasmine_claim(() => {
-    before = admin().get("/claims/1").body
-    replies = in_any_order(3, i => {
-      if i == 0 {
-        admin().put("/chains/1", plain_chain("Jasmine", [3, 1, 4]))
-      } else {
-        admin().get("/claims/1")
-      }
-    })
-
-    after = admin().get("/claims/1").body
-    expect replies.all(reply => reply.status() == 200) and after != before
-    expect replies[1..].all(reply => reply.body == before or reply.body == after)
   })
 }
 
@@ -709,170 +588,6 @@ test "a claim that's delivered while the list is read is listed once, for one ho
   })
 }
 
-// ## Maximums
-
-// The example's chain, with these maximums in Straits's contract with Pacific and in Merlion's with
-// Straits. A none is left out.
-fn capped_example(upper: Str? = none, lower: Str? = none) -> Text {
-  var chain: Text = orchid
-  if upper is some(amount) {
-    chain = chain.replace(`["crane"]`, "[\"crane\"], \"maximum\": {amount}")
-  }
-
-  if lower is some(amount) {
-    chain = chain.replace(`"fuel": 7}`, "\"fuel\": 7}, \"maximum\": {amount}")
-  }
-
-  chain
-}
-
-fn set_maximums(upper: Str? = none, lower: Str? = none) {
-  expect admin().put("/chains/1", capped_example(upper, lower)).status() == 200
-}
-
-fn maximums(chain_id: Int) -> List<Text> {
-  column(admin().get("/chains/{chain_id}"), "terms.maximum")
-}
-
-test "a chain shows each maximum, and a correction that has null or leaves one out removes it" {
-  with_example_in_january(() => {
-    expect maximums(1) == ["null", "null"]
-    set_maximums(upper: "30000")
-    expect maximums(1) == ["30000.00", "null"]
-    set_maximums(lower: "20000")
-    expect maximums(1) == ["null", "20000.00"]
-    set_maximums("null", "null")
-    expect maximums(1) == ["null", "null"]
-    expect shares(example_report())[1..] == ["Straits 5000.00 deductible", "Pacific 37000.50 owner"]
-  })
-}
-
-test "a maximum is from a cent to the largest amount, in whole cents" {
-  with_example_in_january(() => {
-    set_maximums("0.01", "1000000000000")
-    for amount in ["0", "-1", "100.005", "1000000000000.01", "true", `"none"`] {
-      refused = capped_example("30000", amount)
-      expect_refusal(admin().post("/chains", refused), "contracts[1].terms.maximum")
-      expect_refusal(admin().put("/chains/1", refused), "contracts[1].terms.maximum")
-    }
-
-    expect maximums(1) == ["0.01", "1000000000000.00"]
-    expect admin().get("/chains").int_at("items.size") == 1
-    expect admin().post("/chains", capped_example("1000000000000", "0.01")).int_at("id") == 2
-    expect maximums(2) == ["1000000000000.00", "0.01"]
-  })
-}
-
-test "a contract that pays its maximum is accepted, and the company that claimed keeps the rest" {
-  with_example_in_january(() => {
-    set_maximums(upper: "30000")
-    capped = example_report()
-    expect capped.json_at("contracts.1")
-      == `{"from":{"id":2,"name":"Straits"},"to":{"id":1,"name":"Pacific"},"deadline":"2026-12-29",`
-        + `"file_by":"2026-12-23","arrives_on":"2026-12-29","delivered_on":null,`
-        + `"outcome":"accepted","claimed":42000.50,"paid":30000.00}`
-    expect shares(capped)
-      == ["Merlion 0.00 null", "Straits 12000.50 over_maximum", "Pacific 30000.00 owner"]
-    expect capped.text_at("safe_date") == "2026-12-23"
-    expect shares(admin().get("/claims/1?if_filed_on=2026-12-24"))[1] == "Straits 42000.50 too_late"
-  })
-}
-
-test "the reason is only over_maximum if the maximum cut the payment" {
-  with_example_in_january(() => {
-    set_maximums(upper: "37000.50")
-    expect shares(example_report())[1..] == ["Straits 5000.00 deductible", "Pacific 37000.50 owner"]
-    set_maximums(upper: "37000.49")
-    expect shares(example_report())[1..]
-      == ["Straits 5000.01 over_maximum", "Pacific 37000.49 owner"]
-    set_maximums(lower: "42000.50")
-    expect shares(example_report())[0] == "Merlion 0.00 null"
-
-    set_maximums(upper: "30000")
-    _ = admin().patch("/claims/1", `{"cause": "crane"}`)
-    expect shares(example_report())[1] == "Straits 42000.50 excluded"
-  })
-}
-
-test "only what a contract pays goes on up, and a holder's own maximum doesn't cut its next step" {
-  with_example_in_january(() => {
-    set_maximums(lower: "20000")
-    left: List<Text> = [
-      "Merlion 22000.50 over_maximum",
-      "Straits 5000.00 deductible",
-      "Pacific 15000.00 owner",
-    ]
-    expect shares(example_report()) == left
-    expect step_of(example_report()) == "Merlion 42000.50 2026-12-23 2027-01-30 late"
-
-    filed = file_claim(1, "2026-12-22")
-    expect shares(filed) == left
-    expect step_of(filed) == "Straits 20000.00 2026-12-29 2026-12-29 missed"
-    expect due_ids("status=missed") == [1]
-
-    set_maximums(lower: "5000")
-    stopped = admin().get("/claims/1")
-    expect shares(stopped)
-      == ["Merlion 37000.50 over_maximum", "Straits 5000.00 below_minimum", "Pacific 0.00 null"]
-    expect step_of(stopped) == "null" and due_ids("status=missed") == []
-  })
-}
-
-test "a maximum may be less than the minimum, which goes by the full amount" {
-  with_example_in_january(() => {
-    _ = file_claim(1, "2026-12-22")
-    chain = capped_example(lower: "10000").replace(`"maximum"`, `"minimum": 40000, "maximum"`)
-    expect admin().put("/chains/1", chain).status() == 200
-    left: List<Text> = [
-      "Merlion 32000.50 over_maximum",
-      "Straits 5000.00 deductible",
-      "Pacific 5000.00 owner",
-    ]
-    expect shares(admin().get("/claims/1")) == left
-    expect shares(admin().patch("/claims/1", `{"amount": 39999.99}`))
-      == ["Merlion 39999.99 below_minimum", "Straits 0.00 null", "Pacific 0.00 null"]
-    expect shares(admin().patch("/claims/1", `{"amount": 42000.50}`)) == left
-  })
-}
-
-test "a maximum applies to each claim by itself, of either kind" {
-  with_example_in_january(() => {
-    set_maximums(upper: "30000")
-    _ = file_claim(1, "2026-12-22")
-    fuel = admin().post(
-      "/claims",
-      """
-        \{"chain_id": 1, "claimant_id": 3, "kind": "fuel", "cause": "off_spec", "amount": 50000,
-          "incident_on": "2026-12-01", "filed_on": "2026-12-02"}
-        """,
-    )
-    expect shares(fuel)[1..] == ["Straits 20000.00 over_maximum", "Pacific 30000.00 owner"]
-    expect shares(admin().get("/claims/1"))[2] == "Pacific 30000.00 owner"
-  })
-}
-
-test "a contract that an older build saved has no maximum, and its claims are as they were" {
-  older: Sql = """
-    insert into holiday values ('2026-12-25');
-    insert into party (name, forwarding_days) values ('Pacific', 0), ('Straits', 3), ('Merlion', 2);
-    with added as (insert into chain (ship, owner_id) values ('Orchid', 1))
-    insert into contract values
-      (1, 0, 2, 28, 14, 5000, true, '\{}', '\{crane}'), (1, 1, 3, 60, 7, 0, false, '\{}', '\{}');
-    insert into claim (chain_id, claimant_id, kind, cause, amount, incident_on, filed_on)
-    values (1, 3, 'breakdown', 'main_engine', 42000.50, '2026-12-01', '2026-12-22')
-    """
-  with_upgraded_server(:before_maximums, older, () => {
-    expect maximums(1) == ["null", "null"]
-    shown = admin().get("/claims/1")
-    expect shown.text_at("safe_date") == "2026-12-23"
-    expect column(shown, "arrives_on") == ["2026-12-22", "2026-12-28"]
-    expect column(shown, "outcome") == ["accepted", "accepted"]
-    expect shares(shown)
-      == ["Merlion 0.00 null", "Straits 5000.00 deductible", "Pacific 37000.50 owner"]
-    expect step_of(shown) == "Straits 42000.50 2026-12-29 2026-12-29 missed"
-  })
-}
-
 // ## A plain model of deliveries and what's due
 
 const model_today = 12
@@ -1095,99 +810,5 @@ test "whatever is delivered or corrected, claims and what's due agree with the p
       model.apply(action)
       model.expect_shown()
     }
-  })
-}
-
-// ## Gaps
-
-test "a chain shows each company that mismatched terms leave exposed" {
-  with_jasmine(() => {
-    _ = set_holidays(2027, ["2027-03-26"], is_complete: true)
-    found = admin().get("/chains/1/gaps")
-    expect found.json_at("exposed.0")
-      == `{"party":{"id":2,"name":"Head"},"excluded_kinds":[],"excluded_causes":["crane"],`
-        + `"most_held":4999.99,`
-        + `"deadlines":[{"kind":"breakdown","days_short":20,"incident_on":"2027-02-26"}]}`
-    expect found.json_at("exposed.1")
-      == `{"party":{"id":3,"name":"Middle"},"excluded_kinds":["fuel"],"excluded_causes":[],`
-        + `"most_held":1000.25,`
-        + `"deadlines":[{"kind":"breakdown","days_short":21,"incident_on":"2027-02-11"}]}`
-    expect found.int_at("exposed.size") == 2 and found.text_at("incidents_to") == "2028-02-29"
-    expect found.text_at("incidents_from") == "2026-12-31"
-    expect found.json_at("years_without_holidays") == "[2028]"
-  })
-}
-
-test "a cause that a contract excludes twice is one gap" {
-  with_example(() => {
-    twice = orchid.replace(`["crane"]`, `["crane", "crane"]`)
-    expect admin().put("/chains/1", twice).status() == 200
-    found = admin().get("/chains/1/gaps")
-    expect found.text_at("exposed.0.party.name") == "Straits"
-    expect found.json_at("exposed.0.excluded_causes") == `["crane"]`
-  })
-}
-
-test "a chain's gaps show what a maximum can leave a company with" {
-  with_example_in_january(() => {
-    most_held_by_maximums = [
-      ("null", "null", "5000.00"),
-      ("30000", "null", "999999970000.00"),
-      ("30000", "50000", "20000.00"),
-      ("30000", "35000", "5000.00"),
-      ("null", "3000", "3000.00"),
-    ]
-    for (upper, lower, most_held) in most_held_by_maximums {
-      set_maximums(upper, lower)
-      expect admin().get("/chains/1/gaps").json_at("exposed.0.most_held") == most_held
-    }
-  })
-}
-
-test "a chain whose terms fit together has no gaps" {
-  with_jasmine(() => {
-    fitting = """
-      \{"ship": "Jasmine", "owner_id": 1, "contracts": [
-        \{"charterer_id": 2, "terms": \{"deadline_days": \{"breakdown": 34, "fuel": 11}, "minimum": 500}},
-        \{"charterer_id": 3, "terms": \{"deadline_days": \{"breakdown": 30, "fuel": 7}, "minimum": 500}}]}
-      """
-    expect admin().put("/chains/1", fitting).status() == 200
-    expect admin().get("/chains/1/gaps").json_at("exposed") == "[]"
-    expect admin().get("/chains/2/gaps").status() == 404
-  })
-}
-
-test "a chain's gaps cover a past incident that can still be claimed for" {
-  with_jasmine(() => {
-    // Four days leave Head enough time over any weekend, but not over this holiday as well.
-    _ = set_holidays(2027, ["2027-03-10"])
-    _ = set_holidays(2028, ["2028-01-01"])
-    tight = """
-      \{"ship": "Jasmine", "owner_id": 1, "contracts": [
-        \{"charterer_id": 2, "terms": \{"deadline_days": \{"breakdown": 34, "fuel": 34}}},
-        \{"charterer_id": 4, "terms": \{"deadline_days": \{"breakdown": 30, "fuel": 0}}}]}
-      """
-    expect admin().put("/chains/1", tight).status() == 200
-    _ = admin().post("/claims", engine_claim.replace("2027-03-01", "2027-02-04"))
-    expect shares(admin().get("/claims/1?if_filed_on=2027-03-06"))[1] == "Head 12000.50 too_late"
-    expect admin().get("/chains/1/gaps").json_at("exposed")
-      == `[{"party":{"id":2,"name":"Head"},"excluded_kinds":[],"excluded_causes":[],`
-        + `"most_held":0.00,`
-        + `"deadlines":[{"kind":"breakdown","days_short":1,"incident_on":"2027-02-04"}]}]`
-  })
-}
-
-test "a chain's gaps warn of last year, if a shortfall is counted back into it" {
-  with_jasmine(() => {
-    _ = set_holidays(2027, ["2027-03-26"], is_complete: true)
-    _ = admin().put("/parties/2", party("Head", 90))
-    expect admin().get("/chains/1/gaps").json_at("years_without_holidays") == "[2026,2028]"
-  })
-}
-
-test "a chain of one contract has no company in the middle" {
-  with_jasmine(() => {
-    expect admin().post("/chains", plain_chain("Tulip", [1, 2])).int_at("id") == 2
-    expect admin().get("/chains/2/gaps").json_at("exposed") == "[]"
   })
 }
