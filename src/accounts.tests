@@ -1,8 +1,8 @@
 import keys { KeyChecks }
 import server/scenarios { Reply, TestClient, anonymous, move_clock }
 import ./api {
-  admin, expect_conflict, holder_of, in_any_order, issue, open_account, pages_of, party, sign_up,
-  with_token,
+  admin, expect_conflict, expect_refusal, holder_of, in_any_order, issue, open_account, pages_of,
+  party, sign_up, with_token,
 }
 import ./main { test_keys, with_server, with_upgraded_server }
 
@@ -17,6 +17,16 @@ data ListedAccount is Json { id: Int, name: Text, role: Role, has_token: Bool }
 fn listed_accounts() -> List<ListedAccount> {
   pages_of("/accounts", "limit=2")
     .flat_map(page => json.decode_strict<List<ListedAccount>>(page.json_at("items")))
+}
+
+test "an account's name has up to 100 characters, and may be the same as another's" {
+  with_server(() => {
+    longest = "船".repeat(100)
+    for name in [longest, "B", "B"] { _ = open_account(name, :staff) }
+    too_long = json.object().put("name", "{longest}s").put("role", "staff").finish()
+    expect_refusal(admin().post("/accounts", too_long), "name")
+    expect listed_accounts().map(account => account.name) == ["admin", longest, "B", "B"]
+  })
 }
 
 // ## Issuing tokens
@@ -160,6 +170,20 @@ test "closing an account ends the tokens that came from it, even through one tha
     expect sign_in_statuses([from_b]) == [200]
     expect b.delete("/accounts/3").status() == 204
     expect sign_in_statuses([b, from_b]) == [401, 401]
+  })
+}
+
+test "replacing your own token doesn't free it from its issuer, even if it's you who closes them" {
+  with_server(() => {
+    for name in ["A", "B"] { _ = open_account(name, :staff) }
+    first = issue(issue(admin(), 2), 3)
+    second = issue(first, 3)
+    expect sign_in_statuses([first, second]) == [401, 200]
+
+    expect second.delete("/accounts/2").status() == 204
+    expect sign_in_statuses([second]) == [401]
+    expect listed_accounts()[1..]
+      == [ListedAccount { id: 3, name: "B", role: :staff, has_token: false }]
   })
 }
 

@@ -71,6 +71,24 @@ pub fn correct_chain(id: Int, party_ids: [Int]) -> Reply {
   admin().put("/chains/{id}", plain_chain(admin().get("/chains/{id}").text_at("ship"), party_ids))
 }
 
+// The body of a claim for a breakdown, which hasn't been filed.
+pub fn breakdown_claim(
+  chain_id: Int,
+  claimant_id: Int,
+  cause: Str,
+  amount: Int,
+  incident_on: Str,
+) -> Text {
+  json.object()
+    .put("chain_id", chain_id)
+    .put("claimant_id", claimant_id)
+    .put("kind", "breakdown")
+    .put("cause", cause)
+    .put("amount", amount)
+    .put("incident_on", incident_on)
+    .finish()
+}
+
 pub fn file_claim(id: Int, date: Str) -> Reply {
   admin().patch("/claims/{id}", json.object().put("filed_on", date).finish())
 }
@@ -104,10 +122,12 @@ pub fn pages_of(path: Str, query: Str) -> List<Reply> {
   }
 }
 
-pub fn due_ids(query: Str = "") -> List<Int> {
-  pages_of("/due", query)
+pub fn listed_ids(path: Str, query: Str = "") -> List<Int> {
+  pages_of(path, query)
     .flat_map(page => List.filled_by(page.int_at("items.size"), at => page.int_at("items.{at}.id")))
 }
+
+pub fn due_ids(query: Str = "") -> List<Int> { listed_ids("/due", query) }
 
 // One field of each contract in a report.
 pub fn column(reply: Reply, field: Str) -> List<Text> {

@@ -1,10 +1,11 @@
 import keys { KeyChecks }
 import server/scenarios { wait }
 import ./api {
-  admin, correct_chain, deliver, expect_conflict, expect_refusal, in_any_order, plain_chain,
+  admin, correct_chain, deliver, expect_conflict, expect_refusal, in_any_order, listed_ids,
+  plain_chain,
 }
 import ./main { test_keys }
-import ./ships { engine_claim, jasmine, straits, with_filing, with_jasmine }
+import ./ships { engine_claim, jasmine, orchid, straits, with_example, with_filing, with_jasmine }
 
 with scenarios, Keys, KeyChecks = test_keys()
 
@@ -21,6 +22,27 @@ test "a chain reads back as it was recorded" {
     expect admin().get("/chains").int_at("items.size") == 2
     expect admin().get("/chains?ship=Tulip").json_at("items")
       == `[{"id":2,"ship":"Tulip","owner_id":4}]`
+  })
+}
+
+test "a chain is only found by its ship's exact name" {
+  with_example(() => {
+    for ship in ["ORCHID", "Orchid ", "Orchid"] {
+      expect admin().post("/chains", orchid.replace("Orchid", ship)).status() == 201
+    }
+
+    expect listed_ids("/chains", "ship=Orchid") == [1, 4]
+    expect listed_ids("/chains", "ship=orchid") == []
+  })
+}
+
+test "a ship's name has up to 200 characters, counting any spaces" {
+  with_example(() => {
+    longest = "船".repeat(200)
+    expect admin().post("/chains", orchid.replace("Orchid", longest)).text_at("ship") == longest
+    for ship in ["{longest}s", "{longest} "] {
+      expect_refusal(admin().post("/chains", orchid.replace("Orchid", ship)), "ship")
+    }
   })
 }
 

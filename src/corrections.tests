@@ -3,8 +3,8 @@ import keys { KeyChecks }
 import server/scenarios { Reply, wait }
 import server/test_db
 import ./api {
-  admin, column, correct_chain, deliver, expect_conflict, expect_refusal, file_claim, in_any_order,
-  party, plain_chain, step_of, undeliver,
+  admin, breakdown_claim, column, correct_chain, deliver, expect_conflict, expect_refusal,
+  file_claim, in_any_order, party, plain_chain, step_of, undeliver,
 }
 import ./main { test_keys }
 import ./ships {
@@ -172,6 +172,44 @@ test "if a claim is filed just as it or its chain is corrected, it stays as its 
 
     if replies[0].status() != 200 { expect_conflict(replies[0], "is_filed") }
     expect admin().get("/claims/{replies[1].int_at("id")}").body == replies[1].body
+  })
+}
+
+// ## The order of refusals
+
+test "a chain that's wrong in itself gets 400, even if there's no such chain to correct" {
+  with_filing(() => {
+    expect admin().put("/chains/99", orchid).status() == 404
+    twice = plain_chain("Orchid", [pacific, kallang, kallang, merlion])
+    for id in [99, 1] {
+      expect_refusal(admin().put("/chains/{id}", twice), "contracts[1].charterer_id")
+    }
+  })
+}
+
+test "taking any claimant out of its chain is refused before moving a filing is" {
+  with_filing(() => {
+    own = breakdown_claim(1, straits, "main_engine", 8_000, "2026-12-01")
+    expect admin().post("/claims", own).int_at("id") == 2
+    refused = correct_chain(1, [pacific, kallang, merlion])
+    expect refused.status() == 409
+    expect refused.body == `{"error":"a link to another record doesn't allow this change"}`
+
+    expect admin().delete("/claims/2").status() == 204
+    expect_conflict(correct_chain(1, [pacific, kallang, merlion]), "is_filed")
+  })
+}
+
+test "a ship's name that can't be stored is refused before a claimant is missed, and after the rest" {
+  with_filing(() => {
+    with_nul = `Orchid\u0000`
+    refused = admin().put("/chains/1", plain_chain(with_nul, [pacific, straits]))
+    expect refused.status() == 400 and refused.body == `{"error":"a value is invalid"}`
+
+    moved = plain_chain(with_nul, [pacific, merlion])
+    expect_conflict(admin().put("/chains/1", moved), "is_filed")
+    expect deliver(1, straits, "2026-12-29").status() == 200
+    expect_conflict(admin().put("/chains/1", moved), "has_deliveries")
   })
 }
 

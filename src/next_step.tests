@@ -1,9 +1,10 @@
 import keys { KeyChecks }
 import server/scenarios { day, move_clock }
-import ./api { admin, column, deliver, file_claim, shares, step_of }
+import ./api { admin, breakdown_claim, column, deliver, due_ids, file_claim, shares, step_of }
 import ./main { test_keys }
 import ./ships {
-  add_lotus_claim, example_report, lotus, merlion, straits, with_delivery, with_lotus,
+  add_lotus_claim, example_report, lotus, merlion, orchid, straits, with_delivery,
+  with_example_in_january, with_filing, with_lotus,
 }
 
 with scenarios, Keys, KeyChecks = test_keys()
@@ -37,6 +38,32 @@ test "the next step follows a correction to the chain" {
     expect step_of(admin().get("/claims/2")) == "Straits 12000.00 null 2027-01-08 missed"
     expect admin().put("/chains/2", lotus).status() == 200
     expect admin().get("/claims/2").body == before
+  })
+}
+
+test "an owner that has a claim gets a next step if it's put under a new owner" {
+  with_filing(() => {
+    expect step_of(deliver(1, straits, "2026-12-29")) == "null"
+    new_top = `"owner_id": 4, "contracts": [`
+      + `{"charterer_id": 1, "terms": {"deadline_days": {"breakdown": 45, "fuel": 45}}},`
+    longer = orchid.replace(`"owner_id": 1, "contracts": [`, new_top)
+    expect admin().put("/chains/1", longer).status() == 200
+
+    shown = admin().get("/claims/1")
+    expect step_of(shown) == "Pacific 37000.50 2027-01-15 2027-01-15 in_time"
+    expect shown.text_at("next_step.to.name") == "Kallang"
+    expect shown.text_at("safe_date") == "2026-12-23" and due_ids("party_id=1") == [1]
+  })
+}
+
+test "a deadline counts even at a contract that would exclude the claim" {
+  with_example_in_january(() => {
+    tight = orchid.replace(`"breakdown": 28`, `"breakdown": 2`)
+    expect admin().post("/chains", tight).int_at("id") == 2
+    shown = admin().post("/claims", breakdown_claim(2, merlion, "crane", 8_000, "2027-01-08"))
+    expect shown.json_at("safe_date") == "null"
+    expect step_of(shown) == "Merlion 8000.00 null 2027-03-09 late"
+    expect shares(shown)[1] == "Straits 8000.00 excluded" and due_ids() == [2, 1]
   })
 }
 

@@ -4,7 +4,7 @@ import ./api {
   admin, correct_chain, expect_refusal, in_any_order, party, plain_chain, set_holidays, shares,
 }
 import ./main { test_keys }
-import ./ships { engine_claim, with_jasmine_claim }
+import ./ships { engine_claim, with_filing, with_jasmine_claim }
 
 with scenarios, Keys, KeyChecks = test_keys()
 
@@ -28,6 +28,13 @@ test "a claim that's filed on its safe date reaches the owner, and a day later i
     for date in ["2027-02-28", "2100-01-01"] {
       expect_refusal(admin().get("/claims/1?if_filed_on={date}"), "if_filed_on")
     }
+  })
+}
+
+test "a query's name that's misspelled is ignored" {
+  with_filing(() => {
+    misspelled = admin().get("/claims/1?if_filed=2026-12-24")
+    expect misspelled.status() == 200 and misspelled.body == admin().get("/claims/1").body
   })
 }
 

@@ -3,11 +3,17 @@ import keys { KeyChecks }
 import server/scenarios { kill, start }
 import server/test_db
 import ./accounts { expect_already_done }
-import ./api { admin, deliver, expect_conflict, file_claim, open_account, party }
+import ./api {
+  admin, breakdown_claim, deliver, expect_conflict, file_claim, listed_ids, open_account, party,
+}
 import ./main { test_keys }
-import ./ships { engine_claim, jasmine, merlion, straits, with_jasmine, with_lotus }
+import ./ships {
+  engine_claim, jasmine, merlion, straits, with_example, with_filing, with_jasmine, with_lotus,
+}
 
 with scenarios, Keys, KeyChecks = test_keys()
+
+// ## Repeating a POST
 
 fn stored_rows() -> List<List<Text?>> {
   test_db.rows("""
@@ -49,6 +55,30 @@ test "repeating any POST that succeeded under the same key changes nothing, even
   })
 }
 
+test "a refusal doesn't use up a key, and a key that's been used can't add anything else" {
+  with_example(() => {
+    client = admin().with_header("idempotency-key", "k1")
+    expect_conflict(client.post("/parties", party("Straits", 1)), "name_taken")
+    added = client.post("/parties", party("Kallang", 1))
+    expect added.status() == 201 and added.int_at("id") == 4
+    expect_conflict(client.post("/parties", party("Keppel", 1)), "key_reused")
+    expect admin().get("/parties").int_at("items.size") == 4
+  })
+}
+
+test "repeating a POST doesn't bring back a claim that's been deleted" {
+  with_filing(() => {
+    client = admin().with_header("idempotency-key", "k2")
+    own = breakdown_claim(1, straits, "main_engine", 8_000, "2026-12-01")
+    expect client.post("/claims", own).int_at("id") == 2
+    expect admin().delete("/claims/2").status() == 204
+    expect_conflict(client.post("/claims", own), "already_done")
+    expect listed_ids("/claims") == [1]
+  })
+}
+
+// ## Deleting
+
 fn all_records() -> List<Text> {
   ["/parties", "/chains", "/chains/2", "/claims"].map(path => admin().get(path).body)
 }
@@ -84,5 +114,23 @@ test "however far a claim has gone, each deletion is done, or is refused and cha
     reply = admin().delete(path)
     expect reply.status() == status and (all_records() == before) == (status != 204)
     if path == "/chains/2" and status == 409 { expect_conflict(reply, "has_claims") }
+  })
+}
+
+// ## Pages
+
+test "each list has a largest page" {
+  with_filing(() => {
+    largest = [
+      ("/claims", 50),
+      ("/due", 50),
+      ("/parties", 100),
+      ("/chains", 100),
+      ("/accounts", 100),
+    ]
+    for (path, limit) in largest {
+      expect admin().get("{path}?limit={limit}").status() == 200
+      expect admin().get("{path}?limit={limit + 1}").status() == 400
+    }
   })
 }

@@ -1,7 +1,6 @@
 // The records that tests start from. Each `with_` function starts a new server that has them.
-import json
 import server/scenarios { Reply, day, move_clock }
-import ./api { admin, deliver, file_claim, party, set_holidays }
+import ./api { admin, breakdown_claim, deliver, file_claim, party, set_holidays }
 import ./main { with_server }
 
 // ## The Jasmine, whose terms leave each kind of gap
@@ -112,14 +111,7 @@ pub const lotus: Str = """
   """
 
 pub fn add_lotus_claim(cause: Str, amount: Int, incident_on: Str) -> Int {
-  body = json.object()
-    .put("chain_id", 2)
-    .put("claimant_id", kallang)
-    .put("kind", "breakdown")
-    .put("cause", cause)
-    .put("amount", amount)
-    .put("incident_on", incident_on)
-  admin().post("/claims", body.finish()).int_at("id")
+  admin().post("/claims", breakdown_claim(2, kallang, cause, amount, incident_on)).int_at("id")
 }
 
 // Adds the Lotus and Kallang's claim 2 to README.md's example. Today is Saturday 2027-01-09.
