@@ -9,18 +9,16 @@ import server/row
 import server/row_ids { Id }
 import server/verbs { Verbs }
 import ./access { Chains, Member, Parties }
-import ./deliveries
-import ./filings
 import ./parties { Name, Party }
 import ./refusals { bad_field }
 import ./schedule { Link }
 import ./terms { Terms }
 
+// The route that corrects a chain is in src/corrections.stet.
 pub fn add_routes(edit router: http.Router<access.Bearer>) {
   router.query("GET /chains", list_chains)
   router.query("GET /chains/:id", load)
   router.change("POST /chains", add_chain)
-  router.change("PUT /chains/:id", replace_chain)
   router.change("DELETE /chains/:id", remove_chain)
 }
 
@@ -60,17 +58,25 @@ pub fn Chain.links_from(self, position: Size) -> List<Link> {
   @contracts[..position + 1].reversed().map(contract => contract.link())
 }
 
-data NewChain is Json {
+pub data NewChain is Json {
   ship: Name,
   owner_id: Id<Parties>,
   contracts: List<NewContract> where 1 <= it.size <= 30,
 }
 
-fn NewChain.party_ids(self) -> List<Id<Parties>> {
-  [@owner_id] + @contracts.map(contract => contract.charterer_id)
-}
+pub data NewContract is Json, Row { charterer_id: Id<Parties>, terms: Terms }
 
-data NewContract is Json, Row { charterer_id: Id<Parties>, terms: Terms }
+// The chain as it reads once it's saved. `named` has its parties, as `load_parties` returns them.
+pub fn NewChain.as_chain(self, id: Id<Chains>, named: [Party]) -> Chain {
+  require named.size == @contracts.size + 1
+
+  contracts = List.filled_by(@contracts.size, at => Contract {
+    charterer: named[at + 1],
+    terms: @contracts[at].terms,
+  })
+
+  Chain { id, ship: @ship, owner: named[0], contracts }
+}
 
 data ChainRow is Json, Row { id: Id<Chains>, ship: Name, owner_id: Id<Parties> }
 data ContractRow is Row { chain_id: Id<Chains>, position: Int, contract: NewContract }
@@ -126,26 +132,22 @@ pub fn load(member: Member, edit tx: Tx, id: Id<Chains>) -> Chain {
 }
 
 fn add_chain(member: Member, edit tx: Tx, new: NewChain) -> Created<Chain> {
-  check_parties(member, edit tx, new)
+  named = load_parties(member, edit tx, new)
   added = row.required(tx.execute_one<ChainRow>("""
     insert into {access.chains(member)} (ship, owner_id) values ({new.ship}, {new.owner_id})
     returning *
     """))
   add_contracts(member, edit tx, added.id, new.contracts)
-  Created(load(member, edit tx, added.id))
+  Created(new.as_chain(added.id, named))
 }
 
-// If this would take a claimant out of its chain, a foreign key makes it a 409.
-fn replace_chain(member: Member, edit tx: Tx, id: Id<Chains>, new: NewChain) -> Chain {
-  check_parties(member, edit tx, new)
-  deliveries.check_chain(member, edit tx, id, new.party_ids())
-  filings.check_chain(member, edit tx, load(member, edit tx, id), new.party_ids())
+// Replaces all of a chain that's already recorded.
+pub fn save(member: Member, edit tx: Tx, id: Id<Chains>, new: NewChain) {
   tx.must_change("""
     update {access.chains(member)} set ship = {new.ship}, owner_id = {new.owner_id} where id = {id}
     """)
   tx.execute("delete from {access.contracts(member)} where chain_id = {id}")
   add_contracts(member, edit tx, id, new.contracts)
-  load(member, edit tx, id)
 }
 
 fn remove_chain(member: Member, edit tx: Tx, id: Id<Chains>) {
@@ -163,13 +165,18 @@ fn add_contracts(member: Member, edit tx: Tx, chain_id: Id<Chains>, contracts: [
   _ = tx.insert_all(access.contracts(member), rows)
 }
 
-// A party may only be in a chain once, so that it's clear where its claims start.
-fn check_parties(member: Member, edit tx: Tx, new: NewChain) {
-  ids = new.party_ids()
-  known = tx.all<Id<Parties>>("select id from {access.parties(member)} where id = any({ids})")
+// Returns the parties that a new chain names, from the owner down. It refuses one that's there
+// twice, since it wouldn't be clear where its claims start.
+pub fn load_parties(member: Member, edit tx: Tx, new: NewChain) -> List<Party> {
+  ids = [new.owner_id] + new.contracts.map(contract => contract.charterer_id)
+  found = tx.all<Party>("select * from {access.parties(member)} where id = any({ids})")
+  var named = List<Party>()
   for at, id in ids {
     field: Text = if at == 0 { "owner_id" } else { "contracts[{at - 1}].charterer_id" }
-    if not known.has(id) { fail bad_field(field, "isn't a party") }
+    party = found.first_where(each => each.id == id) else fail bad_field(field, "isn't a party")
     if ids[..at].has(id) { fail bad_field(field, "is already in this chain") }
+    named.push(party)
   }
+
+  named
 }

@@ -13,22 +13,18 @@ import server/verbs { Verbs }
 import ./access { Chains, Claims, Member, Parties }
 import ./calendar { Calendar, today }
 import ./chains { Chain }
-import ./deliveries
-import ./filings
 import ./holidays { Year }
 import ./next_step { NextStep }
 import ./refusals { bad_field }
 import ./report { Report }
 import ./terms { Cause, ClaimAmount, Kind, Loss }
 
+// The route that corrects a claim is in src/corrections.stet.
 pub fn add_routes(edit router: http.Router<access.Bearer>) {
   router.query("GET /claims", list_claims)
   router.query("GET /claims/:id", show_claim)
   router.change("POST /claims", add_claim)
-  router.change("PATCH /claims/:id", change_claim)
   router.change("DELETE /claims/:id", remove_claim)
-  router.change("PUT /claims/:id/deliveries/:party_id", record_delivery)
-  router.change("DELETE /claims/:id/deliveries/:party_id", remove_delivery)
 }
 
 pub data Details is Row {
@@ -130,9 +126,43 @@ fn days_to_assess(delivered: [Date], viewed_on: Date, if_filed_on: Date?) -> Lis
   if delivered.is_empty() { [viewed_on] } else { copy delivered }
 }
 
-fn load_view(member: Member, edit tx: Tx, saved: Claim, if_filed_on: Date? = none) -> ClaimView {
+pub fn load(member: Member, edit tx: Tx, id: Id<Claims>) -> Claim {
+  error.found(tx.find<Claim>(access.claims(member), id))
+}
+
+data Delivery is Row { claim_id: Id<Claims>, delivered_on: Date }
+
+// A claim's handovers are the days on which it's recorded as moving up by one company: its filing,
+// and then each delivery.
+pub fn load_handovers(member: Member, edit tx: Tx, saved: Claim) -> List<Date> {
+  load_all_handovers(member, edit tx, [saved])[0]
+}
+
+pub fn load_all_handovers(member: Member, edit tx: Tx, saved: [Claim]) -> List<List<Date>> {
+  ids = saved.map(each => each.id)
+  found = tx.all<Delivery>("""
+    select claim_id, delivered_on from {access.deliveries(member)}
+    where claim_id in ({ids}) order by claim_id, step
+    """)
+
+  var later = Map<Id<Claims>, List<Date>>()
+  for row in found { later.get_or_insert(row.claim_id, []).push(row.delivered_on) }
+  saved.map(each => {
+    var days = List<Date>()
+    if each.details.filed_on is some(filed_on) { days.push(filed_on) }
+    if later.get(each.id) is some(delivered) { days.extend(delivered) }
+    days
+  })
+}
+
+pub fn load_view(
+  member: Member,
+  edit tx: Tx,
+  saved: Claim,
+  if_filed_on: Date? = none,
+) -> ClaimView {
   chain = chains.load(member, edit tx, saved.details.chain_id)
-  delivered = deliveries.load(member, edit tx, saved)
+  delivered = load_handovers(member, edit tx, saved)
   saved.view(chain, holidays.load(member, edit tx), delivered, today(), if_filed_on)
 }
 
@@ -143,7 +173,7 @@ pub fn load_views(
   recorded: holidays.Recorded,
   viewed_on: Date,
 ) -> List<ClaimView> {
-  delivered = deliveries.load_all(member, edit tx, listed)
+  delivered = load_all_handovers(member, edit tx, listed)
   var views = List<ClaimView>()
   for at, saved in listed {
     chain = chains.load(member, edit tx, saved.details.chain_id)
@@ -175,7 +205,7 @@ fn list_claims(
 data WhatIf is http.Query { if_filed_on: Date? = none }
 
 fn show_claim(member: Member, edit tx: Tx, id: Id<Claims>, what_if: WhatIf) -> ClaimView {
-  saved = error.found(tx.find<Claim>(access.claims(member), id))
+  saved = load(member, edit tx, id)
   if what_if.if_filed_on is some(date)
       and (date < saved.details.incident_on or Year.of(date.year) is none) {
     fail bad_field("if_filed_on", "must be from the day of the incident to the year 2099")
@@ -196,44 +226,11 @@ fn add_claim(member: Member, edit tx: Tx, new: Details) -> Created<ClaimView> {
   Created(load_view(member, edit tx, added))
 }
 
-fn change_claim(
-  member: Member,
-  edit tx: Tx,
-  id: Id<Claims>,
-  patch: http.Patch<Details>,
-) -> ClaimView {
-  saved = error.found(tx.find<Claim>(access.claims(member), id))
-  changed = Claim { id, details: patch.applied_to(saved.details) }
-  check_details(member, edit tx, changed.details)
-  deliveries.check_claim(member, edit tx, saved, changed.details)
-  filings.check_claim(saved.details, changed.details)
-  tx.save(access.claims(member), saved, changed)
-  load_view(member, edit tx, changed)
-}
-
 fn remove_claim(member: Member, edit tx: Tx, id: Id<Claims>) {
   tx.must_change("delete from {access.claims(member)} where id = {id}")
 }
 
-data NewDelivery is Json { delivered_on: Date }
-
-fn record_delivery(
-  member: Member,
-  edit tx: Tx,
-  id: Id<Claims>,
-  party_id: Id<Parties>,
-  new: NewDelivery,
-) -> ClaimView {
-  saved = error.found(tx.find<Claim>(access.claims(member), id))
-  deliveries.record(member, edit tx, saved, party_id, new.delivered_on)
-  load_view(member, edit tx, saved)
-}
-
-fn remove_delivery(member: Member, edit tx: Tx, id: Id<Claims>, party_id: Id<Parties>) {
-  deliveries.remove(member, edit tx, id, party_id)
-}
-
-fn check_details(member: Member, edit tx: Tx, details: Details) {
+pub fn check_details(member: Member, edit tx: Tx, details: Details) {
   // A mistyped year in the future would make every deadline look further off than it is.
   if details.incident_on > today() or Year.of(details.incident_on.year) is none {
     fail bad_field("incident_on", "must be from the year 2000 to today")

@@ -12,7 +12,6 @@ import ./access { Claims, Member, Parties }
 import ./calendar { Calendar, Day, today }
 import ./chains
 import ./claims { Claim, ClaimView }
-import ./deliveries
 import ./holidays
 import ./next_step { NextStep, Status }
 
@@ -70,7 +69,7 @@ fn find_due(
     })
 
     loaded = chains.find_all(member, edit tx, batch.items.map(saved => saved.details.chain_id))
-    delivered = deliveries.load_all(member, edit tx, batch.items)
+    delivered = claims.load_all_handovers(member, edit tx, batch.items)
     for at, saved in batch.items {
       chain = loaded.get(saved.details.chain_id) else panic("a foreign key keeps a claim's chain")
       step = saved.next_step(chain, calendar, delivered[at], viewed_on)

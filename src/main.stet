@@ -12,7 +12,9 @@ import ./access { Role }
 import ./accounts
 import ./chains
 import ./claims
+import ./corrections
 import ./database
+import ./deliveries
 import ./due
 import ./gap_report
 import ./holidays
@@ -29,6 +31,8 @@ fn add_routes(edit router: http.Router<access.Bearer>) {
   holidays.add_routes(edit router)
   chains.add_routes(edit router)
   claims.add_routes(edit router)
+  deliveries.add_routes(edit router)
+  corrections.add_routes(edit router)
   due.add_routes(edit router)
   gap_report.add_routes(edit router)
   router.health("/healthz", () => true)
