@@ -9,13 +9,18 @@ pub data Assessment { safe_day: Day?, steps: List<Step>, left: List<Money> }
 
 pub data Step { file_by: Day, arrives: Day, ruling: Ruling }
 
-// `known` has the day of filing, and then the day of each delivery that's been made.
-pub fn assess(calendar: Calendar, links: [Link], loss: Loss, known: [Day]) -> Assessment {
-  require 1 <= known.size <= links.size
+// `assumed_arrivals` has the day of filing, and then that of each delivery that's been made.
+pub fn assess(
+  calendar: Calendar,
+  links: [Link],
+  loss: Loss,
+  assumed_arrivals: [Day],
+) -> Assessment {
+  require 1 <= assumed_arrivals.size <= links.size
 
   claim result.steps.size == links.size and result.left.size == links.size + 1
-  claim every at, day in known { result.steps[at].arrives == day }
-  claim every at in known.size..links.size {
+  claim every at, day in assumed_arrivals { result.steps[at].arrives == day }
+  claim every at in assumed_arrivals.size..links.size {
     calendar.is_forwarded(
       result.steps[at - 1].arrives,
       links[at].forwarding_days,
@@ -36,14 +41,14 @@ pub fn assess(calendar: Calendar, links: [Link], loss: Loss, known: [Day]) -> As
 
   // If everyone takes their recorded time, filing by it meets every deadline, and filing any later
   // misses one.
-  spec filed = known[0]
-  claim if known.size == 1
+  spec filed = assumed_arrivals[0]
+  claim if assumed_arrivals.size == 1
       and (result.safe_day is not none or filed >= loss.incident_on.day_number()) {
     (result.safe_day is some(safe) and filed <= safe)
       == every at, step in result.steps { step.arrives <= links[at].terms.deadline(loss) }
   }
 
-  claim if known.size == 1 {
+  claim if assumed_arrivals.size == 1 {
     every at, step in result.steps {
       (filed <= step.file_by) == (step.arrives <= links[at].terms.deadline(loss))
     }
@@ -74,10 +79,10 @@ pub fn assess(calendar: Calendar, links: [Link], loss: Loss, known: [Day]) -> As
     }
   }
 
-  arrivals = schedule.arrivals(calendar, links, known)
+  arrivals = schedule.arrivals(calendar, links, assumed_arrivals)
   filing_days = schedule.last_filing_days(calendar, links, loss)
   safe_day = schedule.safe_day(calendar, links, loss)
-  proof if known.size == 1 {
+  proof if assumed_arrivals.size == 1 {
     schedule.filing_days_are_exact(calendar, calendar, links, loss, arrivals)
   }
 

@@ -25,7 +25,7 @@ test "a claim that's a day late stays with whoever couldn't pass it on" {
   expect follow(contracts, "2027-03-26").outcomes() == [:accepted, :accepted, :too_late]
 }
 
-test "a known day decides whether a claim was late, and doesn't move the safe day" {
+test "a handovers day decides whether a claim was late, and doesn't move the safe day" {
   links = List.filled(2, Link { forwarding_days: 2, terms: within(30) })
   slow = assess(Calendar {}, links, breakdown(100), [day("2027-03-01"), day("2027-04-01")])
   quick = assess(Calendar {}, links, breakdown(100), [day("2027-03-31"), day("2027-03-31")])
@@ -81,11 +81,11 @@ fn World.is_day_off(self, n: Int) -> Bool {
   nth_date(n).weekday() > 5 or @holidays.any(holiday => holiday == n)
 }
 
-// `known` has the day of filing, and then those of any deliveries.
-fn World.lateness(self, known: [Int]) -> List<Bool> {
+// `handovers` has the day of filing, and then those of any deliveries.
+fn World.lateness(self, handovers: [Int]) -> List<Bool> {
   var today = 0, lateness = List<Bool>()
   for at, contract in @contracts {
-    if known.get(at) is some(delivered) {
+    if handovers.get(at) is some(delivered) {
       today = delivered
     } else {
       while @is_day_off(today) { today += 1 }
@@ -102,13 +102,13 @@ fn World.lateness(self, known: [Int]) -> List<Bool> {
   lateness
 }
 
-fn World.cents_left(self, known: [Int]) -> List<Int> {
+fn World.cents_left(self, handovers: [Int]) -> List<Int> {
   var left = List.filled(@contracts.size + 1, 0)
   left[0] = @cents
   for at, contract in @contracts {
     if contract.snag == :no_fuel and @kind == :fuel { break }
     if contract.snag == :no_cranes and @is_crane { break }
-    if @lateness(known)[at] or left[at] < contract.minimum { break }
+    if @lateness(handovers)[at] or left[at] < contract.minimum { break }
     kept = if contract.is_deductible { contract.minimum } else { 0 }
     left[at + 1] = left[at] - kept
     left[at] = kept
@@ -154,17 +154,17 @@ test "an assessment agrees with the plain model" (world: World, delay: Days, wai
   }
 
   // The claim is assessed when it's filed, and again after each delivery.
-  var known = List<Int>()
+  var handovers = List<Int>()
   for wait in ([Int(delay)] + waits.map(wait => Int(wait))).first_items(world.contracts.size) {
-    known.push((known.last() else world.incident) + wait)
+    handovers.push((handovers.last() else world.incident) + wait)
     found = assess(
       world.calendar(),
       world.contracts.map(contract => contract.link()),
       world.loss(),
-      known.map(n => Int(nth_date(n).day_number())),
+      handovers.map(n => Int(nth_date(n).day_number())),
     )
 
     expect found.safe_day == safe
-    expect found.left.map(amount => amount.units) == world.cents_left(known)
+    expect found.left.map(amount => amount.units) == world.cents_left(handovers)
   }
 }

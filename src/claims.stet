@@ -13,7 +13,7 @@ import server/verbs { Verbs }
 import ./access { Chains, Claims, Member, Parties }
 import ./calendar { Calendar, today }
 import ./chains { Chain }
-import ./holidays { Year }
+import ./holidays { PublicHolidays, Year }
 import ./next_step { NextStep }
 import ./refusals { bad_field }
 import ./report { Report }
@@ -63,13 +63,12 @@ pub ClaimView is Json { writes_null = true }
 pub ClaimView is row_ids.Searchable { skip details }
 
 // A report is worked out each time, so it follows any correction to a chain, a party or a holiday.
-// A claim that hasn't been filed is assessed as if it were filed today. `delivered` has its
-// recorded days, starting with its filing.
+// A claim that hasn't been filed is assessed as if it were filed today.
 fn Claim.view(
   self,
   chain: Chain,
-  recorded: holidays.Recorded,
-  delivered: [Date],
+  public_holidays: PublicHolidays,
+  handovers: [Date],
   viewed_on: Date,
   if_filed_on: Date? = none,
 ) -> ClaimView {
@@ -80,29 +79,29 @@ fn Claim.view(
     and result.report.value == report.of(
       chain,
       start,
-      recorded,
+      public_holidays,
       Loss {
         kind: @details.kind,
         cause: @details.cause,
         amount: @details.amount,
         incident_on: @details.incident_on,
       },
-      days_to_assess(delivered, viewed_on, if_filed_on),
-      delivered,
+      arrivals_to_assume(handovers, viewed_on, if_filed_on),
+      handovers,
     )
 
-  // The next step is for the recorded days, whatever filing is supposed.
+  // The next step follows the handovers, whatever filing is supposed.
   claim chain.position_of(@details.claimant_id) is some(start)
     and result.next_step
-      == next_step.of(chain, start, recorded.calendar, @details.loss(), delivered, viewed_on)
+      == next_step.of(chain, start, public_holidays.calendar, @details.loss(), handovers, viewed_on)
 
   (position, loss) = (@position_in(chain), @details.loss())
-  known = days_to_assess(delivered, viewed_on, if_filed_on)
+  assumed_arrivals = arrivals_to_assume(handovers, viewed_on, if_filed_on)
   ClaimView {
     id: @id,
     details: Flat(@details),
-    report: Flat(report.of(chain, position, recorded, loss, known, delivered)),
-    next_step: @next_step(chain, recorded.calendar, delivered, viewed_on),
+    report: Flat(report.of(chain, position, public_holidays, loss, assumed_arrivals, handovers)),
+    next_step: @next_step(chain, public_holidays.calendar, handovers, viewed_on),
   }
 }
 
@@ -110,20 +109,20 @@ pub fn Claim.next_step(
   self,
   chain: Chain,
   calendar: Calendar,
-  delivered: [Date],
+  handovers: [Date],
   viewed_on: Date,
 ) -> NextStep? {
-  next_step.of(chain, @position_in(chain), calendar, @details.loss(), delivered, viewed_on)
+  next_step.of(chain, @position_in(chain), calendar, @details.loss(), handovers, viewed_on)
 }
 
-fn days_to_assess(delivered: [Date], viewed_on: Date, if_filed_on: Date?) -> List<Date> {
+fn arrivals_to_assume(handovers: [Date], viewed_on: Date, if_filed_on: Date?) -> List<Date> {
   claim match if_filed_on {
     some(supposed) => result == [supposed]
-    none => if delivered.size == 0 { result == [viewed_on] } else { result == delivered }
+    none => if handovers.size == 0 { result == [viewed_on] } else { result == handovers }
   }
 
   if if_filed_on is some(supposed) { return [supposed] }
-  if delivered.is_empty() { [viewed_on] } else { copy delivered }
+  if handovers.is_empty() { [viewed_on] } else { copy handovers }
 }
 
 pub fn load(member: Member, edit tx: Tx, id: Id<Claims>) -> Claim {
@@ -162,22 +161,22 @@ pub fn load_view(
   if_filed_on: Date? = none,
 ) -> ClaimView {
   chain = chains.load(member, edit tx, saved.details.chain_id)
-  delivered = load_handovers(member, edit tx, saved)
-  saved.view(chain, holidays.load(member, edit tx), delivered, today(), if_filed_on)
+  handovers = load_handovers(member, edit tx, saved)
+  saved.view(chain, holidays.load(member, edit tx), handovers, today(), if_filed_on)
 }
 
 pub fn load_views(
   member: Member,
   edit tx: Tx,
   listed: [Claim],
-  recorded: holidays.Recorded,
+  public_holidays: PublicHolidays,
   viewed_on: Date,
 ) -> List<ClaimView> {
-  delivered = load_all_handovers(member, edit tx, listed)
+  handovers = load_all_handovers(member, edit tx, listed)
   var views = List<ClaimView>()
   for at, saved in listed {
     chain = chains.load(member, edit tx, saved.details.chain_id)
-    views.push(saved.view(chain, recorded, delivered[at], viewed_on))
+    views.push(saved.view(chain, public_holidays, handovers[at], viewed_on))
   }
 
   views
@@ -198,8 +197,8 @@ fn list_claims(
   }
 
   page = tx.page<Claim>(rows, "id", paging.page())
-  recorded = holidays.load(member, edit tx)
-  Page { items: load_views(member, edit tx, page.items, recorded, today()), next: page.next }
+  public_holidays = holidays.load(member, edit tx)
+  Page { items: load_views(member, edit tx, page.items, public_holidays, today()), next: page.next }
 }
 
 data WhatIf is http.Query { if_filed_on: Date? = none }

@@ -10,7 +10,7 @@ import ./access { Chains, Member }
 import ./calendar { Calendar, Day, date_of, today }
 import ./chains { Chain }
 import ./gaps { Gaps }
-import ./holidays
+import ./holidays { PublicHolidays }
 import ./parties { Mention, Party }
 import ./report
 import ./schedule { Link }
@@ -55,13 +55,13 @@ spec fn Exposure.shows(self, party: Party, found: Gaps) -> Bool {
   @party.names(party) and @gaps.value == found and not found.is_empty()
 }
 
-fn of(chain: Chain, recorded: holidays.Recorded, first: Date) -> GapReport {
+fn of(chain: Chain, public_holidays: PublicHolidays, first: Date) -> GapReport {
   claim is_oldest_open(result.incidents_from.day_number(), chain, first)
   claim result.incidents_to.day_number() == first.day_number() + 365
 
   // Each company in the middle is listed with its own gaps, if it has any, and nothing else is.
   claim every position in 0..chain.contracts.size - 1 {
-    if gaps_at(chain, position, recorded.calendar, first) returns found {
+    if gaps_at(chain, position, public_holidays.calendar, first) returns found {
       found.is_empty()
         or any each in result.exposed { each.shows(chain.contracts[position].charterer, found) }
     }
@@ -71,17 +71,19 @@ fn of(chain: Chain, recorded: holidays.Recorded, first: Date) -> GapReport {
     any position in 0..chain.contracts.size - 1 {
       each.shows(
         chain.contracts[position].charterer,
-        gaps_at(chain, position, recorded.calendar, first),
+        gaps_at(chain, position, public_holidays.calendar, first),
       )
     }
   }
 
-  claim every year in result.years_without_holidays { not recorded.complete_years.has(year) }
-  claim warns_of_enough(result.years_without_holidays, chain, recorded, first, result.incidents_to)
+  claim every year in result.years_without_holidays { not public_holidays.complete_years.has(year) }
+  claim warns_of_enough(
+    result.years_without_holidays, chain, public_holidays, first, result.incidents_to,
+  )
 
   var exposed = List<Exposure>()
   for position in 0..chain.contracts.size - 1 {
-    found = gaps_at(chain, position, recorded.calendar, first)
+    found = gaps_at(chain, position, public_holidays.calendar, first)
     if not found.is_empty() {
       exposed.push(Exposure {
         party: chain.contracts[position].charterer.mention(),
@@ -95,7 +97,7 @@ fn of(chain: Chain, recorded: holidays.Recorded, first: Date) -> GapReport {
     incidents_from: date_of(oldest_open_incident(chain, first)),
     incidents_to: last,
     exposed,
-    years_without_holidays: missing_years(chain, recorded, first, last),
+    years_without_holidays: missing_years(chain, public_holidays, first, last),
   }
 }
 
@@ -129,7 +131,7 @@ fn oldest_open_incident(chain: Chain, first: Date) -> Day {
 spec fn warns_of_enough(
   missing: [Int],
   chain: Chain,
-  recorded: holidays.Recorded,
+  public_holidays: PublicHolidays,
   first: Date,
   last: Date,
 ) -> Bool {
@@ -140,17 +142,22 @@ spec fn warns_of_enough(
       oldest = first.day_number() - chain.contracts[position + 1].terms.days_to_claim(kind)
       any start: Day {
         start <= first.day_number()
-          and recorded.calendar.working_days(start, oldest + days + 1)
+          and public_holidays.calendar.working_days(start, oldest + days + 1)
             > above.charterer.forwarding_days
-          and recorded.accounts_for(missing, start, last.day_number() + days)
+          and public_holidays.accounts_for(missing, start, last.day_number() + days)
       }
     }
   }
 }
 
-fn missing_years(chain: Chain, recorded: holidays.Recorded, first: Date, last: Date) -> List<Int> {
-  claim every year in result { not recorded.complete_years.has(year) }
-  claim warns_of_enough(result, chain, recorded, first, last)
+fn missing_years(
+  chain: Chain,
+  public_holidays: PublicHolidays,
+  first: Date,
+  last: Date,
+) -> List<Int> {
+  claim every year in result { not public_holidays.complete_years.has(year) }
+  claim warns_of_enough(result, chain, public_holidays, first, last)
 
   var earliest: Day = first.day_number(), latest: Day = last.day_number()
   for position in 0..chain.contracts.size - 1 {
@@ -159,7 +166,7 @@ fn missing_years(chain: Chain, recorded: holidays.Recorded, first: Date, last: D
         days = chain.contracts[done].terms.days_to_claim(kind)
         oldest = first.day_number() - chain.contracts[done + 1].terms.days_to_claim(kind)
         last.day_number() + days <= latest
-          and recorded.calendar.working_days(earliest, oldest + days + 1)
+          and public_holidays.calendar.working_days(earliest, oldest + days + 1)
             > chain.contracts[done].charterer.forwarding_days
       }
     }
@@ -170,11 +177,12 @@ fn missing_years(chain: Chain, recorded: holidays.Recorded, first: Date, last: D
 
     // The earliest deadline above is that of an incident whose deadline below is on `first`.
     first_deadline = first.day_number() + min(breakdown - below.breakdown, fuel - below.fuel)
-    earliest = min(earliest, recorded.calendar.last_receipt(first_deadline, above.forwarding_days))
+    earliest =
+      min(earliest, public_holidays.calendar.last_receipt(first_deadline, above.forwarding_days))
     latest = max(latest, last.day_number() + max(breakdown, fuel))
   }
 
-  recorded.missing_years(date_of(earliest), date_of(latest))
+  public_holidays.missing_years(date_of(earliest), date_of(latest))
 }
 
 fn days_after(date: Date, days: Int) -> Date {
@@ -189,27 +197,27 @@ fn days_after(date: Date, days: Int) -> Date {
 // the claim on in its recorded time, and so until its own delivery is known.
 pub proof fn every_loss_is_foreseen(
   chain: Chain,
-  recorded: holidays.Recorded,
+  public_holidays: PublicHolidays,
   first: Date,
   position: Size,
   loss: Loss,
-  known: [Date],
-  delivered: [Date],
+  assumed_arrivals: [Date],
+  handovers: [Date],
   at: Size,
 ) {
-  require 0 < known.size <= at <= position < chain.contracts.size
+  require 0 < assumed_arrivals.size <= at <= position < chain.contracts.size
   require loss.incident_on.day_number() <= first.day_number() + 365
 
   // This is about any reports that are returned. `of` makes the last call itself.
-  require report.of(chain, position, recorded, loss, known, delivered) returns _
-  require of(chain, recorded, first) returns _
-  require gaps_at(chain, position - at, recorded.calendar, first) returns _
+  require report.of(chain, position, public_holidays, loss, assumed_arrivals, handovers) returns _
+  require of(chain, public_holidays, first) returns _
+  require gaps_at(chain, position - at, public_holidays.calendar, first) returns _
 
-  spec shown = report.of(chain, position, recorded, loss, known, delivered)
+  spec shown = report.of(chain, position, public_holidays, loss, assumed_arrivals, handovers)
   claim if shown.left_with[at].amount > 0
       and shown.contracts[at - 1].arrives_on is some(arrival)
       and arrival.day_number() >= first.day_number() {
-    any each in of(chain, recorded, first).exposed {
+    any each in of(chain, public_holidays, first).exposed {
       each.party == shown.left_with[at].party
         and each.gaps.value.explains(loss, shown.contracts[at].ruling())
     }
@@ -220,7 +228,7 @@ pub proof fn every_loss_is_foreseen(
       and received.day_number() >= first.day_number()
       and above.arrives_on is some(sent) {
     gaps.every_loss_is_explained(
-      recorded.calendar,
+      public_holidays.calendar,
       chain.contracts[position - at + 1].terms,
       chain.contracts[position - at].link(),
       first.day_number(),

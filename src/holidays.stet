@@ -25,30 +25,30 @@ data Holiday is Row { day: Date }
 
 // The working days, and the years that are said to have no other holidays. The calendar has the
 // holidays of every year, complete or not.
-pub data Recorded { calendar: Calendar, complete_years: Set<Int> }
+pub data PublicHolidays { calendar: Calendar, complete_years: Set<Int> }
 
-pub fn load(member: Member, edit tx: Tx) -> Recorded {
-  Recorded.of(
+pub fn load(member: Member, edit tx: Tx) -> PublicHolidays {
+  PublicHolidays.of(
     tx.all<Date>("select day from {access.holidays(member)}"),
     tx.all<Int>("select year from {access.complete_years(member)}"),
   )
 }
 
-pub fn Recorded.of(days: [Date], complete_years: [Int]) -> Recorded {
+pub fn PublicHolidays.of(days: [Date], complete_years: [Int]) -> PublicHolidays {
   claim every n: Int {
     result.calendar.holidays.has(n) == any day in days { day.day_number() == n }
   }
 
   claim every year: Int { result.complete_years.has(year) == complete_years.has(year) }
 
-  Recorded {
+  PublicHolidays {
     calendar: Calendar { holidays: Set.of(days.map(day => Int(day.day_number()))) },
     complete_years: Set.of(complete_years),
   }
 }
 
 // Says that each day from `first` to `last` is in a year that's complete, or else is in `missing`.
-pub spec fn Recorded.accounts_for(self, missing: [Int], first: Int, last: Int) -> Bool {
+pub spec fn PublicHolidays.accounts_for(self, missing: [Int], first: Int, last: Int) -> Bool {
   every date: Date {
     if first <= date.day_number() <= last {
       @complete_years.has(date.year) or missing.has(date.year)
@@ -57,7 +57,7 @@ pub spec fn Recorded.accounts_for(self, missing: [Int], first: Int, last: Int) -
 }
 
 // Says that `actual` only has other holidays in years that are neither complete nor in `missing`.
-pub spec fn Recorded.only_differs_elsewhere(self, missing: [Int], actual: Calendar) -> Bool {
+pub spec fn PublicHolidays.only_differs_elsewhere(self, missing: [Int], actual: Calendar) -> Bool {
   every date: Date {
     if @complete_years.has(date.year) or missing.has(date.year) {
       actual.holidays.has(date.day_number()) == @calendar.holidays.has(date.day_number())
@@ -66,18 +66,18 @@ pub spec fn Recorded.only_differs_elsewhere(self, missing: [Int], actual: Calend
 }
 
 pub proof fn accounted_days_agree(
-  recorded: Recorded,
+  public_holidays: PublicHolidays,
   missing: [Int],
   actual: Calendar,
   first: Date,
   last: Date,
 ) {
-  require recorded.accounts_for(missing, first.day_number(), last.day_number())
-  require recorded.only_differs_elsewhere(missing, actual)
-  claim recorded.calendar.agrees_with(actual, first.day_number(), last.day_number() + 1)
+  require public_holidays.accounts_for(missing, first.day_number(), last.day_number())
+  require public_holidays.only_differs_elsewhere(missing, actual)
+  claim public_holidays.calendar.agrees_with(actual, first.day_number(), last.day_number() + 1)
 
   prove every day in first.day_number()..last.day_number() + 1 {
-    recorded.calendar.holidays.has(day) == actual.holidays.has(day)
+    public_holidays.calendar.holidays.has(day) == actual.holidays.has(day)
   } by {
     time.date_round_trip_from_day(day)
   }
@@ -85,7 +85,7 @@ pub proof fn accounted_days_agree(
 
 // These may have holidays that aren't recorded, so a date that's worked out across one may be too
 // late.
-pub fn Recorded.missing_years(self, first: Date, last: Date) -> List<Int> {
+pub fn PublicHolidays.missing_years(self, first: Date, last: Date) -> List<Int> {
   claim every year: Int {
     result.has(year) == (first.year <= year <= last.year and not @complete_years.has(year))
   }

@@ -3,7 +3,7 @@ import json { Json }
 import time { Date }
 import ./calendar { Calendar, date_of }
 import ./chains { Chain }
-import ./holidays
+import ./holidays { PublicHolidays }
 import ./parties { Mention }
 import ./report
 import ./schedule
@@ -29,42 +29,42 @@ fn status_on(today: Date, due_on: Date?, deadline: Date) -> Status {
 }
 
 // The first day on which the holder could pass the claim on.
-spec fn first_day(loss: Loss, delivered: [Date]) -> Int {
-  if delivered.size == 0 {
+spec fn first_day(loss: Loss, handovers: [Date]) -> Int {
+  if handovers.size == 0 {
     loss.incident_on.day_number()
   } else {
-    delivered[delivered.size - 1].day_number()
+    handovers[handovers.size - 1].day_number()
   }
 }
 
 // How much of the loss gets past its first `count` contracts, which it reached on these days.
-spec fn passed_up(chain: Chain, position: Int, loss: Loss, delivered: [Date], count: Int) -> Money {
+spec fn passed_up(chain: Chain, position: Int, loss: Loss, handovers: [Date], count: Int) -> Money {
   decreases count
 
-  if not (0 < count <= delivered.size and count - 1 <= position < chain.contracts.size) {
+  if not (0 < count <= handovers.size and count - 1 <= position < chain.contracts.size) {
     return loss.amount
   }
 
   below = chain.contracts[position - count + 1].terms
-  if below.excludes(loss) or delivered[count - 1].day_number() > below.deadline(loss) { return 0 }
-  below.payable(passed_up(chain, position, loss, delivered, count - 1))
+  if below.excludes(loss) or handovers[count - 1].day_number() > below.deadline(loss) { return 0 }
+  below.payable(passed_up(chain, position, loss, handovers, count - 1))
 }
 
-// `position` is that of the claimant's contract in the chain, and `delivered` has the claim's
-// recorded days, starting with its filing. Each of them moves the claim up by one company.
+// `position` is that of the claimant's contract in the chain, and `handovers` are the recorded
+// days of the claim's filing and its deliveries. Each of them moves the claim up by one company.
 pub fn of(
   chain: Chain,
   position: Size,
   calendar: Calendar,
   loss: Loss,
-  delivered: [Date],
+  handovers: [Date],
   today: Date,
 ) -> NextStep? {
-  require delivered.size - 1 <= position < chain.contracts.size
+  require handovers.size - 1 <= position < chain.contracts.size
 
   // There's a step if and only if the holder's own contract would pay something on what it holds.
-  spec held_at = position - delivered.size
-  spec held = passed_up(chain, position, loss, delivered, delivered.size)
+  spec held_at = position - handovers.size
+  spec held = passed_up(chain, position, loss, handovers, handovers.size)
   claim (result is not none)
     == (held_at >= 0
       and not chain.contracts[held_at].terms.excludes(loss)
@@ -81,7 +81,7 @@ pub fn of(
 
   // Nobody is told to claim more than the contract below them could have made them pay.
   claim if result is some(step)
-      and delivered.size > 0
+      and handovers.size > 0
       and chain.contracts[held_at + 1].terms.maximum is some(most) {
     step.amount <= most
   }
@@ -90,8 +90,8 @@ pub fn of(
   claim if result is some(step) {
     last = schedule.safe_day(calendar, chain.links_from(held_at), loss)
     match step.due_on {
-      some(due) => due.day_number() == last and last >= first_day(loss, delivered)
-      none => last < first_day(loss, delivered)
+      some(due) => due.day_number() == last and last >= first_day(loss, handovers)
+      none => last < first_day(loss, handovers)
     }
   }
 
@@ -101,10 +101,10 @@ pub fn of(
       and (step.status is :missed) == (today.day_number() > step.deadline.day_number())
   }
 
-  own = try Size.of(position - delivered.size)  // If there's none, the owner has the claim.
+  own = try Size.of(position - handovers.size)  // If there's none, the owner has the claim.
   var amount: Money = loss.amount
-  for at, date in delivered {
-    invariant amount == passed_up(chain, position, loss, delivered, at)
+  for at, date in handovers {
+    invariant amount == passed_up(chain, position, loss, handovers, at)
 
     amount = chain.contracts[position - at].terms.rule_on(loss, amount, date.day_number()).paid
   }
@@ -115,7 +115,7 @@ pub fn of(
 
   // The holder is in the same place as a claimant who has yet to file.
   last_day = schedule.safe_day(calendar, chain.links_from(own), loss)
-  received_on = delivered.last() else loss.incident_on
+  received_on = handovers.last() else loss.incident_on
   due_on: Date? = if last_day < received_on.day_number() { none } else { date_of(last_day) }
   NextStep {
     from: contract.charterer.mention(),
@@ -137,55 +137,58 @@ pub fn of(
 pub proof fn due_on_is_exact(
   chain: Chain,
   position: Size,
-  recorded: holidays.Recorded,
+  public_holidays: PublicHolidays,
   actual: Calendar,
   loss: Loss,
-  known: [Date],
-  delivered: [Date],
+  assumed_arrivals: [Date],
+  handovers: [Date],
   today: Date,
   step: NextStep,
   days: [Int],
 ) {
-  require delivered.size <= position < chain.contracts.size, 1 <= known.size <= position + 1
-  require schedule.is_journey(actual, chain.links_from(position - delivered.size), days)
-  require days[0] >= first_day(loss, delivered) >= loss.incident_on.day_number()
+  require handovers.size <= position < chain.contracts.size,
+    1 <= assumed_arrivals.size <= position + 1
+  require schedule.is_journey(actual, chain.links_from(position - handovers.size), days)
+  require days[0] >= first_day(loss, handovers) >= loss.incident_on.day_number()
 
   // This is about any step and report that are returned. `of` makes the last call itself.
-  require of(chain, position, recorded.calendar, loss, delivered, today) returns _,
-    of(chain, position, recorded.calendar, loss, delivered, today) == step
-  require report.of(chain, position, recorded, loss, known, delivered) returns _
+  require of(chain, position, public_holidays.calendar, loss, handovers, today) returns _,
+    of(chain, position, public_holidays.calendar, loss, handovers, today) == step
+  require report.of(chain, position, public_holidays, loss, assumed_arrivals, handovers) returns _
   require schedule.safe_day(
-    recorded.calendar,
-    chain.links_from(position - delivered.size),
+    public_holidays.calendar,
+    chain.links_from(position - handovers.size),
     loss,
   ) returns _
-  require recorded.only_differs_elsewhere(
-    report.of(chain, position, recorded, loss, known, delivered).years_without_holidays,
+  require public_holidays.only_differs_elsewhere(
+    report.of(
+      chain, position, public_holidays, loss, assumed_arrivals, handovers,
+    ).years_without_holidays,
     actual,
   )
 
   spec meets_all = every at, day in days {
-    day <= chain.contracts[position - delivered.size - at].terms.deadline(loss)
+    day <= chain.contracts[position - handovers.size - at].terms.deadline(loss)
   }
 
   claim (step.due_on is some(due) and days[0] <= due.day_number()) == meets_all
   claim if days[0] == today.day_number() { (step.status is :in_time) == meets_all }
 
-  shown = report.of(chain, position, recorded, loss, known, delivered)
-  links = chain.links_from(position - delivered.size)
+  shown = report.of(chain, position, public_holidays, loss, assumed_arrivals, handovers)
+  links = chain.links_from(position - handovers.size)
   prove every at, link in links {
-    recorded.calendar.agrees_with(actual, days[0], link.terms.deadline(loss) + 1)
+    public_holidays.calendar.agrees_with(actual, days[0], link.terms.deadline(loss) + 1)
   } by {
     holidays.accounted_days_agree(
-      recorded,
+      public_holidays,
       shown.years_without_holidays,
       actual,
       loss.incident_on,
-      shown.contracts[delivered.size + at].deadline,
+      shown.contracts[handovers.size + at].deadline,
     )
   }
 
-  schedule.safe_day_is_exact(recorded.calendar, actual, links, loss, days)
+  schedule.safe_day_is_exact(public_holidays.calendar, actual, links, loss, days)
 }
 
 // A claim's next step never disagrees with its report. The holder is told to claim just what the
@@ -193,20 +196,26 @@ pub proof fn due_on_is_exact(
 pub proof fn agrees_with_report(
   chain: Chain,
   position: Size,
-  recorded: holidays.Recorded,
+  public_holidays: PublicHolidays,
   loss: Loss,
-  known: [Date],
-  delivered: [Date],
+  assumed_arrivals: [Date],
+  handovers: [Date],
   today: Date,
 ) {
-  require delivered.size <= position < chain.contracts.size
-  require if delivered.is_empty() { known.size == 1 } else { known == delivered }
-  require report.of(chain, position, recorded, loss, known, delivered) returns _
-  require of(chain, position, recorded.calendar, loss, delivered, today) returns _
+  require handovers.size <= position < chain.contracts.size
+  require if handovers.is_empty() {
+    assumed_arrivals.size == 1
+  } else {
+    assumed_arrivals == handovers
+  }
 
-  spec stage =
-    report.of(chain, position, recorded, loss, known, delivered).contracts[delivered.size]
-  claim match of(chain, position, recorded.calendar, loss, delivered, today) {
+  require report.of(chain, position, public_holidays, loss, assumed_arrivals, handovers) returns _
+  require of(chain, position, public_holidays.calendar, loss, handovers, today) returns _
+
+  spec stage = report.of(
+    chain, position, public_holidays, loss, assumed_arrivals, handovers,
+  ).contracts[handovers.size]
+  claim match of(chain, position, public_holidays.calendar, loss, handovers, today) {
     some(step) => step.amount == stage.claimed
       and step.from == stage.from
       and step.to == stage.to
@@ -214,26 +223,34 @@ pub proof fn agrees_with_report(
     none => stage.paid == 0
   }
 
-  report_passes_up(chain, position, recorded, loss, known, delivered, delivered.size)
+  report_passes_up(
+    chain, position, public_holidays, loss, assumed_arrivals, handovers, handovers.size,
+  )
 }
 
 proof fn report_passes_up(
   chain: Chain,
   position: Size,
-  recorded: holidays.Recorded,
+  public_holidays: PublicHolidays,
   loss: Loss,
-  known: [Date],
-  delivered: [Date],
+  assumed_arrivals: [Date],
+  handovers: [Date],
   count: Size,
 ) {
-  require count <= delivered.size <= position < chain.contracts.size
-  require if delivered.is_empty() { known.size == 1 } else { known == delivered }
-  require report.of(chain, position, recorded, loss, known, delivered) returns _
+  require count <= handovers.size <= position < chain.contracts.size
+  require if handovers.is_empty() {
+    assumed_arrivals.size == 1
+  } else {
+    assumed_arrivals == handovers
+  }
+
+  require report.of(chain, position, public_holidays, loss, assumed_arrivals, handovers) returns _
   decreases count
-  claim report.of(chain, position, recorded, loss, known, delivered).contracts[count].claimed
-    == passed_up(chain, position, loss, delivered, count)
+  claim report.of(
+    chain, position, public_holidays, loss, assumed_arrivals, handovers,
+  ).contracts[count].claimed == passed_up(chain, position, loss, handovers, count)
 
   if count > 0 {
-    report_passes_up(chain, position, recorded, loss, known, delivered, count - 1)
+    report_passes_up(chain, position, public_holidays, loss, assumed_arrivals, handovers, count - 1)
   }
 }

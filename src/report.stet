@@ -4,7 +4,7 @@ import time { Date }
 import ./assessment
 import ./calendar { Calendar, Day, date_of }
 import ./chains { Chain }
-import ./holidays
+import ./holidays { PublicHolidays }
 import ./parties { Mention }
 import ./schedule
 import ./terms { Loss, Money, Outcome, Ruling, Terms }
@@ -109,42 +109,43 @@ spec fn Share.is_owners(self, last: Stage) -> Bool {
     and if @amount > 0 { @reason is some(:owner) } else { @reason is none }
 }
 
-// `position` is that of the claimant's contract in the chain. The claim is assessed as arriving on
-// the `known` days, which start with its filing. `delivered` has the recorded days, which are only
-// shown. The two are the same, unless the report supposes a day of filing.
+// `position` is that of the claimant's contract in the chain. The claim is assessed as reaching its
+// first contracts on `assumed_arrivals`, and the rest of its way is estimated. `handovers` are the
+// recorded days of its filing and its deliveries, which are only shown. The two are the same,
+// unless the claim hasn't been filed or the report supposes a day of filing.
 pub fn of(
   chain: Chain,
   position: Size,
-  recorded: holidays.Recorded,
+  public_holidays: PublicHolidays,
   loss: Loss,
-  known: [Date],
-  delivered: [Date],
+  assumed_arrivals: [Date],
+  handovers: [Date],
 ) -> Report {
-  require position < chain.contracts.size, 1 <= known.size <= position + 1
+  require position < chain.contracts.size, 1 <= assumed_arrivals.size <= position + 1
   claim result.contracts.size == position + 1 and result.left_with.size == position + 2
-  claim result.assessed_as_filed_on == known[0]
-  claim every at, stage in result.contracts { stage.delivered_on == delivered.get(at) }
+  claim result.assessed_as_filed_on == assumed_arrivals[0]
+  claim every at, stage in result.contracts { stage.delivered_on == handovers.get(at) }
 
   // The dates are the schedule's. `safe_date_is_exact` says what that means to a claimant.
   spec route = chain.links_from(position)
-  claim shows_day(result.safe_date, schedule.safe_day(recorded.calendar, route, loss), loss)
+  claim shows_day(result.safe_date, schedule.safe_day(public_holidays.calendar, route, loss), loss)
   claim every at, stage in result.contracts {
     any day: Day {
-      schedule.is_last_filing_day(recorded.calendar, route, loss, at, day)
+      schedule.is_last_filing_day(public_holidays.calendar, route, loss, at, day)
         and shows_day(stage.file_by, day, loss)
     }
   }
 
-  // The claim arrives on the known days, and then each party passes it on in its recorded time.
+  // The claim arrives on the assumed days, and then each party passes it on in its recorded time.
   claim result.contracts[0].arrives_on is not none
-  claim every at, day in known {
+  claim every at, day in assumed_arrivals {
     if result.contracts[at].arrives_on is some(date) { date.day_number() == day.day_number() }
   }
 
-  claim every at in known.size..result.contracts.size {
+  claim every at in assumed_arrivals.size..result.contracts.size {
     if result.contracts[at].arrives_on is some(sent) {
       result.contracts[at - 1].arrives_on is some(received)
-        and recorded.calendar.is_forwarded(
+        and public_holidays.calendar.is_forwarded(
           received.day_number(),
           chain.contracts[position - at].charterer.forwarding_days,
           sent.day_number(),
@@ -191,23 +192,27 @@ pub fn of(
     }
   }
 
-  claim if known.size == 1
+  claim if assumed_arrivals.size == 1
       and result.safe_date is some(safe)
-      and known[0].day_number() <= safe.day_number() {
+      and assumed_arrivals[0].day_number() <= safe.day_number() {
     every stage in result.contracts { stage.outcome is not :too_late }
   }
 
   // The warning covers every day from the incident to each deadline and each arrival.
   spec missing = result.years_without_holidays
-  claim every year in missing { not recorded.complete_years.has(year) }
+  claim every year in missing { not public_holidays.complete_years.has(year) }
   claim every stage in result.contracts {
-    recorded.accounts_for(missing, loss.incident_on.day_number(), stage.last_day())
+    public_holidays.accounts_for(missing, loss.incident_on.day_number(), stage.last_day())
   }
 
   links = chain.links_from(position)
-  filed_on = known[0]
-  found =
-    assessment.assess(recorded.calendar, links, loss, known.map(date => Int(date.day_number())))
+  filed_on = assumed_arrivals[0]
+  found = assessment.assess(
+    public_holidays.calendar,
+    links,
+    loss,
+    assumed_arrivals.map(date => Int(date.day_number())),
+  )
 
   var contracts = List<Stage>(), left_with = List<Share>(), last_day: Day = filed_on.day_number()
   for at, step in found.steps {
@@ -236,7 +241,7 @@ pub fn of(
         date_of(step.file_by)
       },
       arrives_on: if outcome is :not_reached { none } else { date_of(step.arrives) },
-      delivered_on: delivered.get(at),
+      delivered_on: handovers.get(at),
       outcome,
       claimed: step.ruling.claimed,
       paid: step.ruling.paid,
@@ -254,7 +259,7 @@ pub fn of(
     assessed_as_filed_on: filed_on,
     contracts,
     left_with,
-    years_without_holidays: recorded.missing_years(loss.incident_on, date_of(last_day)),
+    years_without_holidays: public_holidays.missing_years(loss.incident_on, date_of(last_day)),
   }
 }
 
@@ -267,35 +272,36 @@ pub fn of(
 pub proof fn safe_date_is_exact(
   chain: Chain,
   position: Size,
-  recorded: holidays.Recorded,
+  public_holidays: PublicHolidays,
   actual: Calendar,
   loss: Loss,
-  known: [Date],
-  delivered: [Date],
+  assumed_arrivals: [Date],
+  handovers: [Date],
   days: [Int],
 ) {
-  require position < chain.contracts.size, 1 <= known.size <= position + 1
+  require position < chain.contracts.size, 1 <= assumed_arrivals.size <= position + 1
   require schedule.is_journey(actual, chain.links_from(position), days)
   require days[0] >= loss.incident_on.day_number()
 
   // This is about any report that's returned. `of` makes the second call itself.
-  require of(chain, position, recorded, loss, known, delivered) returns _
-  require schedule.safe_day(recorded.calendar, chain.links_from(position), loss) returns _
-  require recorded.only_differs_elsewhere(
-    of(chain, position, recorded, loss, known, delivered).years_without_holidays,
+  require of(chain, position, public_holidays, loss, assumed_arrivals, handovers) returns _
+  require schedule.safe_day(public_holidays.calendar, chain.links_from(position), loss) returns _
+  require public_holidays.only_differs_elsewhere(
+    of(chain, position, public_holidays, loss, assumed_arrivals, handovers).years_without_holidays,
     actual,
   )
-  claim (of(chain, position, recorded, loss, known, delivered).safe_date is some(safe)
+  claim (of(chain, position, public_holidays, loss, assumed_arrivals, handovers).safe_date
+        is some(safe)
       and days[0] <= safe.day_number())
     == every at, day in days { day <= chain.contracts[position - at].terms.deadline(loss) }
 
-  shown = of(chain, position, recorded, loss, known, delivered)
+  shown = of(chain, position, public_holidays, loss, assumed_arrivals, handovers)
   links = chain.links_from(position)
   prove every at, link in links {
-    recorded.calendar.agrees_with(actual, days[0], link.terms.deadline(loss) + 1)
+    public_holidays.calendar.agrees_with(actual, days[0], link.terms.deadline(loss) + 1)
   } by {
     holidays.accounted_days_agree(
-      recorded,
+      public_holidays,
       shown.years_without_holidays,
       actual,
       loss.incident_on,
@@ -303,5 +309,5 @@ pub proof fn safe_date_is_exact(
     )
   }
 
-  schedule.safe_day_is_exact(recorded.calendar, actual, links, loss, days)
+  schedule.safe_day_is_exact(public_holidays.calendar, actual, links, loss, days)
 }

@@ -17,16 +17,16 @@ pub spec fn is_journey(calendar: Calendar, links: [Link], days: [Int]) -> Bool {
 }
 
 // Returns the day on which the claim arrives under each contract, if nothing stops it. The first
-// days are `known`, starting with that of its filing, and the rest are estimated from there.
-pub fn arrivals(calendar: Calendar, links: [Link], known: [Day]) -> List<Day> {
-  require 1 <= known.size <= links.size
-  claim result.size == links.size and every at, day in known { result[at] == day }
-  claim every at in known.size..links.size {
+// days are `assumed_arrivals`, which start with its filing, and the rest are estimated from there.
+pub fn arrivals(calendar: Calendar, links: [Link], assumed_arrivals: [Day]) -> List<Day> {
+  require 1 <= assumed_arrivals.size <= links.size
+  claim result.size == links.size and every at, day in assumed_arrivals { result[at] == day }
+  claim every at in assumed_arrivals.size..links.size {
     calendar.is_forwarded(result[at - 1], links[at].forwarding_days, result[at])
   }
 
-  var days = copy known
-  for at in known.size..links.size {
+  var days = copy assumed_arrivals
+  for at in assumed_arrivals.size..links.size {
     days.push(calendar.forward(days[at - 1], links[at].forwarding_days))
   }
 
