@@ -2,7 +2,7 @@ import time { Date }
 import ./samples { breakdown, day, within }
 import ./terms { Cash, ClaimAmount, Deadlines, Kind, Outcome, Terms }
 
-fn Assessment.outcomes(self) -> List<Outcome> { @steps.map(step => step.ruling.outcome) }
+fn Assessment.outcomes(self) -> List<Outcome> { @findings.map(finding => finding.ruling.outcome) }
 
 // A claim for 1,000.01, where each party needs two working days.
 fn follow(contracts: [Terms], filed: Str = "2027-03-01") -> Assessment {

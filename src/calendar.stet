@@ -15,7 +15,7 @@ pub data Calendar { holidays: Set<Day> = Set() }
 // Singapore is 8 hours ahead of UTC all year.
 fn date_in_singapore(now: Moment) -> Date { time.date(now + 8h) }
 
-pub fn today() -> Date { date_in_singapore(Clock.now()) }
+pub fn today_in_singapore() -> Date { date_in_singapore(Clock.now()) }
 
 pub fn Calendar.is_working(self, day: Day) -> Bool {
   claim result == @works_on(day)

@@ -11,7 +11,7 @@ import server/row
 import server/row_ids { Id }
 import server/verbs { Verbs }
 import ./access { Chains, Claims, Member, Parties }
-import ./calendar { Calendar, today }
+import ./calendar { Calendar, today_in_singapore }
 import ./chains { Chain }
 import ./holidays { PublicHolidays, Year }
 import ./next_step { NextStep }
@@ -69,7 +69,7 @@ fn Claim.view(
   chain: Chain,
   public_holidays: PublicHolidays,
   handovers: [Date],
-  viewed_on: Date,
+  today: Date,
   if_filed_on: Date? = none,
 ) -> ClaimView {
   // The report starts at the claimant's own contract, and is about the loss that's shown beside it.
@@ -86,22 +86,22 @@ fn Claim.view(
         amount: @details.amount,
         incident_on: @details.incident_on,
       },
-      arrivals_to_assume(handovers, viewed_on, if_filed_on),
+      arrivals_to_assume(handovers, today, if_filed_on),
       handovers,
     )
 
   // The next step follows the handovers, whatever filing is supposed.
   claim chain.position_of(@details.claimant_id) is some(start)
     and result.next_step
-      == next_step.of(chain, start, public_holidays.calendar, @details.loss(), handovers, viewed_on)
+      == next_step.of(chain, start, public_holidays.calendar, @details.loss(), handovers, today)
 
   (position, loss) = (@position_in(chain), @details.loss())
-  assumed_arrivals = arrivals_to_assume(handovers, viewed_on, if_filed_on)
+  assumed_arrivals = arrivals_to_assume(handovers, today, if_filed_on)
   ClaimView {
     id: @id,
     details: Flat(@details),
     report: Flat(report.of(chain, position, public_holidays, loss, assumed_arrivals, handovers)),
-    next_step: @next_step(chain, public_holidays.calendar, handovers, viewed_on),
+    next_step: @next_step(chain, public_holidays.calendar, handovers, today),
   }
 }
 
@@ -110,19 +110,19 @@ pub fn Claim.next_step(
   chain: Chain,
   calendar: Calendar,
   handovers: [Date],
-  viewed_on: Date,
+  today: Date,
 ) -> NextStep? {
-  next_step.of(chain, @position_in(chain), calendar, @details.loss(), handovers, viewed_on)
+  next_step.of(chain, @position_in(chain), calendar, @details.loss(), handovers, today)
 }
 
-fn arrivals_to_assume(handovers: [Date], viewed_on: Date, if_filed_on: Date?) -> List<Date> {
+fn arrivals_to_assume(handovers: [Date], today: Date, if_filed_on: Date?) -> List<Date> {
   claim match if_filed_on {
     some(supposed) => result == [supposed]
-    none => if handovers.size == 0 { result == [viewed_on] } else { result == handovers }
+    none => if handovers.size == 0 { result == [today] } else { result == handovers }
   }
 
   if if_filed_on is some(supposed) { return [supposed] }
-  if handovers.is_empty() { [viewed_on] } else { copy handovers }
+  if handovers.is_empty() { [today] } else { copy handovers }
 }
 
 pub fn load(member: Member, edit tx: Tx, id: Id<Claims>) -> Claim {
@@ -162,7 +162,7 @@ pub fn load_view(
 ) -> ClaimView {
   chain = chains.load(member, edit tx, saved.details.chain_id)
   handovers = load_handovers(member, edit tx, saved)
-  saved.view(chain, holidays.load(member, edit tx), handovers, today(), if_filed_on)
+  saved.view(chain, holidays.load(member, edit tx), handovers, today_in_singapore(), if_filed_on)
 }
 
 pub fn load_views(
@@ -170,13 +170,13 @@ pub fn load_views(
   edit tx: Tx,
   listed: [Claim],
   public_holidays: PublicHolidays,
-  viewed_on: Date,
+  today: Date,
 ) -> List<ClaimView> {
   handovers = load_all_handovers(member, edit tx, listed)
   var views = List<ClaimView>()
   for at, saved in listed {
     chain = chains.load(member, edit tx, saved.details.chain_id)
-    views.push(saved.view(chain, public_holidays, handovers[at], viewed_on))
+    views.push(saved.view(chain, public_holidays, handovers[at], today))
   }
 
   views
@@ -198,7 +198,10 @@ fn list_claims(
 
   page = tx.page<Claim>(rows, "id", paging.page())
   public_holidays = holidays.load(member, edit tx)
-  Page { items: load_views(member, edit tx, page.items, public_holidays, today()), next: page.next }
+  Page {
+    items: load_views(member, edit tx, page.items, public_holidays, today_in_singapore()),
+    next: page.next,
+  }
 }
 
 data WhatIf is http.Query { if_filed_on: Date? = none }
@@ -230,12 +233,14 @@ fn remove_claim(member: Member, edit tx: Tx, id: Id<Claims>) {
 }
 
 pub fn check_details(member: Member, edit tx: Tx, details: Details) {
+  today = today_in_singapore()
+
   // A mistyped year in the future would make every deadline look further off than it is.
-  if details.incident_on > today() or Year.of(details.incident_on.year) is none {
+  if details.incident_on > today or Year.of(details.incident_on.year) is none {
     fail bad_field("incident_on", "must be from the year 2000 to today")
   }
 
-  if details.filed_on is some(filed_on) and not (details.incident_on <= filed_on <= today()) {
+  if details.filed_on is some(filed_on) and not (details.incident_on <= filed_on <= today) {
     fail bad_field("filed_on", "must be from the day of the incident to today")
   }
 

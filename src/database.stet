@@ -135,9 +135,9 @@ pub Migrations is db.Schema {
     // ADMIN_TOKEN signs in without this row, so the list of accounts would be missing a token.
     db_rules.on_delete("admin_is_never_closed", "account", "old.id <> 1"),
 
-    // `step` counts the contracts up from the claimant's, whose own delivery is `filed_on`. The
-    // foreign key keeps three of the claim's columns here, so that the rules below needn't read
-    // claims, which would slow every write to one.
+    // `step` is a delivery's number. It counts the contracts up from the claimant's, whose own
+    // delivery is `filed_on`. The foreign key keeps three of the claim's columns here, so that the
+    // rules below needn't read claims, which would slow every write to one.
     db.step(
       "create_delivery",
       """

@@ -8,7 +8,7 @@ import server/http
 import server/row_ids { Id }
 import server/verbs { Verbs }
 import ./access { Claims, Member, Parties }
-import ./calendar { today }
+import ./calendar { today_in_singapore }
 import ./chains
 import ./claims { ClaimView }
 import ./refusals { bad_field }
@@ -33,15 +33,18 @@ fn record_delivery(
   start = saved.position_in(chain)
   own = chain.position_of(party_id) else fail not_above()
   if own >= start { fail not_above() }
-  if new.delivered_on > today() { fail bad_field("delivered_on", "can't be after today") }
+  if new.delivered_on > today_in_singapore() {
+    fail bad_field("delivered_on", "can't be after today")
+  }
 
-  step = start - own
-  check_order(claims.load_handovers(member, edit tx, saved), step, new.delivered_on)
+  // Its number is its index among the claim's handovers. The table calls that `step`.
+  number = start - own
+  check_order(claims.load_handovers(member, edit tx, saved), number, new.delivered_on)
   tx.execute("""
     insert into {access.deliveries(member)}
       (claim_id, chain_id, claimant_id, filed_on, step, sender_id, receiver_id, delivered_on)
     values ({saved.id}, {chain.id}, {saved.details.claimant_id}, {saved.details.filed_on},
-      {step}, {party_id}, {chain.party_above(own).id}, {new.delivered_on})
+      {number}, {party_id}, {chain.party_above(own).id}, {new.delivered_on})
     on conflict (claim_id, step) do update set delivered_on = excluded.delivered_on
     """)
   claims.load_view(member, edit tx, saved)
@@ -51,19 +54,19 @@ fn not_above() -> error.Error {
   bad_field("party_id", "isn't a charterer above the claimant")
 }
 
-// `days` starts with the filing, and `day` is to go at the index `step`.
-fn check_order(days: [Date], step: Size, day: Date) {
-  require step >= 1
+// Refuses a delivery unless its day can go at `handovers[number]`.
+fn check_order(handovers: [Date], number: Size, day: Date) {
+  require number >= 1
 
-  if step > days.size {
+  if number > handovers.size {
     fail out_of_order("record the filing and each delivery below first")
   }
 
-  if day < days[step - 1] {
+  if day < handovers[number - 1] {
     fail out_of_order("that's before the company received the claim")
   }
 
-  if days.get(step + 1) is some(next) and next < day {
+  if handovers.get(number + 1) is some(next) and next < day {
     fail out_of_order("that's after the company above passed the claim on")
   }
 }

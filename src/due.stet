@@ -9,7 +9,7 @@ import server/owned
 import server/row_ids { Id }
 import server/verbs { Verbs }
 import ./access { Claims, Member, Parties }
-import ./calendar { Calendar, Day, today }
+import ./calendar { Calendar, Day, today_in_singapore }
 import ./chains
 import ./claims { Claim, ClaimView }
 import ./holidays
@@ -39,8 +39,8 @@ fn list_due(
   paging: owned.Wanted<50>,
 ) -> Page<ClaimView> {
   // The day is read once, so that no claim is shown with another status than it was listed for.
-  (public_holidays, viewed_on) = (holidays.load(member, edit tx), today())
-  found = find_due(member, edit tx, filter, public_holidays.calendar, viewed_on)
+  (public_holidays, today) = (holidays.load(member, edit tx), today_in_singapore())
+  found = find_due(member, edit tx, filter, public_holidays.calendar, today)
   (ids, days) = (found.map(due => due.id), found.map(due => due.day))
   rows: sql.Rows<Listed> = """
     select due_day, claim.* from {access.claims(member)}
@@ -48,10 +48,7 @@ fn list_due(
     """
   page = tx.page<Listed>(rows, "due_day, id", paging.page())
   saved = page.items.map(listed => listed.saved)
-  Page {
-    items: claims.load_views(member, edit tx, saved, public_holidays, viewed_on),
-    next: page.next,
-  }
+  Page { items: claims.load_views(member, edit tx, saved, public_holidays, today), next: page.next }
 }
 
 // Each claim in a batch may have a chain of its own, and the largest takes about 200 KB.
@@ -62,7 +59,7 @@ fn find_due(
   edit tx: Tx,
   filter: Filter,
   calendar: Calendar,
-  viewed_on: Date,
+  today: Date,
 ) -> List<Due> {
   var found = List<Due>(), after: Text? = none
   loop {
@@ -75,7 +72,7 @@ fn find_due(
     handovers = claims.load_all_handovers(member, edit tx, batch.items)
     for at, saved in batch.items {
       chain = loaded.get(saved.details.chain_id) else panic("a foreign key keeps a claim's chain")
-      step = saved.next_step(chain, calendar, handovers[at], viewed_on)
+      step = saved.next_step(chain, calendar, handovers[at], today)
       if step is some(open) and filter.keeps(open) {
         found.push(Due {
           id: saved.id,

@@ -35,8 +35,8 @@ pub fn Gaps.is_empty(self) -> Bool {
     and @deadlines.is_empty()
 }
 
-// `first` is the first day on which a claim may still arrive from below.
-pub fn between(calendar: Calendar, below: Terms, above: Link, first: Day) -> Gaps {
+// It covers the claims that arrive from below today or later.
+pub fn between(calendar: Calendar, below: Terms, above: Link, today: Day) -> Gaps {
   // An exclusion is shown if and only if it stops a claim that the contract below would pay.
   claim every kind: Kind {
     result.excluded_kinds.has(kind)
@@ -60,13 +60,13 @@ pub fn between(calendar: Calendar, below: Terms, above: Link, first: Day) -> Gap
 
   // Each shortfall is real and the right size, and a kind that has none always leaves enough time.
   claim every gap in result.deadlines {
-    is_shared(below, above, gap.kind) and gap.is_worst(calendar, below, above, first)
+    is_shared(below, above, gap.kind) and gap.is_worst(calendar, below, above, today)
   }
 
   claim every kind: Kind {
     if is_shared(below, above, kind) {
       (any gap in result.deadlines { gap.kind == kind })
-        or leaves_time(calendar, below, above, kind, first, first + days_compared, 0)
+        or leaves_time(calendar, below, above, kind, today, today + days_compared, 0)
     }
   }
 
@@ -81,7 +81,7 @@ pub fn between(calendar: Calendar, below: Terms, above: Link, first: Day) -> Gap
 
     gaps.excluded_causes = only_excluded_above(below, above.terms)
     gaps.most_held = most_held(below, above.terms)
-    if worst_shortfall(calendar, below, above, kind, first) is some(shortfall) {
+    if worst_shortfall(calendar, below, above, kind, today) is some(shortfall) {
       gaps.deadlines.push(shortfall)
     }
   }
@@ -137,17 +137,17 @@ fn held_on(below: Terms, above: Terms, claimed: Money) -> Money {
 }
 
 // Says that there are enough working days between the two deadlines, if the one below is made
-// `days_earlier`. That's for each incident before `until` that can still be claimed for on `first`.
+// `days_earlier`. That's for each incident before `until` that can still be claimed for today.
 spec fn leaves_time(
   calendar: Calendar,
   below: Terms,
   above: Link,
   kind: Kind,
-  first: Int,
+  today: Int,
   until: Int,
   days_earlier: Int,
 ) -> Bool {
-  every incident in first - below.days_to_claim(kind)..until {
+  every incident in today - below.days_to_claim(kind)..until {
     calendar.working_days(
       incident + below.days_to_claim(kind) - days_earlier,
       incident + above.terms.days_to_claim(kind) + 1,
@@ -161,18 +161,18 @@ spec fn Shortfall.is_worst(
   calendar: Calendar,
   below: Terms,
   above: Link,
-  first: Int,
+  today: Int,
 ) -> Bool {
   incident = @incident_on.day_number()
   @days_short > 0
-    and first <= incident + below.days_to_claim(@kind)
-    and incident < first + days_compared
+    and today <= incident + below.days_to_claim(@kind)
+    and incident < today + days_compared
     and calendar.is_last_receipt(
       incident + below.days_to_claim(@kind) - @days_short,
       above.forwarding_days,
       incident + above.terms.days_to_claim(@kind),
     )
-    and leaves_time(calendar, below, above, @kind, first, first + days_compared, @days_short)
+    and leaves_time(calendar, below, above, @kind, today, today + days_compared, @days_short)
 }
 
 fn worst_shortfall(
@@ -180,20 +180,20 @@ fn worst_shortfall(
   below: Terms,
   above: Link,
   kind: Kind,
-  first: Day,
+  today: Day,
 ) -> Shortfall? {
   claim match result {
-    some(gap) => gap.kind == kind and gap.is_worst(calendar, below, above, first)
-    none => leaves_time(calendar, below, above, kind, first, first + days_compared, 0)
+    some(gap) => gap.kind == kind and gap.is_worst(calendar, below, above, today)
+    none => leaves_time(calendar, below, above, kind, today, today + days_compared, 0)
   }
 
   (days_below, days_above) = (below.days_to_claim(kind), above.terms.days_to_claim(kind))
-  oldest = first - days_below
+  oldest = today - days_below
   var days_short = 0, worst = oldest
   var needed_by = calendar.last_receipt(oldest + days_above, above.forwarding_days)
-  for incident in oldest..first + days_compared {
+  for incident in oldest..today + days_compared {
     invariant calendar.is_last_receipt(needed_by, above.forwarding_days, incident + days_above)
-    invariant leaves_time(calendar, below, above, kind, first, incident, days_short)
+    invariant leaves_time(calendar, below, above, kind, today, incident, days_short)
 
     if incident + days_below - needed_by > days_short {
       days_short = incident + days_below - needed_by
@@ -223,19 +223,19 @@ pub proof fn every_loss_is_explained(
   calendar: Calendar,
   below: Terms,
   above: Link,
-  first: Day,
+  today: Day,
   loss: Loss,
   received: Day,
   sent: Day,
   ruling_below: Ruling,
   ruling_above: Ruling,
 ) {
-  require first <= received, loss.incident_on.day_number() < first + days_compared
+  require today <= received, loss.incident_on.day_number() < today + days_compared
   require calendar.is_forwarded(received, above.forwarding_days, sent)
   require below.calls_for(loss, received, ruling_below)
   require above.terms.calls_for(loss, sent, ruling_above), ruling_above.claimed == ruling_below.paid
-  require between(calendar, below, above, first) returns _
-  claim between(calendar, below, above, first).explains(loss, ruling_above)
+  require between(calendar, below, above, today) returns _
+  claim between(calendar, below, above, today).explains(loss, ruling_above)
 
   if received <= below.deadline(loss) <= above.terms.deadline(loss) < sent {
     working_days_add_up(calendar, received, below.deadline(loss), sent)
@@ -249,13 +249,13 @@ pub proof fn every_gap_is_real(
   calendar: Calendar,
   below: Terms,
   above: Link,
-  first: Day,
+  today: Day,
   found: Gaps,
   loss: Loss,
   sent: Day,
 ) {
-  require between(calendar, below, above, first) returns _,
-    found == between(calendar, below, above, first)
+  require between(calendar, below, above, today) returns _,
+    found == between(calendar, below, above, today)
   require calendar.is_forwarded(below.deadline(loss), above.forwarding_days, sent)
   require if found.excluded_causes.has(loss.cause) {
     not below.excluded_kinds.has(loss.kind)
@@ -278,16 +278,16 @@ pub proof fn no_gaps_means_no_loss(
   calendar: Calendar,
   below: Terms,
   above: Link,
-  first: Day,
+  today: Day,
   loss: Loss,
   claimed: Money,
   paid: Money,
   received: Day,
   sent: Day,
 ) {
-  require first <= received, loss.incident_on.day_number() < first + days_compared
+  require today <= received, loss.incident_on.day_number() < today + days_compared
   require calendar.is_forwarded(received, above.forwarding_days, sent)
-  require between(calendar, below, above, first).is_empty()
+  require between(calendar, below, above, today).is_empty()
   require paid == below.rule_on(loss, claimed, received).paid
   claim above.terms.rule_on(loss, paid, sent).paid == paid
 

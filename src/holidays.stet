@@ -47,19 +47,25 @@ pub fn PublicHolidays.of(days: [Date], complete_years: [Int]) -> PublicHolidays 
   }
 }
 
-// Says that each day from `first` to `last` is in a year that's complete, or else is in `missing`.
-pub spec fn PublicHolidays.accounts_for(self, missing: [Int], first: Int, last: Int) -> Bool {
+// Says that each day from `first` to `last` is in a year that's complete, or else is in
+// `warned_years`.
+pub spec fn PublicHolidays.accounts_for(self, warned_years: [Int], first: Int, last: Int) -> Bool {
   every date: Date {
     if first <= date.day_number() <= last {
-      @complete_years.has(date.year) or missing.has(date.year)
+      @complete_years.has(date.year) or warned_years.has(date.year)
     }
   }
 }
 
-// Says that `actual` only has other holidays in years that are neither complete nor in `missing`.
-pub spec fn PublicHolidays.only_differs_elsewhere(self, missing: [Int], actual: Calendar) -> Bool {
+// Says that `actual` only has other holidays in years that are neither complete nor in
+// `warned_years`.
+pub spec fn PublicHolidays.only_differs_elsewhere(
+  self,
+  warned_years: [Int],
+  actual: Calendar,
+) -> Bool {
   every date: Date {
-    if @complete_years.has(date.year) or missing.has(date.year) {
+    if @complete_years.has(date.year) or warned_years.has(date.year) {
       actual.holidays.has(date.day_number()) == @calendar.holidays.has(date.day_number())
     }
   }
@@ -67,13 +73,13 @@ pub spec fn PublicHolidays.only_differs_elsewhere(self, missing: [Int], actual: 
 
 pub proof fn accounted_days_agree(
   public_holidays: PublicHolidays,
-  missing: [Int],
+  warned_years: [Int],
   actual: Calendar,
   first: Date,
   last: Date,
 ) {
-  require public_holidays.accounts_for(missing, first.day_number(), last.day_number())
-  require public_holidays.only_differs_elsewhere(missing, actual)
+  require public_holidays.accounts_for(warned_years, first.day_number(), last.day_number())
+  require public_holidays.only_differs_elsewhere(warned_years, actual)
   claim public_holidays.calendar.agrees_with(actual, first.day_number(), last.day_number() + 1)
 
   prove every day in first.day_number()..last.day_number() + 1 {
@@ -85,19 +91,19 @@ pub proof fn accounted_days_agree(
 
 // These may have holidays that aren't recorded, so a date that's worked out across one may be too
 // late.
-pub fn PublicHolidays.missing_years(self, first: Date, last: Date) -> List<Int> {
+pub fn PublicHolidays.incomplete_years(self, first: Date, last: Date) -> List<Int> {
   claim every year: Int {
     result.has(year) == (first.year <= year <= last.year and not @complete_years.has(year))
   }
 
   claim @accounts_for(result, first.day_number(), last.day_number())
 
-  var missing = List<Int>()
+  var incomplete = List<Int>()
   for year in first.year..=last.year {
-    if not @complete_years.has(year) { missing.push(year) }
+    if not @complete_years.has(year) { incomplete.push(year) }
   }
 
-  missing
+  incomplete
 }
 
 fn show_year(member: Member, edit tx: Tx, year: Year) -> Holidays {

@@ -78,9 +78,9 @@ spec fn Stage.last_day(self) -> Int {
   max(@deadline.day_number(), (@arrives_on else @deadline).day_number())
 }
 
-spec fn Stage.shows(self, step: assessment.Step, loss: Loss) -> Bool {
-  @ruling() == step.ruling and shows_day(@file_by, step.file_by, loss) and match @arrives_on {
-    some(date) => @claimed > 0 and date.day_number() == step.arrives
+spec fn Stage.shows(self, finding: assessment.Finding, loss: Loss) -> Bool {
+  @ruling() == finding.ruling and shows_day(@file_by, finding.file_by, loss) and match @arrives_on {
+    some(date) => @claimed > 0 and date.day_number() == finding.arrives
     none => @claimed == 0
   }
 }
@@ -199,15 +199,15 @@ pub fn of(
   }
 
   // The warning covers every day from the incident to each deadline and each arrival.
-  spec missing = result.years_without_holidays
-  claim every year in missing { not public_holidays.complete_years.has(year) }
+  spec warned_years = result.years_without_holidays
+  claim every year in warned_years { not public_holidays.complete_years.has(year) }
   claim every stage in result.contracts {
-    public_holidays.accounts_for(missing, loss.incident_on.day_number(), stage.last_day())
+    public_holidays.accounts_for(warned_years, loss.incident_on.day_number(), stage.last_day())
   }
 
   links = chain.links_from(position)
   filed_on = assumed_arrivals[0]
-  found = assessment.assess(
+  assessed = assessment.assess(
     public_holidays.calendar,
     links,
     loss,
@@ -215,51 +215,51 @@ pub fn of(
   )
 
   var contracts = List<Stage>(), left_with = List<Share>(), last_day: Day = filed_on.day_number()
-  for at, step in found.steps {
+  for at, finding in assessed.findings {
     invariant left_with.sum(each => each.amount.units)
-      == found.left[..at].sum(amount => amount.units)
+      == assessed.left[..at].sum(amount => amount.units)
 
     invariant contracts.size == at
     invariant left_with.size == at
     invariant every i, stage in contracts {
-      stage.shows(found.steps[i], loss) and stage.follows(links[i].terms, loss)
+      stage.shows(assessed.findings[i], loss) and stage.follows(links[i].terms, loss)
     }
 
     invariant every stage in contracts { stage.last_day() <= last_day }
-    invariant every i, each in left_with { each.amount == found.left[i] }
+    invariant every i, each in left_with { each.amount == assessed.left[i] }
 
     charterer = chain.contracts[position - at].charterer.mention()
     deadline = date_of(links[at].terms.deadline(loss))
-    outcome = step.ruling.outcome
+    outcome = finding.ruling.outcome
     contracts.push(Stage {
       from: charterer,
       to: chain.party_above(position - at).mention(),
       deadline,
-      file_by: if step.file_by < loss.incident_on.day_number() {
+      file_by: if finding.file_by < loss.incident_on.day_number() {
         none
       } else {
-        date_of(step.file_by)
+        date_of(finding.file_by)
       },
-      arrives_on: if outcome is :not_reached { none } else { date_of(step.arrives) },
+      arrives_on: if outcome is :not_reached { none } else { date_of(finding.arrives) },
       delivered_on: handovers.get(at),
       outcome,
-      claimed: step.ruling.claimed,
-      paid: step.ruling.paid,
+      claimed: finding.ruling.claimed,
+      paid: finding.ruling.paid,
     })
 
-    is_over_maximum = step.ruling.paid < links[at].terms.after_minimum(step.ruling.claimed)
-    left_with.push(share(charterer, found.left[at], reason_for(outcome, is_over_maximum)))
+    is_over_maximum = finding.ruling.paid < links[at].terms.after_minimum(finding.ruling.claimed)
+    left_with.push(share(charterer, assessed.left[at], reason_for(outcome, is_over_maximum)))
     last_day = max(last_day, deadline.day_number())
-    if outcome is not :not_reached { last_day = max(last_day, step.arrives) }
+    if outcome is not :not_reached { last_day = max(last_day, finding.arrives) }
   }
 
-  left_with.push(share(chain.owner.mention(), found.left[links.size], :owner))
+  left_with.push(share(chain.owner.mention(), assessed.left[links.size], :owner))
   Report {
-    safe_date: found.safe_day.map(day => date_of(day)),
+    safe_date: assessed.safe_day.map(day => date_of(day)),
     assessed_as_filed_on: filed_on,
     contracts,
     left_with,
-    years_without_holidays: public_holidays.missing_years(loss.incident_on, date_of(last_day)),
+    years_without_holidays: public_holidays.incomplete_years(loss.incident_on, date_of(last_day)),
   }
 }
 

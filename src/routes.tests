@@ -86,12 +86,12 @@ fn all_records() -> List<Text> {
 // A new route that deletes has to be added here.
 test "however far a claim has gone, each deletion is done, or is refused and changes nothing" {
   with_lotus(() => {
-    // Claim 2 has been removed at -1, and otherwise has gone this many steps up its chain.
-    steps = each(-1..=3)
-    if steps == -1 { expect admin().delete("/claims/2").status() == 204 }
-    if steps >= 1 { expect file_claim(2, "2027-01-04").status() == 200 }
-    if steps >= 2 { expect deliver(2, merlion, "2027-01-05").status() == 200 }
-    if steps >= 3 { expect deliver(2, straits, "2027-01-06").status() == 200 }
+    // Claim 2 has been removed at -1, and otherwise has this many handovers.
+    handovers = each(-1..=3)
+    if handovers == -1 { expect admin().delete("/claims/2").status() == 204 }
+    if handovers >= 1 { expect file_claim(2, "2027-01-04").status() == 200 }
+    if handovers >= 2 { expect deliver(2, merlion, "2027-01-05").status() == 200 }
+    if handovers >= 3 { expect deliver(2, straits, "2027-01-06").status() == 200 }
 
     deliveries = "/claims/:id/deliveries/:party_id"
     targets = [
@@ -99,11 +99,11 @@ test "however far a claim has gone, each deletion is done, or is refused and cha
       ("/parties/:id", "/parties/1", 409),
       ("/parties/:id", "/parties/3", 409),
       ("/parties/:id", "/parties/4", 409),
-      ("/chains/:id", "/chains/2", if steps == -1 { 204 } else { 409 }),
+      ("/chains/:id", "/chains/2", if handovers == -1 { 204 } else { 409 }),
       ("/chains/:id", "/chains/9", 404),
-      ("/claims/:id", "/claims/2", if steps == -1 { 404 } else { 204 }),
-      (deliveries, "/claims/2/deliveries/3", [404, 404, 404, 204, 409][steps + 1]),
-      (deliveries, "/claims/2/deliveries/2", if steps == 3 { 204 } else { 404 }),
+      ("/claims/:id", "/claims/2", if handovers == -1 { 404 } else { 204 }),
+      (deliveries, "/claims/2/deliveries/3", [404, 404, 404, 204, 409][handovers + 1]),
+      (deliveries, "/claims/2/deliveries/2", if handovers == 3 { 204 } else { 404 }),
     ]
     for (method, pattern) in scenarios.served_routes() {
       expect method != "DELETE" or targets.any(target => target.0 == pattern)

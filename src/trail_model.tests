@@ -71,8 +71,8 @@ fn Trails.meets_deadlines(self, senders: [Int], first_day: Int) -> Bool {
   var n = first_day
   for at, id in senders {
     if at > 0 {
-      for step in 0..=model_forwarding_days[id] {
-        if step > 0 { n += 1 }
+      for waited in 0..=model_forwarding_days[id] {
+        if waited > 0 { n += 1 }
         while n == 5 or n % 7 is 6 | 0 { n += 1 }
       }
     }
@@ -89,10 +89,10 @@ fn Trails.next_step(self, at: Int) -> ModelStep? {
   (days, way) = (@claims[at].days, @claims[at].way_up(@order))
   if days.size == way.size - 1 { return none }
   var amount = 4
-  for step, n in days {
-    if n > 1 + @terms[way[step] - 1].days { return none }
-    amount -= @terms[way[step] - 1].deductible
-    if @terms[way[step] - 1].maximum is some(most) { amount = min(amount, most) }
+  for number, n in days {
+    if n > 1 + @terms[way[number] - 1].days { return none }
+    amount -= @terms[way[number] - 1].deductible
+    if @terms[way[number] - 1].maximum is some(most) { amount = min(amount, most) }
   }
 
   holder = way[days.size]
@@ -118,25 +118,25 @@ fn Trails.apply(edit self, action: TrailAction) {
     }
     :record(at, id, n) => {
       (reply, way) = (deliver(at + 1, id, in_march(n)), @claims[at].way_up(@order))
-      step = way.find(id) else 0
-      if step == 0 or step == way.size - 1 { return expect_refusal(reply, "party_id") }
+      number = way.find(id) else 0
+      if number == 0 or number == way.size - 1 { return expect_refusal(reply, "party_id") }
       if n > model_today { return expect_refusal(reply, "delivered_on") }
       var days = @claims[at].days
-      if step > days.size { return expect_conflict(reply, "out_of_order") }
-      if step == days.size { days.push(n) } else { days[step] = n }
+      if number > days.size { return expect_conflict(reply, "out_of_order") }
+      if number == days.size { days.push(n) } else { days[number] = n }
       if not days.is_sorted() { return expect_conflict(reply, "out_of_order") }
       expect reply.status() == 200
       @claims[at].days = days
     }
     :remove(at, id) => {
-      (reply, step) = (undeliver(at + 1, id), @claims[at].way_up(@order).find(id) else 0)
-      is_recorded = 0 < step < @claims[at].days.size
-      if step < @claims[at].days.size - 1 and is_recorded {
+      (reply, number) = (undeliver(at + 1, id), @claims[at].way_up(@order).find(id) else 0)
+      is_recorded = 0 < number < @claims[at].days.size
+      if number < @claims[at].days.size - 1 and is_recorded {
         return expect_conflict(reply, "out_of_order")
       }
 
       expect reply.status() == if is_recorded { 204 } else { 404 }
-      if is_recorded { @claims[at].days.truncate(step) }
+      if is_recorded { @claims[at].days.truncate(number) }
     }
     :refile(at, none) => {
       reply = admin().patch("/claims/{at + 1}", `{"filed_on": null}`)
