@@ -21,11 +21,11 @@ pub fn add_routes(edit router: http.Router<access.Bearer>) {
   router.change("POST /accounts/:id/token", replace_token)
 }
 
-type Name = Text where 1 <= it.char_count() <= 100
+type AccountName = Text where 1 <= it.char_count() <= 100
 
-data NewAccount is Json { name: Name, role: Role }
+data NewAccount is Json { name: AccountName, role: Role }
 data Added is Json, Row { id: Int }
-data Account is Json, Row { id: Int, name: Name, role: Role, has_token: Bool }
+data Account is Json, Row { id: Int, name: AccountName, role: Role, has_token: Bool }
 
 fn list_accounts(staff: Staff, edit tx: Tx, paging: owned.Wanted<100>) -> Page<Account> {
   rows: sql.Rows<Account> = """

@@ -9,7 +9,7 @@ import server/row
 import server/row_ids { Id }
 import server/verbs { Verbs }
 import ./access { Chains, Member, Parties }
-import ./parties { Name, Party }
+import ./parties { Party }
 import ./refusals { bad_field }
 import ./schedule { Link }
 import ./terms { Terms }
@@ -22,8 +22,11 @@ pub fn add_routes(edit router: http.Router<access.Bearer>) {
   router.change("DELETE /chains/:id", remove_chain)
 }
 
+// It's saved and searched for just as it's typed, and any number of chains may have the same one.
+pub type ShipName = Text where 1 <= it.char_count() <= 200
+
 // The first contract is with the owner, and each of the others is with the charterer before it.
-pub data Chain is Json { id: Id<Chains>, ship: Name, owner: Party, contracts: List<Contract> }
+pub data Chain is Json { id: Id<Chains>, ship: ShipName, owner: Party, contracts: List<Contract> }
 pub data Contract is Json, Row { charterer: Party, terms: Terms }
 pub Contract is row_ids.Searchable { skip terms }
 
@@ -59,7 +62,7 @@ pub fn Chain.links_from(self, position: Size) -> List<Link> {
 }
 
 pub data NewChain is Json {
-  ship: Name,
+  ship: ShipName,
   owner_id: Id<Parties>,
   contracts: List<NewContract> where 1 <= it.size <= 30,
 }
@@ -78,10 +81,10 @@ pub fn NewChain.as_chain(self, id: Id<Chains>, named: [Party]) -> Chain {
   Chain { id, ship: @ship, owner: named[0], contracts }
 }
 
-data ChainRow is Json, Row { id: Id<Chains>, ship: Name, owner_id: Id<Parties> }
+data ChainRow is Json, Row { id: Id<Chains>, ship: ShipName, owner_id: Id<Parties> }
 data ContractRow is Row { chain_id: Id<Chains>, position: Int, contract: NewContract }
 
-data Filter is http.Query { ship: Name? = none }
+data Filter is http.Query { ship: ShipName? = none }
 
 fn list_chains(
   member: Member,
@@ -99,7 +102,7 @@ pub fn find(member: Member, edit tx: Tx, id: Id<Chains>) -> Chain? {
   found.swap_remove(id)
 }
 
-data OwnedShip is Row { chain_id: Id<Chains>, ship: Name, owner: Party }
+data OwnedShip is Row { chain_id: Id<Chains>, ship: ShipName, owner: Party }
 data ChainContract is Row { chain_id: Id<Chains>, contract: Contract }
 
 pub fn find_all(member: Member, edit tx: Tx, ids: [Id<Chains>]) -> Map<Id<Chains>, Chain> {

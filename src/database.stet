@@ -109,8 +109,8 @@ pub Migrations is db.Schema {
     db.step("create_complete_year", "create table complete_year (year integer primary key)")
       .block_rollback(),
 
-    // These rules are only about a name that's new, since older builds allowed twins and blank
-    // names. So the index can't be unique.
+    // This index and these two rules are no longer in force. They only knew the ordinary space, and
+    // the steps from index_party_by_name_key on replace them.
     db.step(
       "index_party_by_name",
       `create index party_by_name on party (lower(btrim(name) collate "C"))`,
@@ -210,8 +210,9 @@ pub Migrations is db.Schema {
       "not exists (select 1 from account other where old.id = any(other.token_issuers))",
     ),
 
-    // These replace the index and the rules that only knew the ordinary space. The pattern is a run
-    // of Unicode's white space. A rule can only call built-in functions, so each spells it out.
+    // These are today's rules for a party's name. They're only about a name that's new, since older
+    // builds allowed twins and blank names, so the index can't be unique. The pattern is a run of
+    // Unicode's white space. A rule can only call built-in functions, so each spells it out.
     db.step(
       "index_party_by_name_key",
       """
