@@ -71,13 +71,8 @@ pub fn assess(
   claim result.left[links.size] == result.findings[links.size - 1].ruling.paid
   claim result.left.sum(amount => amount.units) == loss.amount.units
 
-  // Nobody pays for a claim that a contract below them excluded, or that was late there.
-  claim every at, finding in result.findings {
-    if links[at].terms.excludes(loss) or finding.arrives > links[at].terms.deadline(loss) {
-      every above in at + 1..result.left.size { result.left[above] == 0 }
-    }
-  }
-
+  // Nobody above a contract that stopped the claim pays anything. By `calls_for`, a contract stops
+  // any claim that it excludes or that's late there.
   claim every at, finding in result.findings {
     if finding.ruling.outcome is not :accepted {
       every above in at + 1..result.left.size { result.left[above] == 0 }

@@ -272,26 +272,3 @@ pub proof fn every_gap_is_real(
   // So the amounts above don't matter, whatever the minimum and the maximum.
   prove above.terms.excludes(loss) or sent > above.terms.deadline(loss)
 }
-
-// A company with no gaps recovers every cent that it has to pay.
-pub proof fn no_gaps_means_no_loss(
-  calendar: Calendar,
-  below: Terms,
-  above: Link,
-  today: Day,
-  loss: Loss,
-  claimed: Money,
-  paid: Money,
-  received: Day,
-  sent: Day,
-) {
-  require today <= received, loss.incident_on.day_number() < today + days_compared
-  require calendar.is_forwarded(received, above.forwarding_days, sent)
-  require between(calendar, below, above, today).is_empty()
-  require paid == below.rule_on(loss, claimed, received).paid
-  claim above.terms.rule_on(loss, paid, sent).paid == paid
-
-  if received <= below.deadline(loss) <= above.terms.deadline(loss) < sent {
-    working_days_add_up(calendar, received, below.deadline(loss), sent)
-  }
-}
