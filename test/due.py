@@ -1,37 +1,14 @@
 #!/usr/bin/env python3
 # Records 5,000 open claims on 200 chains of five contracts, and follows GET /due through its pages.
 # Each has to come within two seconds, and the order is checked against dates worked out here.
-import json
-import os
-import subprocess
 import time
-import urllib.request
 from concurrent.futures import ThreadPoolExecutor
 from datetime import datetime, timedelta, timezone
 
-TOKEN = "the admin's token for this script"
+from harness import call, running_server
+
 CLAIMS, CHAINS, CONTRACTS, FORWARDING_DAYS = 5000, 200, 5, 3
 TODAY = datetime.now(timezone(timedelta(hours=8))).date()
-
-
-def call(method, path, body=None):
-    request = urllib.request.Request(
-        os.environ["URL"] + path,
-        method=method,
-        data=None if body is None else json.dumps(body).encode(),
-        headers={"Authorization": f"Bearer {TOKEN}", "Content-Type": "application/json"},
-    )
-    with urllib.request.urlopen(request, timeout=60) as reply:
-        return json.loads(reply.read())
-
-
-def wait_for_server():
-    for _ in range(300):
-        try:
-            return call("GET", "/parties")
-        except OSError:
-            time.sleep(0.1)
-    raise SystemExit("the server didn't start")
 
 
 def record_chains():
@@ -78,7 +55,6 @@ def record_claim(n, chains):
 
 
 def check():
-    wait_for_server()
     chains = record_chains()
     with ThreadPoolExecutor(4) as clients:
         expected = sorted(clients.map(lambda n: record_claim(n, chains), range(CLAIMS)))
@@ -97,9 +73,5 @@ def check():
     assert slowest < 2
 
 
-server = subprocess.Popen([os.environ["PROGRAM"]], env={**os.environ, "ADMIN_TOKEN": TOKEN})
-try:
+with running_server():
     check()
-finally:
-    server.terminate()
-    server.wait()

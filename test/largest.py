@@ -1,86 +1,175 @@
 #!/usr/bin/env python3
-# Sends the built server the largest chain, calendar and page of claims that it allows, from several
-# clients at once, and checks the answers against dates that are worked out here. It delivers one
-# claim all the way up, and has every contract's maximum cut it. It also sends the largest save of a
-# year and the largest name, reads a full page of accounts, and ends a token that was handed down
-# through all of them.
-import json
-import os
-import subprocess
+# Sends the built server the largest of each thing that it allows, and checks the answers against
+# dates and amounts that are worked out here. A check relies only on what it's passed and what it
+# records itself. `main` says what they share.
 import time
-import urllib.error
-import urllib.request
 from concurrent.futures import ThreadPoolExecutor
+from contextlib import contextmanager
+from dataclasses import dataclass
 from datetime import date, timedelta
 from decimal import Decimal
 
-TOKEN = "the admin's token for this script"
+from harness import TOKEN, call, refusal, running_server
+
 CONTRACTS, FORWARDING_DAYS, DEADLINE_DAYS, PAGE = 30, 90, 3660, 50
+LONGEST_DEADLINES = {"breakdown": DEADLINE_DAYS, "fuel": DEADLINE_DAYS}
 INCIDENT = date(2020, 1, 6)
 AMOUNT = 1_000_000_000_000
 
 
-def call(method, path, body=None, token=TOKEN):
-    request = urllib.request.Request(
-        os.environ["URL"] + path,
-        method=method,
-        data=None if body is None else json.dumps(body).encode(),
-        headers={"Authorization": f"Bearer {token}", "Content-Type": "application/json"},
-    )
-    with urllib.request.urlopen(request, timeout=60) as reply:
-        return json.loads(reply.read() or "null", parse_float=Decimal)
+def timed(method, path, body=None):
+    start = time.monotonic()
+    reply = call(method, path, body)
+    print(f"{method} {path}: {time.monotonic() - start:.3f} s")
+    return reply
 
 
-def refusal(method, path, body=None):
-    try:
-        call(method, path, body)
-    except urllib.error.HTTPError as reply:
-        return reply.code, json.load(reply).get("code")
+# Records
 
 
-def wait_for_server():
-    for _ in range(300):
-        try:
-            return call("GET", "/parties")
-        except OSError:
-            time.sleep(0.1)
-    raise SystemExit("the server didn't start")
+def record_full_year(year):
+    days = [date(year, 1, 1) + timedelta(3 * n) for n in range(100)]
+    call("PUT", f"/holidays/{year}", {"days": [str(day) for day in days], "is_complete": True})
+    return days
 
 
-def record_holidays():
-    holidays = set()
-    for year in range(2000, 2100):
-        days = [date(year, 1, 1) + timedelta(3 * n) for n in range(100)]
-        call("PUT", f"/holidays/{year}", {"days": [str(day) for day in days], "is_complete": True})
-        holidays.update(days)
-    return holidays
+def record_parties():
+    parties = [
+        {"name": f"{n:船>200}", "forwarding_days": FORWARDING_DAYS} for n in range(CONTRACTS + 1)
+    ]
+    return [call("POST", "/parties", party)["id"] for party in parties]
+
+
+def chain_body(party_ids, terms_at):
+    # The parties run from the owner down, and `terms_at` gives the terms at each position.
+    contracts = [{"charterer_id": id, "terms": terms_at(at)} for at, id in enumerate(party_ids[1:])]
+    return {"ship": "船" * 200, "owner_id": party_ids[0], "contracts": contracts}
+
+
+def largest_terms(position):
+    return {
+        "deadline_days": LONGEST_DEADLINES,
+        "minimum": 0.01,
+        "minimum_is_deductible": True,
+        "maximum": AMOUNT,
+        "excluded_causes": [f"{position * 100 + n:060}" for n in range(100)],
+    }
+
+
+def same_day_terms(_position):
+    return {"deadline_days": {"breakdown": 0, "fuel": 0}}
+
+
+@dataclass
+class Chain:
+    path: str
+    party_ids: list
+    claim_path: str  # that of one of its claims
+
+
+@contextmanager
+def largest_chain(party_ids):
+    # Its last charterer has filed a full page of claims on the day of the incident. They're all
+    # deleted afterward, so they're the only claims that there are.
+    chain_id = call("POST", "/chains", chain_body(party_ids, largest_terms))["id"]
+    details = {
+        "chain_id": chain_id,
+        "claimant_id": party_ids[-1],
+        "kind": "fuel",
+        "cause": "off_spec",
+        "amount": AMOUNT,
+        "incident_on": str(INCIDENT),
+        "filed_on": str(INCIDENT),
+    }
+    with ThreadPoolExecutor(4) as clients:
+        claim_ids = list(clients.map(lambda _: call("POST", "/claims", details)["id"], range(PAGE)))
+
+    yield Chain(f"/chains/{chain_id}", party_ids, f"/claims/{claim_ids[0]}")
+
+    for id in claim_ids:
+        call("DELETE", f"/claims/{id}")
+    call("DELETE", f"/chains/{chain_id}")
+
+
+def deliver_to_owner(chain):
+    # Each company passes the claim on as soon as it's the holder. Returns the claim as it ends up.
+    for holder_id in reversed(chain.party_ids[1:-1]):
+        assert call("GET", chain.claim_path)["next_step"]["from"]["id"] == holder_id
+        path = f"{chain.claim_path}/deliveries/{holder_id}"
+        claim = call("PUT", path, {"delivered_on": str(INCIDENT)})
+    return claim
+
+
+# Checks of the largest chain
+
+
+def check_reports(holidays):
+    days = [INCIDENT + timedelta(n) for n in range(DEADLINE_DAYS + 1)]
+    working = [day for day in days if day.weekday() < 5 and day not in holidays]
+    in_time = (len(working) - 1) // FORWARDING_DAYS + 1
+    assert 1 < in_time < CONTRACTS
+
+    claims = timed("GET", "/claims")["items"]
+    assert len(claims) == PAGE
+    for claim in claims:
+        assert claim["safe_date"] is None and claim["years_without_holidays"] == []
+        assert sum(share["amount"] for share in claim["left_with"]) == AMOUNT
+        assert claim["left_with"][in_time]["reason"] == "too_late"
+        for n in range(1, in_time):
+            assert claim["contracts"][n]["arrives_on"] == str(working[n * FORWARDING_DAYS])
+            assert claim["contracts"][n]["file_by"] == str(working[-1 - n * FORWARDING_DAYS])
+
+
+def check_due_and_gaps(chain):
+    # Each is read by one client, and then by several at once.
+    claims = call("GET", "/claims")["items"]
+    due, gaps = f"/due?status={claims[0]['next_step']['status']}", f"{chain.path}/gaps"
+    assert timed("GET", due)["items"] == claims
+    assert len(timed("GET", gaps)["exposed"]) == CONTRACTS - 1
+    with ThreadPoolExecutor(8) as clients:
+        list(clients.map(lambda path: timed("GET", path), ["/claims", due, gaps] * 4))
+
+
+def check_filed(chain):
+    # Every company moves, and the claimant ends up under the owner.
+    reordered = chain.party_ids[:1] + list(reversed(chain.party_ids[1:]))
+    assert refusal("PUT", chain.path, chain_body(reordered, same_day_terms)) == (409, "is_filed")
+
+
+def check_deliveries(chain):
+    claim = deliver_to_owner(chain)
+    assert claim["next_step"] is None
+    assert claim["left_with"][-1]["amount"] == AMOUNT - CONTRACTS * Decimal("0.01")
+    assert refusal("DELETE", chain.path) == (409, "has_claims")
+
+    call("PUT", chain.path, chain_body(chain.party_ids, same_day_terms))
+    assert call("GET", chain.claim_path)["left_with"][-1]["amount"] == AMOUNT
+
+
+def check_maximums(chain):
+    # Each contract pays a dollar less than the one below it.
+    def capped_terms(position):
+        return {"deadline_days": LONGEST_DEADLINES, "maximum": AMOUNT - CONTRACTS + position}
+
+    deliver_to_owner(chain)  # In their recorded times, the companies would be too late.
+    call("PUT", chain.path, chain_body(chain.party_ids, capped_terms))
+    shares = timed("GET", chain.claim_path)["left_with"]
+    left = [(share["amount"], share["reason"]) for share in shares]
+    assert left == [(1, "over_maximum")] * CONTRACTS + [(AMOUNT - CONTRACTS, "owner")]
+    exposed = timed("GET", f"{chain.path}/gaps")["exposed"]
+    assert [gaps["most_held"] for gaps in exposed] == [1] * (CONTRACTS - 1)
+
+
+# Other checks
 
 
 def check_largest_save():
-    # Naming all the other days from 2000 on nearly fills a request's 512 KiB.
+    # It replaces a full year. Naming all the other days from 2000 on nearly fills a request's 512 KiB.
+    record_full_year(2099)
     days = [str(date(2099, 1, 2) + timedelta(3 * n)) for n in range(100)]
     every_day = (str(date(2000, 1, 1) + timedelta(n)) for n in range(37_000))
     save = {"days": days, "removing": [day for day in every_day if day not in days]}
-    start = time.monotonic()
-    assert call("PUT", "/holidays/2099", save) == {"days": days, "is_complete": False}
-    print(f"PUT /holidays/2099: {time.monotonic() - start:.3f} s")
-
-
-def check_accounts():
-    for _ in range(100):
-        call("POST", "/accounts", {"name": "船" * 100, "role": "staff"})
-    first = timed("/accounts")
-    rest = timed(f"/accounts?after={first['next']}")
-    assert len(first["items"]) == 100
-    assert [account["id"] for account in first["items"] + rest["items"]] == list(range(1, 102))
-
-
-def check_closing():
-    token = TOKEN
-    for id in range(2, 102):
-        token = call("POST", f"/accounts/{id}/token", token=token)["token"]
-    call("DELETE", "/accounts/2", token=token)
-    assert [account["has_token"] for account in timed("/accounts")["items"]] == [True] + [False] * 99
+    assert timed("PUT", "/holidays/2099", save) == {"days": days, "is_complete": False}
 
 
 def check_largest_name():
@@ -92,122 +181,45 @@ def check_largest_name():
     assert refusal("POST", "/parties", twin) == (409, "name_taken")
 
 
-def record_chain():
-    ids = [
-        call("POST", "/parties", {"name": f"{n:船>200}", "forwarding_days": FORWARDING_DAYS})["id"]
-        for n in range(CONTRACTS + 1)
-    ]
-    contracts = [
-        {
-            "charterer_id": id,
-            "terms": {
-                "deadline_days": {"breakdown": DEADLINE_DAYS, "fuel": DEADLINE_DAYS},
-                "minimum": 0.01,
-                "minimum_is_deductible": True,
-                "maximum": AMOUNT,
-                "excluded_causes": [f"{id * 100 + n:060}" for n in range(100)],
-            },
-        }
-        for id in ids[1:]
-    ]
-    chain = call("POST", "/chains", {"ship": "船" * 200, "owner_id": ids[0], "contracts": contracts})
-    return chain["id"], ids
+def check_account_pages(staff_ids):
+    first = timed("GET", "/accounts")
+    rest = timed("GET", f"/accounts?after={first['next']}")
+    assert len(first["items"]) == 100 and staff_ids == list(range(2, 102))
+    assert [account["id"] for account in first["items"] + rest["items"]] == [1] + staff_ids
 
 
-def check_filed(chain_id, ids):
-    # Every company moves, and the claimant ends up under the owner.
-    terms = {"deadline_days": {"breakdown": 0, "fuel": 0}}
-    contracts = [{"charterer_id": id, "terms": terms} for id in reversed(ids[1:])]
-    chain = {"ship": "船", "owner_id": ids[0], "contracts": contracts}
-    assert refusal("PUT", f"/chains/{chain_id}", chain) == (409, "is_filed")
+def check_closing(staff_ids):
+    # A token is handed down through all of the accounts, and the last one closes the first.
+    token = TOKEN
+    for id in staff_ids:
+        token = call("POST", f"/accounts/{id}/token", token=token)["token"]
+    call("DELETE", f"/accounts/{staff_ids[0]}", token=token)
+    listed = timed("GET", "/accounts")["items"]
+    assert [account["has_token"] for account in listed] == [True] + [False] * 99
 
 
-def check_deliveries(claim_id, chain_id, ids):
-    for holder_id in reversed(ids[1:-1]):
-        assert call("GET", f"/claims/{claim_id}")["next_step"]["from"]["id"] == holder_id
-        path = f"/claims/{claim_id}/deliveries/{holder_id}"
-        claim = call("PUT", path, {"delivered_on": str(INCIDENT)})
-    assert claim["next_step"] is None
-    assert claim["left_with"][-1]["amount"] == AMOUNT - CONTRACTS * Decimal("0.01")
+def main():
+    holidays = {day for year in range(2000, 2100) for day in record_full_year(year)}
+    party_ids = record_parties()
 
-    terms = {"deadline_days": {"breakdown": 0, "fuel": 0}}
-    contracts = [{"charterer_id": id, "terms": terms} for id in ids[1:]]
-    call("PUT", f"/chains/{chain_id}", {"ship": "船", "owner_id": ids[0], "contracts": contracts})
-    assert call("GET", f"/claims/{claim_id}")["left_with"][-1]["amount"] == AMOUNT
+    # These leave their chain as it was, so they can share one.
+    with largest_chain(party_ids) as chain:
+        check_reports(holidays)
+        check_due_and_gaps(chain)
+        check_filed(chain)
 
+    for check in [check_deliveries, check_maximums]:
+        with largest_chain(party_ids) as chain:
+            check(chain)
 
-def check_maximums(claim_id, chain_id, ids):
-    # Each contract pays a dollar less than the one below it.
-    deadlines = {"breakdown": DEADLINE_DAYS, "fuel": DEADLINE_DAYS}
-    contracts = [
-        {"charterer_id": id, "terms": {"deadline_days": deadlines, "maximum": AMOUNT - CONTRACTS + n}}
-        for n, id in enumerate(ids[1:])
-    ]
-    call("PUT", f"/chains/{chain_id}", {"ship": "船", "owner_id": ids[0], "contracts": contracts})
-    left = [(share["amount"], share["reason"]) for share in timed(f"/claims/{claim_id}")["left_with"]]
-    assert left == [(1, "over_maximum")] * CONTRACTS + [(AMOUNT - CONTRACTS, "owner")]
-    exposed = timed(f"/chains/{chain_id}/gaps")["exposed"]
-    assert [gaps["most_held"] for gaps in exposed] == [1] * (CONTRACTS - 1)
-
-
-def timed(path):
-    start = time.monotonic()
-    reply = call("GET", path)
-    print(f"GET {path}: {time.monotonic() - start:.3f} s")
-    return reply
-
-
-def check():
-    wait_for_server()
-    holidays = record_holidays()
-    chain_id, ids = record_chain()
-    details = {
-        "chain_id": chain_id,
-        "claimant_id": ids[-1],
-        "kind": "fuel",
-        "cause": "off_spec",
-        "amount": AMOUNT,
-        "incident_on": str(INCIDENT),
-        "filed_on": str(INCIDENT),
-    }
-    with ThreadPoolExecutor(4) as clients:
-        list(clients.map(lambda _: call("POST", "/claims", details), range(PAGE)))
-
-    days = [INCIDENT + timedelta(n) for n in range(DEADLINE_DAYS + 1)]
-    working = [day for day in days if day.weekday() < 5 and day not in holidays]
-    in_time = (len(working) - 1) // FORWARDING_DAYS + 1
-    assert 1 < in_time < CONTRACTS
-
-    claims = timed("/claims")["items"]
-    assert len(claims) == PAGE
-    for claim in claims:
-        assert claim["safe_date"] is None and claim["years_without_holidays"] == []
-        assert sum(share["amount"] for share in claim["left_with"]) == AMOUNT
-        assert claim["left_with"][in_time]["reason"] == "too_late"
-        for n in range(1, in_time):
-            assert claim["contracts"][n]["arrives_on"] == str(working[n * FORWARDING_DAYS])
-            assert claim["contracts"][n]["file_by"] == str(working[-1 - n * FORWARDING_DAYS])
-
-    status = claims[0]["next_step"]["status"]
-    assert timed(f"/due?status={status}")["items"] == claims
-    assert len(timed(f"/chains/{chain_id}/gaps")["exposed"]) == CONTRACTS - 1
-    with ThreadPoolExecutor(8) as clients:
-        paths = ["/claims", f"/due?status={status}", f"/chains/{chain_id}/gaps"]
-        list(clients.map(timed, paths * 4))
-
-    check_filed(chain_id, ids)
-    check_deliveries(claims[0]["id"], chain_id, ids)
-    check_maximums(claims[0]["id"], chain_id, ids)
-    assert refusal("DELETE", f"/chains/{chain_id}") == (409, "has_claims")
     check_largest_save()
     check_largest_name()
-    check_accounts()
-    check_closing()
+
+    account = {"name": "船" * 100, "role": "staff"}
+    staff_ids = [call("POST", "/accounts", account)["id"] for _ in range(100)]
+    check_account_pages(staff_ids)
+    check_closing(staff_ids)  # This closes one of them, so it comes last.
 
 
-server = subprocess.Popen([os.environ["PROGRAM"]], env={**os.environ, "ADMIN_TOKEN": TOKEN})
-try:
-    check()
-finally:
-    server.terminate()
-    server.wait()
+with running_server():
+    main()
